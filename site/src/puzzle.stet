@@ -1,0 +1,67 @@
+// A heap of scrap for a tune. It's made from an answer, so it can always be solved.
+import random
+import ./pitch { word_length }
+import ./tunes { Note, Tune }
+import ./words
+
+// A tune and a heap's number always give the same pieces.
+pub type HeapNumber = Int where 1 <= it <= 999_999
+
+// Every heap has this many pieces beyond its answer, drawn from letters that are easy to use.
+const spare_count = 8
+const spare_letters = "AAAEEEEIIOOUDLNRRSSTT"
+
+const longest_answer = 7
+
+// How many pieces with this letter are in a word or a heap.
+pub fn pieces_in(pieces: [u8], letter: u8) -> Int { pieces.count(piece => piece == letter) }
+
+pub spec fn pieces_in_all(pipes: [Text], letter: u8) -> Int {
+  pipes.sum(word => pieces_in(word, letter))
+}
+
+pub type Puzzle {
+  pub readonly tune: Tune,
+  pub readonly number: HeapNumber,
+  pub readonly notes: List<Note>,
+  pub readonly heap: Text,
+  pub readonly answer: List<Text>,
+}
+  // The answer has a listed word of exactly the right length for each note of the tune.
+  claim @notes == @tune.notes() and @answer.size == @notes.size
+  claim every i in 0..@notes.size {
+    words.is_listed(@answer[i]) and word_length(@answer[i]) == @notes[i].length
+  }
+  // The heap has enough pieces to weld all of those words at once.
+  claim every letter: u8 { pieces_in_all(@answer, letter) <= pieces_in(@heap, letter) }
+
+pub fn Puzzle.new(tune: Tune, number: HeapNumber) -> Puzzle {
+  var rng = random.stream(Int(tune), number)
+  notes = tune.notes()
+  var answer = List<Text>(), heap = ""
+  for note in notes {
+    invariant every letter: u8 { pieces_in_all(answer, letter) == pieces_in(heap, letter) }
+
+    word = choose_word(note, edit rng)
+    heap.add(word)
+    answer.push(word)
+  }
+
+  heap.add(choose_spares(edit rng))
+  Puzzle { tune, number, notes, heap, answer }
+}
+
+fn choose_word(note: Note, edit rng: random.Rng) -> Text {
+  claim words.is_listed(result) and word_length(result) == note.length
+
+  choices =
+    words.everyday.filter(word => word.size <= longest_answer and word_length(word) == note.length)
+  if choices.is_empty() { panic("no everyday word has this note's length") }
+  choices[rng.below(choices.size)]
+}
+
+fn choose_spares(edit rng: random.Rng) -> Text {
+  var spares = ""
+  for _ in 0..spare_count { spares.push(spare_letters[rng.below(spare_letters.size)]) }
+  spares
+}
