@@ -3,6 +3,9 @@
 const everyday_file: [u8] = embed "words/everyday.txt"
 const further_file: [u8] = embed "words/further.txt"
 
+// No listed word has more letters than this.
+pub const longest = 9
+
 // The words that heaps are made from and that hints spell out, so nobody has to know a rare one.
 pub const everyday: List<Text> = read_words(everyday_file)
 

@@ -3,7 +3,7 @@ expect not is_listed("") and not is_listed("A") and not is_listed("TRUK")
 
 test "every word has from two to nine capital letters" {
   for word in everyday + further {
-    expect 2 <= word.size <= 9 and word.bytes.all(letter => letter is 'A'..='Z')
+    expect 2 <= word.size <= longest and word.bytes.all(letter => letter is 'A'..='Z')
   }
 }
 

@@ -1,0 +1,158 @@
+// The organ as it's being built. Each note of the tune has a stand on the truck, and every piece of
+// the heap is either loose, on the bench, or in the pipe on one of those stands.
+import ./pitch { Tuning, word_length }
+import ./puzzle { Puzzle, pieces_in, pieces_in_all }
+import ./tunes { Note }
+import ./words
+
+pub type Organ {
+  pub readonly puzzle: Puzzle,
+  pub readonly loose: List<u8>,
+  pub readonly bench: Text,
+  // The word on each stand, in the order of the puzzle's notes. An empty stand has "".
+  pub readonly pipes: List<Text>,
+}
+  claim @pipes.size == @puzzle.notes.size
+  claim every word in @pipes { word == "" or words.is_listed(word) }
+  // No piece is in two places, and none is lost.
+  claim every letter: u8 {
+    pieces_in(@loose, letter) + pieces_in(@bench, letter) + pieces_in_all(@pipes, letter)
+      == pieces_in(@puzzle.heap, letter)
+  }
+
+// Whatever a player does, the pipes never have more of a letter than the heap had.
+pub proof fn no_piece_is_in_two_pipes(organ: Organ, letter: u8) {
+  claim pieces_in_all(organ.pipes, letter) <= pieces_in(organ.puzzle.heap, letter)
+}
+
+pub fn Organ.new(puzzle: Puzzle) -> Organ {
+  claim result.puzzle == puzzle and result.bench == "" and result.pipes.all(word => word == "")
+
+  var loose = List<u8>()
+  loose.extend(puzzle.heap)
+  Organ { puzzle, loose, bench: "", pipes: List.filled(puzzle.notes.size, "") }
+}
+
+// Moves a loose piece to the end of the bench. Returns false if there's no such piece or no room.
+pub fn Organ.pick_up(edit self, letter: pitch.Letter) -> Bool {
+  claim result == (old @loose.has(letter) and old @bench.size < words.longest)
+  claim if result { @bench.bytes == old @bench.bytes + [letter] } else { identical(self, old self) }
+  claim @pipes == old @pipes and @puzzle == old @puzzle
+
+  if @bench.size >= words.longest { return false }
+  at = @loose.find(letter) else return false
+  _ = @loose.remove(at)
+  @bench.push(letter)
+  true
+}
+
+// Returns one piece from the bench to the heap.
+pub fn Organ.put_back(edit self, at: Size) {
+  require at < @bench.size
+  claim @bench.bytes == old @bench.bytes[..at] + old @bench.bytes[at + 1..]
+  claim @pipes == old @pipes and @puzzle == old @puzzle
+
+  @loose.push(@bench[at])
+  @bench = @bench[..at] + @bench[at + 1..]
+}
+
+pub fn Organ.clear_bench(edit self) {
+  claim @bench == "" and @pipes == old @pipes and @puzzle == old @puzzle
+
+  @loose.extend(@bench)
+  @bench = ""
+}
+
+// Welds the bench's pieces into a pipe, whether or not it's in tune. A pipe that was on the stand
+// goes back to the heap. Returns false if the pieces don't spell a listed word.
+pub fn Organ.weld(edit self, stand: Size) -> Bool {
+  require stand < @pipes.size
+  claim result == words.is_listed(old @bench)
+  claim if result {
+    @pipes == (old @pipes).with_item_at(stand, old @bench) and @bench == ""
+  }
+
+  claim if not result { identical(self, old self) }
+  claim @puzzle == old @puzzle
+
+  if not words.is_listed(@bench) { return false }
+  @loose.extend(@pipes[stand])
+  @pipes[stand] = @bench
+  @bench = ""
+  true
+}
+
+// Returns a pipe's pieces to the heap.
+pub fn Organ.cut_up(edit self, stand: Size) {
+  require stand < @pipes.size
+  claim @pipes == (old @pipes).with_item_at(stand, "")
+  claim @bench == old @bench and @puzzle == old @puzzle
+
+  @loose.extend(@pipes[stand])
+  @pipes[stand] = ""
+}
+
+pub fn Organ.note(self, stand: Size) -> Note { @puzzle.notes[stand] }
+
+// How a word would sound on a stand.
+pub fn Organ.tuning_of(self, word: Str, stand: Size) -> Tuning {
+  pitch.tuning(word_length(word), @note(stand).length, @puzzle.tune.tolerance)
+}
+
+// How the pipe on a stand sounds, or none if there isn't one.
+pub fn Organ.tuning(self, stand: Size) -> Tuning? {
+  if @pipes[stand] == "" { none } else { @tuning_of(@pipes[stand], stand) }
+}
+
+pub fn Organ.is_in_tune(self, stand: Size) -> Bool { @tuning(stand)?.is_in_tune else false }
+
+pub fn Organ.stands(self) -> List<Size> { List.filled_by(@pipes.size, stand => stand) }
+
+pub type Stars = Int where 0 <= it <= 3
+
+// One star is for a pipe on every stand, two for all of them in tune, and three for all dead on.
+pub fn Organ.stars(self) -> Stars {
+  spec errors =
+    range_list(0, @pipes.size).map(i => word_length(@pipes[i]) - @puzzle.notes[i].length)
+  spec is_built = every word in @pipes { word != "" }
+  claim (result >= 1) == is_built
+  claim (result >= 2)
+    == (is_built and every i in 0..@pipes.size {
+      errors[i].abs() * 100 <= @puzzle.notes[i].length * @puzzle.tune.tolerance
+    })
+
+  claim (result == 3) == (is_built and every i in 0..@pipes.size { errors[i] == 0 })
+
+  var stars: Stars = 3
+  for stand in 0..@pipes.size {
+    match @tuning(stand) {
+      none => return 0
+      some(:sharp | :flat) => stars = 1
+      some(:close) => stars = min(stars, 2)
+      some(:dead_on) => {}
+    }
+  }
+
+  stars
+}
+
+// Builds an organ from words that were saved or shared. Those could have been changed by hand, so
+// each is picked up and welded as a player would, and one that can't be is left out.
+pub fn Organ.rebuilt(puzzle: Puzzle, pipes: [Text]) -> Organ {
+  var organ = Organ(puzzle)
+  for stand in 0..min(pipes.size, puzzle.notes.size) {
+    if organ.lay_out(pipes[stand]) { _ = organ.weld(stand) }
+    organ.clear_bench()
+  }
+
+  organ
+}
+
+fn Organ.lay_out(edit self, word: Str) -> Bool {
+  for byte in word.bytes {
+    letter = pitch.Letter.of(byte) else return false
+    if not @pick_up(letter) { return false }
+  }
+
+  true
+}

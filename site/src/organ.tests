@@ -1,0 +1,55 @@
+import ./puzzle { HeapNumber }
+import ./tunes { Tune }
+
+// This heap has the pieces of OCTAVE, TWICE and MIDDLE, and A, N, O, O, S, S, U and U. Its notes
+// are 90, 80 and 71 cm long.
+fn buns(pipes: [Text]) -> Organ { Organ.rebuilt(Puzzle(:buns, 1), pipes) }
+
+test "a piece can't be picked up once it's in a pipe, until that's cut up" {
+  var organ = buns(["", "TWICE"])
+  expect not organ.pick_up('W')
+  organ.cut_up(1)
+  expect organ.pick_up('W') and not organ.pick_up('W')
+  expect organ.bench == "W" and organ.pipes == ["", "", ""]
+}
+
+test "only a listed word can be welded" {
+  var organ = buns([])
+  expect not organ.weld(0)
+  expect organ.lay_out("CWAT") and not organ.weld(0)
+  organ.put_back(1)
+  expect organ.weld(0)
+  expect organ.pipes == ["CAT", "", ""] and organ.bench == ""
+}
+
+test "welding onto a stand that's taken returns the old pipe to the heap" {
+  var organ = buns(["VOW"])
+  expect organ.lay_out("CAT") and organ.weld(0)
+  expect organ.pick_up('V') and organ.pick_up('W')
+}
+
+test "the bench has room for the longest word and no more" {
+  var organ = buns([])
+  expect organ.lay_out("OCTAVETWI") and not organ.pick_up('C')
+}
+
+test "stars are for a whole organ, one that's in tune, and one that's dead on" {
+  expect buns(["OCTAVE", "", "MIDDLE"]).stars() == 0
+  expect buns(["OCTAVE", "SO", "MIDDLE"]).stars() == 1
+  expect buns(["OCTAVE", "TWICE", "MOSAIC"]).stars() == 0  // There's no third C.
+  expect buns(["SOUND", "TWICE", "MIDDLE"]).stars() == 0   // Nor a third D.
+  expect buns(["OCTAVE", "TWICE", "SOUL"]).tuning(2) == :flat
+  expect buns(["OCTAVE", "TWICE", "MODEL"]).stars() == 2
+  expect buns(["OCTAVE", "TWICE", "MIDDLE"]).stars() == 3
+}
+
+test "a rebuilt organ leaves out words that a player couldn't have welded" {
+  expect buns(["TWICE", "VOW", "TACO", "SO"]).pipes == ["TWICE", "", "TACO"]
+  expect buns(["octave", "TWIC", "É"]).pipes == ["", "", ""]
+}
+
+test "any heap's answer can be welded, and earns three stars" (tune: Tune, number: HeapNumber) {
+  puzzle = Puzzle(tune, number)
+  organ = Organ.rebuilt(puzzle, puzzle.answer)
+  expect organ.pipes == puzzle.answer and organ.stars() == 3
+}
