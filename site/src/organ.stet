@@ -123,17 +123,9 @@ pub fn Organ.stars(self) -> Stars {
 
   claim (result == 3) == (is_built and every i in 0..@pipes.size { errors[i] == 0 })
 
-  var stars: Stars = 3
-  for stand in 0..@pipes.size {
-    match @tuning(stand) {
-      none => return 0
-      some(:sharp | :flat) => stars = 1
-      some(:close) => stars = min(stars, 2)
-      some(:dead_on) => {}
-    }
-  }
-
-  stars
+  if @pipes.has("") { return 0 }
+  if not @stands().all(stand => @is_in_tune(stand)) { return 1 }
+  if @stands().all(stand => @tuning(stand) == :dead_on) { 3 } else { 2 }
 }
 
 // Builds an organ from words that were saved or shared. Those could have been changed by hand, so
