@@ -94,6 +94,10 @@ pub fn Organ.cut_up(edit self, stand: Size) {
 
 pub fn Organ.note(self, stand: Size) -> Note { @puzzle.notes[stand] }
 
+pub fn Organ.slack(self, stand: Size) -> Int {
+  pitch.slack(@note(stand).length, @puzzle.tune.tolerance)
+}
+
 // How a word would sound on a stand.
 pub fn Organ.tuning_of(self, word: Str, stand: Size) -> Tuning {
   pitch.tuning(word_length(word), @note(stand).length, @puzzle.tune.tolerance)
@@ -147,4 +151,25 @@ fn Organ.lay_out(edit self, word: Str) -> Bool {
   }
 
   true
+}
+
+// The stand that the bench's word would suit best. That's the chosen one, unless the word is in
+// tune for another note, and nearer to it than that note's present pipe.
+pub fn Organ.best_stand(self, chosen: Size) -> Size {
+  if not words.is_listed(@bench) { return chosen }
+  @stands().first_where(stand => @would_improve(stand)) else chosen
+}
+
+fn Organ.would_improve(self, stand: Size) -> Bool {
+  target = @note(stand).length
+  @tuning_of(@bench, stand).is_in_tune
+    and (word_length(@bench) - target).abs() < (word_length(@pipes[stand]) - target).abs()
+}
+
+// The first empty stand from this one on, going round at the end, or else the first sour one.
+pub fn Organ.next_to_work_on(self, from: Size) -> Size {
+  in_turn = @stands().sorted_by(stand => stand < from)
+  in_turn.first_where(stand => @pipes[stand] == "")
+    else in_turn.first_where(stand => not @is_in_tune(stand))
+    else from
 }

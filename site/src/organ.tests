@@ -53,3 +53,24 @@ test "any heap's answer can be welded, and earns three stars" (tune: Tune, numbe
   organ = Organ.rebuilt(puzzle, puzzle.answer)
   expect organ.pipes == puzzle.answer and organ.stars() == 3
 }
+
+test "a word is steered to another stand only if it would improve on the pipe there" {
+  var organ = buns(["", "", "MODEL"])
+  expect organ.lay_out("TWICE") and organ.best_stand(0) == 1
+  organ.clear_bench()
+  expect organ.lay_out("TWIEC") and organ.best_stand(0) == 0
+  organ.clear_bench()
+  expect organ.lay_out("SUIT") and organ.best_stand(0) == 0  // It's 85 cm, between two notes.
+  organ.clear_bench()
+  expect organ.lay_out("VOTE") and organ.best_stand(0) == 1  // It's 78 cm.
+
+  organ = buns(["", "TWICE"])
+  expect organ.lay_out("VOTE") and organ.best_stand(0) == 0
+}
+
+test "work goes on at the next empty stand, and then at a sour one" {
+  expect buns(["", "TWICE", ""]).next_to_work_on(1) == 2
+  expect buns(["", "SO", "MIDDLE"]).next_to_work_on(1) == 0
+  expect buns(["OCTAVE", "SO", "MIDDLE"]).next_to_work_on(2) == 1
+  expect buns(["OCTAVE", "TWICE", "MODEL"]).next_to_work_on(1) == 1
+}

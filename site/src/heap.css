@@ -1,0 +1,66 @@
+.heap {
+  flex: 1;
+  display: flex;
+  flex-direction: column;
+  padding: 14px 18px 18px;
+  background: radial-gradient(90% 70% at 50% 100%, #3a2c24, transparent), #1d1a1e;
+}
+
+header { display: flex; align-items: baseline; justify-content: space-between; }
+.heap-count { color: var(--faint); font-size: 0.85rem; }
+
+.piles {
+  flex: 1;
+  display: flex;
+  flex-wrap: wrap;
+  align-content: center;
+  justify-content: center;
+  gap: 2px 8px;
+}
+
+.pile {
+  all: unset;
+  display: grid;
+  justify-items: center;
+  gap: 4px;
+  padding: 15px 4px 2px;
+  border-radius: 8px;
+  cursor: pointer;
+  touch-action: manipulation;
+  user-select: none;
+}
+
+.pile:focus-visible { outline: 2px solid var(--amber); }
+
+.scrap { position: relative; rotate: var(--tilt); transition: translate 0.12s; }
+.pile:hover .scrap { translate: 0 -2px; }
+
+.piece {
+  position: relative;
+  width: calc(24px + var(--length) * 2px);
+  height: 32px;
+  box-shadow: 0 3px 4px #0008;
+}
+
+.behind {
+  position: absolute;
+  translate: calc(var(--depth) * 2px) calc(var(--depth) * -5px);
+  rotate: calc(var(--depth) * 4deg - var(--tilt) - 5deg);
+  filter: brightness(calc(0.85 - var(--depth) * 0.12));
+}
+
+.tag { color: var(--faint); font-size: 0.78rem; line-height: 1.1; white-space: pre; }
+.tag b { color: var(--cream); }
+
+.fits .piece:last-child { box-shadow: 0 0 0 2px var(--close), 0 0 14px var(--close); }
+.fits .tag { color: var(--close); }
+
+.spent .piece {
+  background: none;
+  box-shadow: none;
+  outline: 1px dashed #6b6066;
+  color: #8a7f84;
+  text-shadow: none;
+}
+
+.spent .tag { opacity: 0.5; }

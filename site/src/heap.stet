@@ -1,0 +1,50 @@
+// The loose pieces, in a pile for each letter.
+import ./game
+import ./metal
+import ./pitch { Letter, piece_length, word_length }
+import ./puzzle { pieces_in }
+
+pub view Heap() {
+  // A pile keeps its place when it runs out, so that the others don't move under the pointer.
+  live letters =
+    Set.of(game.organ.puzzle.heap.bytes).keys().sorted().filter_map(byte => Letter.of(byte))
+
+  <section class="heap" aria-label="The heap">
+    <header>
+      <h2>"The heap"</h2>
+      <p class="heap-count">"{game.organ.loose.size.with_noun("piece", "pieces")} loose"</p>
+    </header>
+    <div class="piles">
+      for letter in @letters { <Pile letter={letter}/> }
+    </div>
+  </section>
+}
+
+view Pile(letter: Letter) {
+  live count = pieces_in(game.organ.loose, letter)
+  live length = piece_length(letter)
+  live would_fit =
+    @count > 0 and game.organ.tuning_of("{game.organ.bench}{Char(letter)}", game.stand).is_in_tune
+
+  <button
+    class="pile metal-{metal.of(letter).name}"
+    class.fits={@would_fit}
+    class.spent={@count == 0}
+    style.--length={@length}
+    style.--tilt="{Int(letter) * 7 % 9 - 4}deg"
+    aria-label="{Char(letter)}, {@length} cm, {@count} loose"
+    data-letter="{Char(letter)}"
+    on.click={game.pick_up(letter)}
+  >
+    <span class="scrap">
+      for depth in reverse 1..min(@count, 4) {
+        <span class="piece behind" style.--depth={depth}></span>
+      }
+      <span class="piece">"{Char(letter)}"</span>
+    </span>
+    <span class="tag">
+      "{@length}"
+      if @count > 1 { <b>" ×{@count}"</b> }
+    </span>
+  </button>
+}

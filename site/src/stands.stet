@@ -1,0 +1,45 @@
+// A card for each note of the tune, which says what pipe it needs and what pipe it has.
+import icons { Icon }
+import ./game
+import ./pitch { word_length }
+import ./wording
+
+pub view Stands() {
+  <ul class="stands" aria-label="The notes">
+    for stand in game.organ.stands() { <Stand stand={stand}/> }
+  </ul>
+}
+
+view Stand(stand: Size) {
+  live word = game.organ.pipes.get(stand) else ""
+
+  <li class="stand tuning-{game.organ.tuning(stand)?.name else "none"}">
+    <button class="note" aria-pressed={stand == game.stand} on.click={game.choose(stand)}>
+      <span class="wanted">
+        <b>{game.organ.note(stand).label}</b>
+        " "
+        <span>{wording.window(game.organ, stand)}</span>
+      </span>
+      " "
+      if @word.is_empty() {
+        <span class="word missing">"No pipe"</span>
+      } else {
+        <span class="word">{@word}</span>
+        " "
+        <span class="error">
+          "{word_length(@word)} · {wording.error(game.organ, @word, stand)}"
+        </span>
+      }
+    </button>
+    if not @word.is_empty() {
+      <button
+        class="cut icon small"
+        aria-label="Cut up {@word} on {game.organ.note(stand).label}"
+        data-tip="Cut it up"
+        on.click={game.cut_up(stand)}
+      >
+        <Icon name={icons.scissors}/>
+      </button>
+    }
+  </li>
+}

@@ -1,0 +1,43 @@
+// The sentences that the page builds from the organ's state.
+import ./organ { Organ }
+import ./pitch { Letter, word_length }
+import ./words
+
+// The lengths that are in tune on a stand, such as "88–92 cm".
+pub fn window(organ: Organ, stand: Size) -> Text {
+  (target, slack) = (organ.note(stand).length, organ.slack(stand))
+  if slack == 0 { "{target} cm" } else { "{target - slack}–{target + slack} cm" }
+}
+
+// How a word would sound on a stand, such as "9 cm short". Errors count from the exact length.
+pub fn error(organ: Organ, word: Str, stand: Size) -> Text {
+  distance = (word_length(word) - organ.note(stand).length).abs()
+  match organ.tuning_of(word, stand) {
+    :dead_on => "dead on"
+    :close => "in tune"
+    :sharp => "{distance} cm short"
+    :flat => "{distance} cm long"
+  }
+}
+
+pub fn bench_reading(organ: Organ, stand: Size) -> Text {
+  note = organ.note(stand)
+  if organ.bench.is_empty() {
+    return "{note.label} needs a word that's {window(organ, stand)} long."
+  }
+
+  "{word_length(organ.bench)} cm is {error(organ, organ.bench, stand)} for {note.label}."
+}
+
+pub fn why_not_picked_up(organ: Organ, letter: Letter) -> Text {
+  name = "{Char(letter)}"
+  if organ.loose.has(letter) { return "The bench holds only {words.longest} pieces." }
+  if not organ.puzzle.heap.bytes.has(letter) { return "There's no {name} in this heap." }
+  pipe = organ.pipes.first_where(word => word.bytes.has(letter))
+    else return "Every {name} is on the bench already."
+  "There's no loose {name}. Cut up {pipe} to free one."
+}
+
+pub fn why_not_welded(bench: Str) -> Text {
+  if bench.is_empty() { "Lay out a word first." } else { "{bench} isn't in the word list." }
+}
