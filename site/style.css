@@ -40,12 +40,10 @@ h1 { margin-right: auto; color: var(--amber); font-size: 1.35rem; font-weight: 8
 main { flex: 1; display: grid; grid-template-columns: minmax(0, 1fr) clamp(400px, 36vw, 560px); }
 .truck-side, .workshop { display: flex; flex-direction: column; }
 .workshop { border-left: 1px solid var(--seam); background: #242027; }
-.stage { position: relative; flex: 1; min-height: 340px; }
 
 @media (max-width: 860px) {
   main { grid-template-columns: minmax(0, 1fr); grid-template-rows: auto 1fr; }
   .workshop { border-left: 0; }
-  .stage { flex: none; height: min(72vw, 46dvh); min-height: 0; }
 }
 
 .tuning-none { --tuning: #6b6066; }

@@ -4,6 +4,7 @@ import ./bench { Bench }
 import ./game
 import ./heap { Heap }
 import ./pitch { Letter }
+import ./stage { Stage }
 import ./stands { Stands }
 
 view Page() {
@@ -13,7 +14,7 @@ view Page() {
     </header>
     <main>
       <div class="truck-side">
-        <div class="stage"></div>
+        <Stage/>
         <div on.click={release_focus(event)}><Stands/></div>
       </div>
       <div class="workshop" on.click={release_focus(event)}>

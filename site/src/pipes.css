@@ -1,0 +1,33 @@
+.mount { cursor: pointer; }
+
+.outline { fill: #1b12241f; stroke: #f6ead670; stroke-width: 1.5; stroke-dasharray: 5 5; }
+.chosen .outline { fill: #f6ead61f; stroke: var(--cream); stroke-width: 2; }
+.band { fill: var(--close); opacity: 0.45; }
+.chosen .band { opacity: 1; }
+
+.plate { fill: #19161b; stroke: var(--tuning); stroke-width: 1.5; }
+.label { fill: var(--cream); font-size: 13px; font-weight: 700; text-anchor: middle; }
+.chosen .plate { fill: var(--cream); }
+.chosen .label { fill: #19161b; }
+
+.wall { fill: var(--metal); stroke: #22151f; stroke-width: 2; }
+.seam { stroke: #4a3a40; stroke-width: 4; stroke-linecap: round; stroke-dasharray: 0 3.3; }
+.segment text { fill: #1b1418; font-weight: 800; text-anchor: middle; dominant-baseline: central; }
+
+.trial { opacity: 0.72; }
+.trial .seam { display: none; }
+.pipe .seam { animation: cool 1.8s ease-in; }
+
+.cap {
+  fill: none;
+  stroke: #22151f;
+  stroke-width: 4.5;
+  stroke-linecap: round;
+  transform-origin: -17px -2px;
+  transition: rotate 0.07s;
+}
+
+@keyframes cool {
+  from { stroke: #fff; stroke-width: 7; filter: drop-shadow(0 0 6px #ffb347); }
+  40% { stroke: #ff7a2f; }
+}

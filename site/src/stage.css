@@ -1,0 +1,13 @@
+.stage {
+  position: relative;
+  flex: 1;
+  min-height: 340px;
+  background: linear-gradient(#262050, #57356f 30%, #c25a6c 58%, #f5a05a 76%);
+  user-select: none;
+}
+
+svg { position: absolute; inset: 0; width: 100%; height: 100%; }
+
+@media (max-width: 860px) {
+  .stage { flex: none; height: min(78vw, 46dvh); min-height: 0; }
+}

@@ -1,0 +1,45 @@
+// The picture of the truck in its yard.
+import ./game
+import ./pipes { Pipes }
+import ./scenery { Mechanic, Scenery }
+import ./truck
+
+pub view Stage() {
+  <div class="stage">
+    <svg
+      viewBox="0 0 800 620"
+      preserveAspectRatio="xMidYMax meet"
+      role="img"
+      aria-label="A flatbed truck with a stand for each note's pipe"
+    >
+      <Finishes/>
+      <Scenery/>
+      <g class="sprung">
+        <truck.Body/>
+        <Pipes organ={game.organ}/>
+      </g>
+      <truck.Wheels/>
+      <Mechanic/>
+    </svg>
+  </div>
+}
+
+// These are laid over a flat color, to make it look like a round metal tube.
+view Finishes() {
+  <defs>
+    <linearGradient id="shine-across">
+      <stop offset="0" stop-color="#000" stop-opacity="0.5"/>
+      <stop offset="0.35" stop-color="#fff" stop-opacity="0.05"/>
+      <stop offset="0.72" stop-color="#fff" stop-opacity="0.6"/>
+      <stop offset="1" stop-color="#000" stop-opacity="0.25"/>
+    </linearGradient>
+    <linearGradient id="shine-along" x2="0" y2="1">
+      <stop offset="0" stop-color="#fff" stop-opacity="0.1"/>
+      <stop offset="0.2" stop-color="#fff" stop-opacity="0.35"/>
+      <stop offset="1" stop-color="#000" stop-opacity="0.45"/>
+    </linearGradient>
+    <pattern id="ribs" width="5" height="5" patternUnits="userSpaceOnUse">
+      <rect width="5" height="2" opacity="0.16"/>
+    </pattern>
+  </defs>
+}
