@@ -15,9 +15,9 @@ view Page() {
     <main>
       <div class="truck-side">
         <Stage/>
-        <div on.click={release_focus(event)}><Stands/></div>
+        <div role="presentation" on.click={release_focus(event)}><Stands/></div>
       </div>
-      <div class="workshop" on.click={release_focus(event)}>
+      <div class="workshop" role="presentation" on.click={release_focus(event)}>
         <Bench/>
         <Heap/>
       </div>

@@ -20,3 +20,28 @@ pub fn cards(tab: BrowserTab) -> List<Text> { tab.texts(css(".stand .note")) }
 pub fn pipes(tab: BrowserTab) -> List<Text> { tab.texts(css(".stand .word")) }
 
 pub fn pile(letter: Str) -> Text { css(".pile[data-letter={letter}]") }
+
+// Measures the pitch of 0.3 s of sound, by finding the shortest delay at which it repeats itself
+// and then timing twenty such periods. It knows nothing of how the sound was made.
+pub fn pitch_at(samples: [F32], start_ms: Int) -> F64 {
+  heard = samples[start_ms * 24..(start_ms + 300) * 24]
+  likeness = List.filled_by(300, delay => likeness_at(heard, delay))
+  period = first_peak(likeness) else return 0.0
+  around = List.filled_by(29, i => period * 20 - 14 + i)
+  24_000.0 * 20.0 / F64(around.max_by(delay => likeness_at(heard, delay)) else 1)
+}
+
+fn first_peak(likeness: [F64]) -> Int? {
+  for delay in 10..likeness.size - 1 {
+    is_peak = likeness[delay] >= max(likeness[delay - 1], likeness[delay + 1])
+    if is_peak and likeness[delay] > 0.7 * likeness[0] { return delay }
+  }
+
+  none
+}
+
+fn likeness_at(samples: [F32], delay: Int) -> F64 {
+  var total = 0.0
+  for i in 0..1200 { total += F64(samples[i] * samples[i + delay]) }
+  total
+}

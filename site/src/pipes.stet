@@ -24,6 +24,7 @@ pub view Pipes(organ: Organ) {
       class="mount tuning-{organ.tuning(stand)?.name else "none"}"
       class.chosen={stand == game.best_stand}
       transform="translate({truck.chest_left + (F64(stand) + 0.5) * @spacing} {truck.chest_top})"
+      role="presentation"
       on.click={game.choose(stand)}
     >
       <Stand organ={organ} stand={stand} scale={@scale}/>

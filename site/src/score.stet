@@ -1,0 +1,51 @@
+// What the truck plays: the tune's rhythm, on whatever pipes have been welded.
+import ./organ { Organ }
+import ./pitch { word_length }
+import ./tunes { Beat }
+
+// The engine turns over for this long before the first note.
+const lead_in_ms = 700
+const lead_out_ms = 500
+
+// One note of a performance. `length` is that of the pipe, or none if its stand is empty.
+pub data Toot { stand: Size, length: Int?, start_ms: Int, duration_ms: Int }
+
+pub data Score { toots: List<Toot>, step_ms: Int, duration_ms: Int }
+
+pub fn of(organ: Organ) -> Score {
+  spec beats = organ.puzzle.tune.beats()
+
+  // Each note of the tune is played on its own stand, at the length of the pipe that's there.
+  claim result.toots.size == beats.size
+  claim every i, toot in result.toots { organ.puzzle.notes.get(toot.stand) == beats[i].note }
+  claim every toot in result.toots {
+    word = organ.pipes[toot.stand]
+    if word == "" { toot.length is none } else { toot.length == word_length(word) }
+  }
+
+  tune = organ.puzzle.tune
+  Score {
+    toots: tune.beats().map(beat => toot_for(organ, beat)),
+    step_ms: tune.step_ms,
+    duration_ms: lead_in_ms + tune.step_count() * tune.step_ms + lead_out_ms,
+  }
+}
+
+fn toot_for(organ: Organ, beat: Beat) -> Toot {
+  stand = organ.puzzle.notes.find(beat.note) else panic("every note of a tune has a stand")
+  word = organ.pipes[stand]
+  step_ms = organ.puzzle.tune.step_ms
+  Toot {
+    stand,
+    length: if word == "" { none } else { word_length(word) },
+    start_ms: lead_in_ms + beat.start * step_ms,
+    duration_ms: beat.steps * step_ms,
+  }
+}
+
+// The tune as it ought to sound.
+pub fn ideal(organ: Organ) -> Score {
+  var score = of(organ)
+  for edit toot in score.toots { toot.length = organ.note(toot.stand).length }
+  score
+}
