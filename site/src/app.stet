@@ -4,13 +4,18 @@ import ./bench { Bench }
 import ./game
 import ./heap { Heap }
 import ./pitch { Letter }
+import ./speaker { Speaker, WebAudio }
 import ./stage { Stage }
 import ./stands { Stands }
+import ./transport { Transport }
+
+with Speaker = WebAudio {}
 
 view Page() {
   <div id="yard" class="yard dark" tabindex="-1" on.keydown={press(event)}>
     <header class="masthead">
       <h1>"The Exhaust Pipe Organ"</h1>
+      <Transport/>
     </header>
     <main>
       <div class="truck-side">

@@ -1,8 +1,11 @@
 // The organ that's being worked on, and all that a player can do to it.
 import extra/undo
 import ./organ { Organ }
-import ./pitch { Letter }
-import ./puzzle { Puzzle, pieces_in }
+import ./pitch { Letter, piece_length, word_length }
+import ./puzzle { Puzzle }
+import ./show
+import ./speaker { Speaker }
+import ./synth { Sound }
 import ./wording
 import ./words
 
@@ -20,13 +23,17 @@ pub live can_undo = @history.can_undo()
 pub live is_word = words.is_listed(@organ.bench)
 pub live best_stand = @organ.best_stand(@stand)
 
+// Chooses a stand, and sounds its pipe if it has one.
 pub fn choose(stand: Size) {
   @stand = stand
   @refusal = ""
+  if @organ.pipes[stand] != "" { make_noise(:toot(word_length(@organ.pipes[stand]))) }
 }
 
 pub fn pick_up(letter: Letter) {
-  @refusal = if @organ.pick_up(letter) { "" } else { wording.why_not_picked_up(@organ, letter) }
+  if not @organ.pick_up(letter) { return refuse(wording.why_not_picked_up(@organ, letter)) }
+  @refusal = ""
+  make_noise(:clank(piece_length(letter)))
 }
 
 pub fn put_back(at: Size) {
@@ -45,22 +52,37 @@ pub fn clear_bench() {
 
 pub fn weld(stand: Size) {
   before = copy @organ
-  if not @organ.weld(stand) {
-    @refusal = wording.why_not_welded(@organ.bench)
-    return
-  }
-
+  if not @organ.weld(stand) { return refuse(wording.why_not_welded(@organ.bench)) }
   @history.record(before)
-  choose(@organ.next_to_work_on(stand))
+  @stand = @organ.next_to_work_on(stand)
+  after_change()
+  make_noise(:weld(word_length(@organ.pipes[stand])))
 }
 
 pub fn cut_up(stand: Size) {
   @history.record(@organ)
   @organ.cut_up(stand)
-  choose(stand)
+  @stand = stand
+  after_change()
+  make_noise(:cut)
 }
 
 pub fn undo_last() {
-  @history.undo(edit @organ)
+  if @history.undo(edit @organ) { after_change() }
+}
+
+// A performance mustn't go on with pipes that are no longer on the truck.
+fn after_change() {
   @refusal = ""
+  show.stop()
+}
+
+fn refuse(reason: Str) {
+  @refusal = reason
+  make_noise(:thud)
+}
+
+// The workshop keeps quiet during a performance.
+fn make_noise(sound: Sound) {
+  if show.performer is none { Speaker.play(sound) }
 }

@@ -27,6 +27,22 @@
   transition: rotate 0.07s;
 }
 
+.blowing .cap { rotate: -72deg; }
+.blowing .plate { fill: var(--tuning); }
+.blowing .label { fill: #19161b; }
+
+.smoke { fill: #fff4e4; opacity: 0; animation: drift 1.3s ease-out; }
+.flame { fill: #ffd75e; stroke: #ff8a2f; stroke-width: 3; animation: roar 0.09s infinite alternate; }
+:is(.tuning-sharp, .tuning-flat) .smoke { fill: #17111a; }
+:is(.tuning-sharp, .tuning-flat) .flame { fill: #c5e04a; stroke: #4c6b1f; }
+
+@keyframes drift {
+  from { opacity: 0.9; translate: 0 -14px; }
+  to { translate: -38px -92px; scale: 2.6; }
+}
+
+@keyframes roar { to { scale: 0.9 1.2; } }
+
 @keyframes cool {
   from { stroke: #fff; stroke-width: 7; filter: drop-shadow(0 0 6px #ffb347); }
   40% { stroke: #ff7a2f; }

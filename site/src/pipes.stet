@@ -3,6 +3,8 @@ import ./game
 import ./metal
 import ./organ { Organ }
 import ./pitch { piece_length, word_length }
+import ./score { Score }
+import ./show
 import ./truck
 
 const headroom = 292.0
@@ -15,19 +17,43 @@ fn scale_for(organ: Organ) -> F64 {
   headroom / F64(tallest)
 }
 
-pub view Pipes(organ: Organ) {
+pub view Pipes(organ: Organ, music: Score) {
   live scale = scale_for(organ)
   live spacing = truck.chest_width / F64(organ.pipes.size)
 
   for stand in organ.stands() {
     <g
       class="mount tuning-{organ.tuning(stand)?.name else "none"}"
+      class.blowing={blowing_stand(music) == stand}
       class.chosen={stand == game.best_stand}
       transform="translate({truck.chest_left + (F64(stand) + 0.5) * @spacing} {truck.chest_top})"
       role="presentation"
       on.click={game.choose(stand)}
     >
       <Stand organ={organ} stand={stand} scale={@scale}/>
+      if show.performer == :truck { <Exhaust music={music} stand={stand} scale={@scale}/> }
+    </g>
+  }
+}
+
+fn blowing_stand(music: Score) -> Size? {
+  if show.performer != :truck or not show.is_sounding { return none }
+  music.toots.get(show.begun - 1)?.stand
+}
+
+// The smoke of the last few notes is still in the air.
+view Exhaust(music: Score, stand: Size, scale: F64) {
+  for beat in max(0, show.begun - 6)..show.begun {
+    toot = music.toots.get(beat) else continue
+    if toot.stand != stand { continue }
+    <g transform="translate(0 {-F64(toot.length else 0) * scale})">
+      <g class="smoke"><circle cx="-7" r="8"/><circle cy="-7" r="10"/><circle cx="8" r="7"/></g>
+      if toot.length is not none and show.is_playing(beat) {
+        <path
+          class="flame"
+          d="M-11 -1 q-5 -18 5 -30 q0 9 4 10 q-2 -16 7 -28 q-1 15 5 24 q6 12 1 24Z"
+        />
+      }
     </g>
   }
 }
@@ -36,7 +62,8 @@ view Stand(organ: Organ, stand: Size, scale: F64) {
   live word = organ.pipes[stand]
   live target = F64(organ.note(stand).length) * scale
   live slack = (F64(organ.slack(stand)) + 0.5) * scale
-  live is_trying = stand == game.best_stand and not organ.bench.is_empty()
+  live is_trying =
+    stand == game.best_stand and not organ.bench.is_empty() and show.performer != :truck
 
   <rect class="outline" x={-width / 2.0} y={-@target} width={width} height={@target}/>
   <rect class="band" x="-22" y={-@target - @slack} width="44" height={@slack * 2.0} rx="2"/>

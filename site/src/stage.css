@@ -8,6 +8,10 @@
 
 svg { position: absolute; inset: 0; width: 100%; height: 100%; }
 
+.running .sprung { animation: idle 0.11s infinite alternate; }
+
+@keyframes idle { to { translate: 0 1.6px; } }
+
 @media (max-width: 860px) {
   .stage { flex: none; height: min(78vw, 46dvh); min-height: 0; }
 }

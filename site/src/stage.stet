@@ -2,10 +2,15 @@
 import ./game
 import ./pipes { Pipes }
 import ./scenery { Mechanic, Scenery }
+import ./score
+import ./show
 import ./truck
+import ./wires { Wires }
 
 pub view Stage() {
-  <div class="stage">
+  live music = score.of(game.organ)
+
+  <div class="stage" class.running={show.performer == :truck}>
     <svg
       viewBox="0 0 800 620"
       preserveAspectRatio="xMidYMax meet"
@@ -14,9 +19,10 @@ pub view Stage() {
     >
       <Finishes/>
       <Scenery/>
+      <Wires organ={game.organ} music={@music}/>
       <g class="sprung">
         <truck.Body/>
-        <Pipes organ={game.organ}/>
+        <Pipes organ={game.organ} music={@music}/>
       </g>
       <truck.Wheels/>
       <Mechanic/>

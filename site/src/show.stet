@@ -1,0 +1,66 @@
+// A performance of the tune, either by the truck or by the birds, who know how it should go.
+import ./organ { Organ }
+import ./score
+import ./speaker { Speaker }
+
+pub type Performer = truck | birds
+
+pub var performer: Performer? = none
+
+// How many of the tune's notes have begun, and whether the latest is still sounding.
+pub var begun: Size = 0
+pub var is_sounding = false
+
+// A note looks as if it ends this much early, so that a repeated one is seen twice.
+const gap_ms = 80
+
+pub fn is_playing(beat: Int) -> Bool { @is_sounding and beat == @begun - 1 }
+
+// Starts a performance, or stops it if that performer is playing already.
+pub fn toggle(performer: Performer, organ: Organ) {
+  was_playing = @performer == performer
+  stop()
+  if not was_playing { perform(performer, organ) }
+}
+
+pub fn stop() {
+  if @performer is none { return }
+  perform.stop()
+  Speaker.stop_tune()
+  reset()
+}
+
+fn reset() {
+  @performer = none
+  @begun = 0
+  @is_sounding = false
+}
+
+action perform(performer: Performer, organ: Organ) {
+  restart if running
+
+  music = score.of(organ)
+  Speaker.play(match performer {
+    :truck => :truck(music)
+    :birds => :birds(score.ideal(organ))
+  })
+
+  @performer = performer
+
+  // Each wait is counted from the start, so that the picture can't drift from the sound.
+  started = Clock.monotonic()
+  for toot in music.toots {
+    await wait_until(started, toot.start_ms)
+    @begun += 1
+    @is_sounding = true
+    await wait_until(started, toot.start_ms + toot.duration_ms - gap_ms)
+    @is_sounding = false
+  }
+
+  await wait_until(started, music.duration_ms)
+  reset()
+}
+
+fn wait_until(started: MonotonicTime, ms: Int) {
+  await sleep(Duration.from_ms(max(0, ms - (Clock.monotonic() - started).ms())))
+}

@@ -1,0 +1,85 @@
+import test_tabs { css, open_tab, wait }
+import ./helpers { spell, weld }
+import ./synth { Sound }
+
+type Listener { heard: List<Text> = [] }
+
+Listener is Speaker {
+  fn play(edit self, sound: Sound) {
+    @heard.push(match sound {
+      :clank(length) => "clank {length}"
+      :thud => "thud"
+      :weld(length) => "weld {length}"
+      :cut => "cut"
+      :toot(length) => "toot {length}"
+      :truck(music) => "truck {opening(music)}"
+      :birds(music) => "birds {opening(music)}"
+    })
+  }
+
+  fn stop_tune(edit self) { @heard.push("stop") }
+}
+
+fn opening(music: score.Score) -> Text {
+  music.toots[..3].map(toot => "{toot.length else 0}").join(" ")
+}
+
+with test_tabs, Speaker = Listener {}
+
+test "the truck plays the pipes that it has, and the birds play the right notes" {
+  tab = open_tab("/")
+  weld(tab, ["cow", "model"])
+  tab.click("Start the truck")
+  expect Speaker.heard.last() == "truck 69 0 53"
+  tab.click("Hear the tune")
+  expect Speaker.heard[Speaker.heard.size - 2..] == ["stop", "birds 71 80 90"]
+  expect tab.is_visible("Start the truck") and tab.is_visible("Hush the birds")
+  wait(9s)
+  expect tab.is_visible("Hear the tune")
+}
+
+test "the birds spell out the tune, and show how each note is tuned" {
+  tab = open_tab("/")
+  weld(tab, ["cow", "model"])
+  expect tab.count(css(".bird")) == 17
+  expect tab.count(css(".bird.tuning-sharp[data-note=G3]")) == 7
+  expect tab.count(css(".bird.tuning-none[data-note=A3]")) == 7
+  expect tab.count(css(".bird.tuning-close[data-note=B3]")) == 3
+}
+
+test "each note's pipe blows and its bird sings in time with the sound" {
+  tab = open_tab("/")
+  tab.click("Start the truck")
+  expect tab.count(css(".blowing, .singing")) == 0
+  wait(420ms)
+  for note in ["B3", "A3", "G3"] {
+    wait(480ms)
+    expect tab.texts(css(".blowing .label")) == [note]
+    expect tab.attribute(css(".singing"), "data-note") == note
+  }
+
+  wait(480ms)  // This is a rest.
+  expect tab.count(css(".blowing, .singing")) == 0
+}
+
+test "stopping the truck, or changing a pipe, ends the performance at once" {
+  tab = open_tab("/")
+  weld(tab, ["cow"])
+  tab.click("Start the truck")
+  wait(1s)
+  tab.click(each("Stop the truck", "Cut up COW on G3", "Undo"))
+  expect Speaker.heard.has("stop") and tab.is_visible("Start the truck")
+  wait(500ms)
+  expect tab.count(css(".blowing, .singing, .smoke")) == 0
+}
+
+test "the workshop makes its noises, except during a performance" {
+  tab = open_tab("/")
+  weld(tab, ["soz"])
+  tab.press("left")
+  tab.click("Hear the tune")
+  spell(tab, "a")
+  tab.click("Cut up SO on G3")
+  expect Speaker.heard
+    == ["clank 23", "clank 19", "thud", "weld 42", "toot 42", "birds 71 80 90", "stop", "cut"]
+}
