@@ -34,7 +34,7 @@ h1, h2, p { margin: 0; }
   border-bottom: 1px solid var(--seam);
 }
 
-h1 { margin-right: auto; color: var(--amber); font-size: 1.35rem; font-weight: 800; }
+h1 { margin-right: 12px; color: var(--amber); font-size: 1.35rem; font-weight: 800; }
 .workshop h2 { font-size: 1rem; }
 
 main { flex: 1; display: grid; grid-template-columns: minmax(0, 1fr) clamp(400px, 36vw, 560px); }

@@ -1,9 +1,11 @@
 // The page's layout and its keys.
+import icons { Icon }
 import widgets/tooltips
 import ./bench { Bench }
 import ./game
 import ./heap { Heap }
 import ./pitch { Letter }
+import ./songbook { Songbook }
 import ./speaker { Speaker, WebAudio }
 import ./stage { Stage }
 import ./stands { Stands }
@@ -15,7 +17,9 @@ view Page() {
   <div id="yard" class="yard dark" tabindex="-1" on.keydown={press(event)}>
     <header class="masthead">
       <h1>"The Exhaust Pipe Organ"</h1>
+      <Songbook/>
       <Transport/>
+      <QuietSwitch/>
     </header>
     <main>
       <div class="truck-side">
@@ -29,6 +33,20 @@ view Page() {
     </main>
     <tooltips.Tooltips/>
   </div>
+}
+
+view QuietSwitch() {
+  live is_quiet = game.saved.value.is_quiet
+
+  <button
+    class="ghost icon"
+    aria-label="Workshop noises"
+    data-tip="Workshop noises"
+    aria-pressed={not @is_quiet}
+    on.click={game.set_quiet(not @is_quiet)}
+  >
+    <Icon name={if @is_quiet { icons.volume_x } else { icons.volume_2 }}/>
+  </button>
 }
 
 // Enter welds only while no button has the focus. So a click gives the focus back to the page, or

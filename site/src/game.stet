@@ -1,18 +1,23 @@
 // The organ that's being worked on, and all that a player can do to it.
+import storage
 import extra/undo
+import ./garage { Garage }
 import ./organ { Organ }
 import ./pitch { Letter, piece_length, word_length }
-import ./puzzle { Puzzle }
+import ./puzzle { HeapNumber, Puzzle }
 import ./show
 import ./speaker { Speaker }
 import ./synth { Sound }
+import ./tunes { Tune }
 import ./wording
 import ./words
 
-pub var organ = Organ(Puzzle(:buns, 1))
+pub live saved = storage.slot("garage", Garage {}, on.outside_change: follow_other_tab())
+
+pub var organ = @saved.value.organ(@saved.value.tune)
 
 // The stand that the player has chosen to work on.
-pub var stand: Size = 0
+pub var stand = @organ.next_to_work_on(0)
 
 // Why the last thing that the player tried didn't work, or "" if it did.
 pub var refusal = ""
@@ -71,8 +76,41 @@ pub fn undo_last() {
   if @history.undo(edit @organ) { after_change() }
 }
 
-// A performance mustn't go on with pipes that are no longer on the truck.
+pub fn next_heap() {
+  puzzle = copy @organ.puzzle
+  @history.record(@organ)
+  @organ = Organ(Puzzle(puzzle.tune, HeapNumber.of(puzzle.number + 1) else 1))
+  @stand = 0
+  after_change()
+}
+
+pub fn open_tune(tune: Tune) {
+  if tune == @organ.puzzle.tune { return }
+  load(@saved.value.organ(tune))
+  @saved.change(it => it.tune = tune)
+}
+
+pub fn set_quiet(is_quiet: Bool) { @saved.change(it => it.is_quiet = is_quiet) }
+
+fn follow_other_tab() {
+  if not @saved.value.holds(@organ) { load(@saved.value.organ(@organ.puzzle.tune)) }
+}
+
+fn load(organ: Organ) {
+  @organ = organ
+  @stand = organ.next_to_work_on(0)
+  @history.clear()
+  settle()
+}
+
 fn after_change() {
+  changed = copy @organ
+  @saved.change(it => it.park(changed))
+  settle()
+}
+
+// A performance mustn't go on with pipes that are no longer on the truck.
+fn settle() {
   @refusal = ""
   show.stop()
 }
@@ -84,5 +122,5 @@ fn refuse(reason: Str) {
 
 // The workshop keeps quiet during a performance.
 fn make_noise(sound: Sound) {
-  if show.performer is none { Speaker.play(sound) }
+  if show.performer is none and not @saved.value.is_quiet { Speaker.play(sound) }
 }

@@ -1,4 +1,5 @@
 // The loose pieces, in a pile for each letter.
+import icons { Icon }
 import ./game
 import ./metal
 import ./pitch { Letter, piece_length, word_length }
@@ -11,8 +12,16 @@ pub view Heap() {
 
   <section class="heap" aria-label="The heap">
     <header>
-      <h2>"The heap"</h2>
+      <h2>"Heap no. {game.organ.puzzle.number}"</h2>
       <p class="heap-count">"{game.organ.loose.size.with_noun("piece", "pieces")} loose"</p>
+      <button
+        class="ghost small"
+        data-tip="Start this tune again with other pieces"
+        on.click={game.next_heap()}
+      >
+        <Icon name={icons.refresh_cw}/>
+        "New heap"
+      </button>
     </header>
     <div class="piles">
       for letter in @letters { <Pile letter={letter}/> }

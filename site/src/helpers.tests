@@ -45,3 +45,8 @@ fn likeness_at(samples: [F32], delay: Int) -> F64 {
   for i in 0..1200 { total += F64(samples[i] * samples[i + delay]) }
   total
 }
+
+pub fn open_tune(tab: BrowserTab, title: Str) {
+  tab.click("Tune")
+  tab.click(css("[role=option]", showing: title))
+}

@@ -83,3 +83,12 @@ test "the workshop makes its noises, except during a performance" {
   expect Speaker.heard
     == ["clank 23", "clank 19", "thud", "weld 42", "toot 42", "birds 71 80 90", "stop", "cut"]
 }
+
+test "with the workshop's noises off, only the tune is heard, even after a reload" {
+  tab = open_tab("/")
+  tab.click("Workshop noises")
+  tab.reload()
+  weld(tab, ["cow"])
+  tab.click("Start the truck")
+  expect Speaker.heard == ["truck 0 0 53"]
+}

@@ -1,0 +1,78 @@
+import test_tabs { css, open_blank_tab, open_tab }
+import ./helpers { bench, cards, open_tune, pipes, reading, spell, weld }
+
+with test_tabs
+
+test "each tune keeps its own pipes, and a reload comes back to the same one" {
+  tab = open_tab("/")
+  weld(tab, ["octave"])
+  open_tune(tab, "Little Lamb")
+  expect pipes(tab) == ["No pipe", "No pipe", "No pipe", "No pipe"] and tab.is_disabled("Undo")
+  weld(tab, ["broad"])
+  tab.reload()
+  expect pipes(tab) == ["No pipe", "No pipe", "No pipe", "BROAD"]
+  open_tune(tab, "Hot Cross Buns")
+  expect pipes(tab) == ["OCTAVE", "No pipe", "No pipe"] and reading(tab).starts_with("A3")
+}
+
+test "going from the last stand of a large organ to a small one is safe" {
+  tab = open_tab("/")
+  open_tune(tab, "Mountain King")
+  tab.press("left")
+  expect cards(tab).last() == "A4 40 cm No pipe" and reading(tab).starts_with("A4")
+  open_tune(tab, "Hot Cross Buns")
+  expect cards(tab).size == 3 and reading(tab).starts_with("G3")
+}
+
+test "a new heap starts the tune again but keeps its stars, and can be undone" {
+  tab = open_tab("/")
+  weld(tab, ["octave", "twice", "model"])
+  tab.click("New heap")
+  expect tab.is_visible("Heap no. 2") and tab.is_visible("21 pieces loose")
+  tab.click("Tune")
+  expect tab.name_of(css("[aria-selected=true] .rating")) == "2 of 3 stars"
+  expect tab.count(css("[role=option] .earned")) == 2
+  tab.press("escape")
+
+  tab.click("Undo")
+  tab.reload()
+  expect tab.is_visible("Heap no. 1") and pipes(tab) == ["OCTAVE", "TWICE", "MODEL"]
+}
+
+test "keys that are pressed in the menu of tunes don't reach the bench" {
+  tab = open_tab("/")
+  spell(tab, "co")
+  tab.click("Tune")
+  tab.press("t")
+  tab.press("escape")
+  expect bench(tab) == "CO"
+}
+
+test "two tabs share a tune's pipes, and neither can undo the other's work" {
+  first = open_tab("/")
+  second = open_tab("/")
+  weld(first, ["octave"])
+  weld(second, ["twice"])
+  expect pipes(first) == ["OCTAVE", "TWICE", "No pipe"] and first.is_disabled("Undo")
+
+  spell(first, "mod")
+  open_tune(second, "Little Lamb")
+  weld(second, ["broad"])
+  expect bench(first) == "MOD" and pipes(first).size == 3
+}
+
+test "a saved game that was edited can't put a piece in two pipes" {
+  tab = open_blank_tab()
+  tab.store(:local, "garage", `{"jobs": [["buns", {"pipes": ["COW", "TWICE", "XYZZY", "SO"]}]]}`)
+  tab.visit("/")
+  expect pipes(tab) == ["COW", "No pipe", "No pipe"]
+}
+
+test "the game goes on if its save is damaged, or there's no room for one" {
+  tab = open_blank_tab()
+  tab.store(:local, "garage", `{"tune": "polka"`)
+  tab.visit("/")
+  tab.set_storage_full(true)
+  weld(tab, ["octave", "twice"])
+  expect pipes(tab) == ["OCTAVE", "TWICE", "No pipe"]
+}

@@ -1,0 +1,29 @@
+// The menu of tunes, with the stars that each has earned.
+import widgets/menus
+import ./game
+import ./rating { Rating }
+import ./tunes { Tune }
+
+// The menu's button would keep the focus, and take the next word that's typed for a search.
+fn pick(tune: Tune) {
+  game.open_tune(tune)
+  Window.focus("yard")
+}
+
+pub view Songbook() {
+  live current = game.organ.puzzle.tune
+
+  <menus.Select class="songbook" aria-label="Tune">
+    view label() { "{Int(@current) + 1}. {@current.title}" }
+    for tune in Tune.all {
+      <menus.Option selected={tune == @current} on.click={pick(tune)}>
+        <span class="entry">
+          <span class="title">"{Int(tune) + 1}. {tune.title}"</span>
+          " "
+          <small>"{tune.notes().size} pipes"</small>
+          <Rating stars={game.saved.value.job(tune).best}/>
+        </span>
+      </menus.Option>
+    }
+  </menus.Select>
+}
