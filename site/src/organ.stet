@@ -135,6 +135,8 @@ pub fn Organ.stars(self) -> Stars {
 // Builds an organ from words that were saved or shared. Those could have been changed by hand, so
 // each is picked up and welded as a player would, and one that can't be is left out.
 pub fn Organ.rebuilt(puzzle: Puzzle, pipes: [Text]) -> Organ {
+  claim result.puzzle == puzzle
+
   var organ = Organ(puzzle)
   for stand in 0..min(pipes.size, puzzle.notes.size) {
     if organ.lay_out(pipes[stand]) { _ = organ.weld(stand) }

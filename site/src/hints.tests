@@ -1,0 +1,78 @@
+import random
+import ./puzzle { HeapNumber, Puzzle }
+import ./tunes { Tune }
+
+fn buns(pipes: [Text]) -> Organ { Organ.rebuilt(Puzzle(:buns, 1), pipes) }
+
+test "a clue has blanks for the letters that are still secret" {
+  hint = for_stand(buns([]), 1)
+  expect hint.clue() == "T____" and not hint.is_spelled_out()
+  expect Hint { ..hint, shown: 5 }.clue() == "TWICE"
+}
+
+test "a hint works around the player's own pipes where it can" {
+  organ = buns(["", "VOTE"])
+  hint = for_stand(organ, 0)
+  expect hint.word != "OCTAVE" and hint.obstacle(organ) is none
+}
+
+test "a sour pipe is in the way only if it has a piece that's needed" {
+  expect for_stand(buns(["COW"]), 1).obstacle(buns(["COW"])) == "COW"
+  expect for_stand(buns(["SUN"]), 1).obstacle(buns(["SUN"])) is none
+}
+
+// Welds whatever comes to hand. That's in tune if it can be, but with no thought for the next note.
+fn muddle_through(puzzle: Puzzle, seed: Int) -> Organ {
+  var rng = random.new(seed), organ = Organ(puzzle)
+  for stand in organ.stands() {
+    usable = words.everyday.filter(
+      word => word.bytes.all(letter => pieces_in(word, letter) <= pieces_in(organ.loose, letter))
+    )
+    in_tune = usable.filter(word => organ.tuning_of(word, stand).is_in_tune)
+    word = rng.choice(
+      if in_tune.is_empty() or seed % 3 == 0 and stand == 0 { usable } else { in_tune }
+    ) else continue
+    organ = with_pipe(organ, stand, word)
+  }
+
+  organ
+}
+
+fn with_pipe(organ: Organ, stand: Size, word: Str) -> Organ {
+  var pipes = organ.pipes
+  pipes[stand] = word
+  Organ.rebuilt(organ.puzzle, pipes)
+}
+
+fn follow_hint(edit organ: Organ, stand: Size) {
+  hint = for_stand(organ, stand)
+  while hint.obstacle(organ) is some(word) {
+    organ.cut_up(organ.pipes.find(word) else panic("it's on no stand"))
+  }
+
+  for letter in hint.word.bytes { expect organ.pick_up(letter) }
+  expect organ.weld(stand) and organ.is_in_tune(stand)
+}
+
+test "following the hints tunes any organ, with at most one for each note" (
+  tune: Tune,
+  number: HeapNumber,
+  seed: u16,
+) {
+  set_time_limit(120s)
+  var organ = muddle_through(Puzzle(tune, number), seed)
+  for _ in tune.notes() {
+    follow_hint(
+      edit organ,
+      organ.stands().first_where(stand => not organ.is_in_tune(stand)) else break,
+    )
+  }
+
+  expect organ.stars() >= 2
+}
+
+test "a pipe that's nearly right gets a hint that's dead on" {
+  var organ = buns(["OCTAVE", "TWICE", "MODEL"])
+  follow_hint(edit organ, 2)
+  expect organ.stars() == 3
+}
