@@ -1,6 +1,7 @@
 // The page's layout and its keys.
 import icons { Icon }
 import widgets/tooltips
+import ./advice { Advice }
 import ./bench { Bench }
 import ./game
 import ./heap { Heap }
@@ -27,6 +28,7 @@ view Page() {
         <div role="presentation" on.click={release_focus(event)}><Stands/></div>
       </div>
       <div class="workshop" role="presentation" on.click={release_focus(event)}>
+        <Advice/>
         <Bench/>
         <Heap/>
       </div>

@@ -2,6 +2,7 @@
 import storage
 import extra/undo
 import ./garage { Garage }
+import ./hints { Hint }
 import ./organ { Organ }
 import ./pitch { Letter, piece_length, word_length }
 import ./puzzle { HeapNumber, Puzzle }
@@ -22,11 +23,25 @@ pub var stand = @organ.next_to_work_on(0)
 // Why the last thing that the player tried didn't work, or "" if it did.
 pub var refusal = ""
 
+pub var hint: Hint? = none
+
 var history = undo.History<Organ>.new(max_steps: 100)
 
 pub live can_undo = @history.can_undo()
 pub live is_word = words.is_listed(@organ.bench)
 pub live best_stand = @organ.best_stand(@stand)
+
+// A pipe that's dead on needs no hint, so then the hint is for another.
+live stand_to_hint = if @organ.tuning(@stand) == :dead_on {
+  @organ.next_to_work_on(@stand)
+} else {
+  @stand
+}
+
+pub live is_hint_for_stand = @hint?.stand == @stand_to_hint
+
+pub live can_hint =
+  @organ.stars() < 3 and not (@is_hint_for_stand and (@hint?.is_spelled_out() else false))
 
 // Chooses a stand, and sounds its pipe if it has one.
 pub fn choose(stand: Size) {
@@ -64,16 +79,29 @@ pub fn weld(stand: Size) {
   make_noise(:weld(word_length(@organ.pipes[stand])))
 }
 
+// A hint outlasts this, since it may have asked for it.
 pub fn cut_up(stand: Size) {
+  kept_hint = copy @hint
   @history.record(@organ)
   @organ.cut_up(stand)
-  @stand = stand
   after_change()
+  @hint = kept_hint
+  @stand = kept_hint?.stand else stand
   make_noise(:cut)
 }
 
 pub fn undo_last() {
   if @history.undo(edit @organ) { after_change() }
+}
+
+// Gives the first letter of a word for the chosen stand, or one more of the same word.
+pub fn ask_for_hint() {
+  @stand = @stand_to_hint
+  if edit @hint is some(given) and given.stand == @stand {
+    given.shown += 1
+  } else {
+    @hint = hints.for_stand(@organ, @stand)
+  }
 }
 
 pub fn next_heap() {
@@ -109,9 +137,10 @@ fn after_change() {
   settle()
 }
 
-// A performance mustn't go on with pipes that are no longer on the truck.
+// Neither a hint nor a performance should go on with pipes that are no longer on the truck.
 fn settle() {
   @refusal = ""
+  @hint = none
   show.stop()
 }
 

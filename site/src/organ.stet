@@ -168,10 +168,12 @@ fn Organ.would_improve(self, stand: Size) -> Bool {
     and (word_length(@bench) - target).abs() < (word_length(@pipes[stand]) - target).abs()
 }
 
-// The first empty stand from this one on, going round at the end, or else the first sour one.
+// The first empty stand from this one on, going round at the end, or else the first sour one, or
+// else the first that isn't dead on.
 pub fn Organ.next_to_work_on(self, from: Size) -> Size {
   in_turn = @stands().sorted_by(stand => stand < from)
   in_turn.first_where(stand => @pipes[stand] == "")
     else in_turn.first_where(stand => not @is_in_tune(stand))
+    else in_turn.first_where(stand => @tuning(stand) != :dead_on)
     else from
 }

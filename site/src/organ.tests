@@ -68,9 +68,10 @@ test "a word is steered to another stand only if it would improve on the pipe th
   expect organ.lay_out("VOTE") and organ.best_stand(0) == 0
 }
 
-test "work goes on at the next empty stand, and then at a sour one" {
+test "work goes on at the next empty stand, then at a sour one, and then at one that is only close" {
   expect buns(["", "TWICE", ""]).next_to_work_on(1) == 2
   expect buns(["", "SO", "MIDDLE"]).next_to_work_on(1) == 0
   expect buns(["OCTAVE", "SO", "MIDDLE"]).next_to_work_on(2) == 1
-  expect buns(["OCTAVE", "TWICE", "MODEL"]).next_to_work_on(1) == 1
+  expect buns(["OCTAVE", "TWICE", "MODEL"]).next_to_work_on(1) == 2
+  expect buns(["OCTAVE", "TWICE", "MIDDLE"]).next_to_work_on(1) == 1
 }

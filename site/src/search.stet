@@ -17,7 +17,9 @@ type Search { pipes: List<Text>, stock: List<Int>, tries_left: Int = patience }
 pub fn finish(organ: Organ, is_exact: Bool) -> List<Text>? {
   stock = List.filled_by(26, i => pieces_in(organ.loose, u8('A' + i)))
   var search = Search { pipes: organ.pipes, stock }
-  openings = organ.stands().filter(stand => organ.pipes[stand] == "").map(stand => opening(organ, stand, is_exact))
+  openings = organ.stands()
+    .filter(stand => organ.pipes[stand] == "")
+    .map(stand => opening(organ, stand, is_exact))
   if search.fill(openings) { search.pipes } else { none }
 }
 
@@ -31,7 +33,10 @@ fn opening(organ: Organ, stand: Size, is_exact: Bool) -> Opening {
 // Taking the stand with the fewest choices first finds a dead end soonest.
 fn Search.fill(edit self, openings: [Opening]) -> Bool {
   narrowed = openings
-    .map(open => Opening { stand: open.stand, choices: open.choices.filter(word => @can_spell(word)) })
+    .map(open => Opening {
+      stand: open.stand,
+      choices: open.choices.filter(word => @can_spell(word)),
+    })
     .sorted_by(open => open.choices.size)
   hardest = narrowed.first() else return true
   for word in hardest.choices {

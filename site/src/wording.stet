@@ -41,3 +41,30 @@ pub fn why_not_picked_up(organ: Organ, letter: Letter) -> Text {
 pub fn why_not_welded(bench: Str) -> Text {
   if bench.is_empty() { "Lay out a word first." } else { "{bench} isn't in the word list." }
 }
+
+// What the mechanic says about the job as it stands.
+pub fn advice(organ: Organ) -> Text {
+  match organ.stars() {
+    0 => advice_while_building(organ)
+    1 => "It'll play, but it's sour on {sour_notes(organ)}. Start the truck and hear for yourself."
+    2 => "All in tune. Start the truck! For a third star, get every pipe to the exact centimeter."
+    else => "Every pipe is dead on. Start the truck!"
+  }
+}
+
+fn advice_while_building(organ: Organ) -> Text {
+  missing = organ.pipes.count(word => word == "")
+  if missing == organ.pipes.size {
+    "Spell me a word for each note. Its pieces add up to one pipe, which should end on the green mark."
+  } else {
+    "{missing.with_noun("pipe", "pipes")} to go. If the heap runs thin, cut one up and its pieces come back."
+  }
+}
+
+pub fn sour_notes(organ: Organ) -> Text {
+  labels = organ.stands()
+    .filter(stand => not organ.is_in_tune(stand))
+    .map(stand => organ.note(stand).label)
+  last = labels.last() else return ""
+  if labels.size == 1 { last } else { "{labels[..labels.size - 1].join(", ")} and {last}" }
+}
