@@ -6,6 +6,8 @@ import ./bench { Bench }
 import ./game
 import ./heap { Heap }
 import ./pitch { Letter }
+import ./review { Review }
+import ./show
 import ./songbook { Songbook }
 import ./speaker { Speaker, WebAudio }
 import ./stage { Stage }
@@ -33,6 +35,7 @@ view Page() {
         <Heap/>
       </div>
     </main>
+    if show.reviewed is some(organ) { <Review organ={organ}/> }
     <tooltips.Tooltips/>
   </div>
 }

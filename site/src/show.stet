@@ -11,6 +11,9 @@ pub var performer: Performer? = none
 pub var begun: Size = 0
 pub var is_sounding = false
 
+// The organ that has just played its tune to the end, while the verdict on it is showing.
+pub var reviewed: Organ? = none
+
 // A note looks as if it ends this much early, so that a repeated one is seen twice.
 const gap_ms = 80
 
@@ -29,6 +32,8 @@ pub fn stop() {
   Speaker.stop_tune()
   reset()
 }
+
+pub fn close_review() { @reviewed = none }
 
 fn reset() {
   @performer = none
@@ -59,6 +64,7 @@ action perform(performer: Performer, organ: Organ) {
 
   await wait_until(started, music.duration_ms)
   reset()
+  if performer == :truck and organ.stars() > 0 { @reviewed = organ }
 }
 
 fn wait_until(started: MonotonicTime, ms: Int) {

@@ -68,3 +68,25 @@ pub fn sour_notes(organ: Organ) -> Text {
   last = labels.last() else return ""
   if labels.size == 1 { last } else { "{labels[..labels.size - 1].join(", ")} and {last}" }
 }
+
+// How far a pipe is from its note, to the nearest hundredth of a semitone.
+pub fn pitch_error(cents: F64) -> Text {
+  if cents == 0.0 { return "dead on" }
+  "{cents.abs().to_fixed(0)} cents {if cents > 0.0 { "sharp" } else { "flat" }}"
+}
+
+pub fn verdict(organ: Organ) -> Text {
+  match organ.stars() {
+    0 | 1 => "The birds have keeled over"
+    2 => "That's a tune!"
+    else => "Fit for a cathedral"
+  }
+}
+
+pub fn verdict_detail(organ: Organ) -> Text {
+  match organ.stars() {
+    0 | 1 => "It was sour on {sour_notes(organ)}. This heap can play it in tune."
+    2 => "Every pipe was in tune. This heap can play it dead on, too."
+    else => "Every pipe was right to the centimeter."
+  }
+}

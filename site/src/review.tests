@@ -1,0 +1,52 @@
+import test_tabs { BrowserTab, css, open_tab, role, wait }
+import ./helpers { pipes, pitch_at, reading, spell, weld }
+
+with test_tabs
+
+fn perform(words: [Str]) -> BrowserTab {
+  tab = open_tab("/")
+  tab.set_frame_rate(4)
+  weld(tab, words)
+  tab.click("Start the truck")
+  wait(9s)
+  tab
+}
+
+test "the verdict measures each pipe, and names the sour ones" {
+  tab = perform(["octave", "suits", "model"])
+  expect tab.name_of(css(".review .rating")) == "1 of 3 stars"
+  expect tab.has_text(css(".verdict"), "It was sour on A3.")
+  expect tab.texts(css(".tuners li"))
+    == ["G3 OCTAVE dead on", "A3 SUITS 520 cents flat", "B3 MODEL 49 cents sharp"]
+  needles = tab.bounding_boxes(css(".needle"))
+  expect needles[1].x < needles[0].x < needles[2].x
+
+  tab.click("Back to the yard")
+  tab.click("Cut up SUITS on A3")
+  weld(tab, ["twice"])
+  expect pipes(tab) == ["OCTAVE", "TWICE", "MODEL"]
+}
+
+test "an organ that's in tune leads on to the next tune" {
+  tab = perform(["octave", "twice", "model"])
+  expect tab.name_of(css(".review .rating")) == "2 of 3 stars"
+  tab.click("Next: Mary Had a Little Lamb")
+  expect tab.count(role(:dialog)) == 0 and pipes(tab).size == 4
+  spell(tab, "jury")
+  expect reading(tab) == "90 cm is dead on for G3."
+}
+
+test "an organ with a pipe missing gets no verdict" {
+  tab = perform(["octave", "twice"])
+  expect tab.is_visible("Start the truck") and tab.count(role(:dialog)) == 0
+}
+
+test "the recording has the pitches of the pipes that were welded" {
+  tab = perform(["octave", "suits", "model"])
+  tab.click("Save the recording")
+  file = tab.downloads()[0]
+  expect file.name == "Hot Cross Buns on exhaust pipes.wav"
+  samples = file.body[44..].chunks(2).map(pair => F32(i16.wrap(pair.le16(0) else 0)) / 32_767.0)
+  lengths = [800, 1280, 1760].map(ms => (17_640.0 / pitch_at(samples, ms)).to_fixed(1))
+  expect lengths == ["69.0", "108.0", "90.0"]
+}
