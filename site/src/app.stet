@@ -1,10 +1,12 @@
 // The page's layout and its keys.
 import icons { Icon }
+import widgets/toasts
 import widgets/tooltips
 import ./advice { Advice }
 import ./bench { Bench }
 import ./game
 import ./heap { Heap }
+import ./organ { Organ }
 import ./pitch { Letter }
 import ./review { Review }
 import ./show
@@ -13,31 +15,56 @@ import ./speaker { Speaker, WebAudio }
 import ./stage { Stage }
 import ./stands { Stands }
 import ./transport { Transport }
+import ./visit
 
 with Speaker = WebAudio {}
 
 view Page() {
-  <div id="yard" class="yard dark" tabindex="-1" on.keydown={press(event)}>
-    <header class="masthead">
-      <h1>"The Exhaust Pipe Organ"</h1>
-      <Songbook/>
-      <Transport/>
-      <QuietSwitch/>
-    </header>
-    <main>
-      <div class="truck-side">
-        <Stage/>
-        <div role="presentation" on.click={release_focus(event)}><Stands/></div>
-      </div>
-      <div class="workshop" role="presentation" on.click={release_focus(event)}>
-        <Advice/>
-        <Bench/>
-        <Heap/>
-      </div>
-    </main>
-    if show.reviewed is some(organ) { <Review organ={organ}/> }
+  <div
+    id="yard"
+    class="yard dark"
+    tabindex="-1"
+    on.keydown={if visit.visitor is none { press(event) }}
+  >
+    if visit.visitor is some(organ) { <FriendsTruck organ={organ}/> } else { <OwnTruck/> }
+    <toasts.ToastList/>
     <tooltips.Tooltips/>
   </div>
+}
+
+view OwnTruck() {
+  <Masthead>
+    <Songbook/>
+    <Transport organ={game.organ}/>
+    <QuietSwitch/>
+  </Masthead>
+  <main>
+    <div class="truck-side" role="presentation" on.click={release_focus(event)}>
+      <Stage organ={game.organ} chosen={game.best_stand} on.choose={game.choose(value)}/>
+      <Stands/>
+    </div>
+    <div class="workshop" role="presentation" on.click={release_focus(event)}>
+      <Advice/>
+      <Bench/>
+      <Heap/>
+    </div>
+  </main>
+  if show.reviewed is some(organ) { <Review organ={organ}/> }
+}
+
+view FriendsTruck(organ: Organ) {
+  <Masthead><Transport organ={organ}/></Masthead>
+  <main>
+    <div class="truck-side"><Stage organ={organ} chosen={none}/></div>
+    <div class="workshop"><visit.Visit organ={organ}/></div>
+  </main>
+}
+
+view Masthead(children: view()) {
+  <header class="masthead">
+    <h1>"The Exhaust Pipe Organ"</h1>
+    children()
+  </header>
 }
 
 view QuietSwitch() {

@@ -1,6 +1,7 @@
 // The organ that's being worked on, and all that a player can do to it.
 import storage
 import extra/undo
+import widgets/toasts
 import ./garage { Garage }
 import ./hints { Hint }
 import ./organ { Organ }
@@ -104,10 +105,17 @@ pub fn ask_for_hint() {
   }
 }
 
-pub fn next_heap() {
-  puzzle = copy @organ.puzzle
+pub fn next_heap() { take_heap(HeapNumber.of(@organ.puzzle.number + 1) else 1) }
+
+// Starts the tune again from another heap.
+pub fn take_heap(number: HeapNumber) {
+  if number == @organ.puzzle.number { return }
+  if @organ.pipes.any(word => word != "") {
+    toasts.show("This is a new heap. Undo brings back your pipes.")
+  }
+
   @history.record(@organ)
-  @organ = Organ(Puzzle(puzzle.tune, HeapNumber.of(puzzle.number + 1) else 1))
+  @organ = Organ(Puzzle(@organ.puzzle.tune, number))
   @stand = 0
   after_change()
 }

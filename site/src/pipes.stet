@@ -1,5 +1,4 @@
 // The pipes on the flatbed. They're drawn to scale, each against the height that it should reach.
-import ./game
 import ./metal
 import ./organ { Organ }
 import ./pitch { piece_length, word_length }
@@ -17,7 +16,7 @@ fn scale_for(organ: Organ) -> F64 {
   headroom / F64(tallest)
 }
 
-pub view Pipes(organ: Organ, music: Score) {
+pub view Pipes(organ: Organ, music: Score, chosen: Size?, on.choose: Size) {
   live scale = scale_for(organ)
   live spacing = truck.chest_width / F64(organ.pipes.size)
 
@@ -25,12 +24,12 @@ pub view Pipes(organ: Organ, music: Score) {
     <g
       class="mount tuning-{organ.tuning(stand)?.name else "none"}"
       class.blowing={blowing_stand(music) == stand}
-      class.chosen={stand == game.best_stand}
+      class.chosen={stand == chosen}
       transform="translate({truck.chest_left + (F64(stand) + 0.5) * @spacing} {truck.chest_top})"
       role="presentation"
-      on.click={game.choose(stand)}
+      on.click={on.choose(stand)}
     >
-      <Stand organ={organ} stand={stand} scale={@scale}/>
+      <Stand organ={organ} stand={stand} is_chosen={stand == chosen} scale={@scale}/>
       if show.performer == :truck { <Exhaust music={music} stand={stand} scale={@scale}/> }
     </g>
   }
@@ -58,12 +57,11 @@ view Exhaust(music: Score, stand: Size, scale: F64) {
   }
 }
 
-view Stand(organ: Organ, stand: Size, scale: F64) {
+view Stand(organ: Organ, stand: Size, is_chosen: Bool, scale: F64) {
   live word = organ.pipes[stand]
   live target = F64(organ.note(stand).length) * scale
   live slack = (F64(organ.slack(stand)) + 0.5) * scale
-  live is_trying =
-    stand == game.best_stand and not organ.bench.is_empty() and show.performer != :truck
+  live is_trying = is_chosen and not organ.bench.is_empty() and show.performer != :truck
 
   <rect class="outline" x={-width / 2.0} y={-@target} width={width} height={@target}/>
   <rect class="band" x="-22" y={-@target - @slack} width="44" height={@slack * 2.0} rx="2"/>

@@ -2,14 +2,16 @@
 import browser
 import icons { Icon }
 import widgets/dialog
+import widgets/toasts
 import ./game
+import ./links
 import ./organ { Organ }
-import ./pitch
 import ./rating { Rating }
 import ./score
 import ./show
 import ./synth
 import ./tape
+import ./tuners { Tuners }
 import ./tunes { Tune }
 import ./wording
 
@@ -20,10 +22,11 @@ pub view Review(organ: Organ) {
       <h2>{wording.verdict(organ)}</h2>
       <p>{wording.verdict_detail(organ)}</p>
     </div>
-    <ul class="tuners">
-      for stand in organ.stands() { <Tuner organ={organ} stand={stand}/> }
-    </ul>
+    <Tuners organ={organ}/>
     <div class="keepsakes">
+      <button class="ghost" on.click={copy_link(organ)}>
+        <Icon name={icons.link}/>"Copy a link for a friend"
+      </button>
       <button class="ghost" on.click={save_recording(organ)}>
         <Icon name={icons.download}/>"Save the recording"
       </button>
@@ -37,22 +40,6 @@ pub view Review(organ: Organ) {
       }
     </footer>
   </dialog.Dialog>
-}
-
-// A needle that leans left for a flat pipe and right for a sharp one, up to a semitone and a half.
-view Tuner(organ: Organ, stand: Size) {
-  live cents = pitch.cents_sharp(pitch.word_length(organ.pipes[stand]), organ.note(stand).length)
-
-  <li class="tuning-{organ.tuning(stand)?.name else "none"}">
-    <span>{organ.note(stand).label}</span>
-    " "
-    <b>{organ.pipes[stand]}</b>
-    " "
-    <span class="dial">
-      <span class="needle" style.left="{50.0 + @cents.clamp(-150.0, 150.0) / 3.0}%"></span>
-    </span>
-    <span class="cents">{wording.pitch_error(@cents)}</span>
-  </li>
 }
 
 fn close() {
@@ -74,4 +61,15 @@ fn save_recording(organ: Organ) {
       type: "audio/wav",
     )
   )
+}
+
+action copy_link(organ: Organ) {
+  skip if running
+
+  link = "{window.origin}{window.location.pathname}?truck={links.write(organ)}"
+  if await Clipboard.write(link) {
+    toasts.show("Copied. Whoever opens the link can hear your truck.", kind: :success)
+  } else {
+    toasts.show("This browser wouldn't copy the link, which is {link}", kind: :error, duration: 0s)
+  }
 }

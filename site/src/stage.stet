@@ -1,5 +1,5 @@
 // The picture of the truck in its yard.
-import ./game
+import ./organ { Organ }
 import ./pipes { Pipes }
 import ./scenery { Mechanic, Scenery }
 import ./score
@@ -7,8 +7,9 @@ import ./show
 import ./truck
 import ./wires { Wires }
 
-pub view Stage() {
-  live music = score.of(game.organ)
+// `chosen` is the stand that's being worked on, if any.
+pub view Stage(organ: Organ, chosen: Size?, on.choose: Size) {
+  live music = score.of(organ)
 
   <div class="stage" class.running={show.performer == :truck}>
     <svg
@@ -19,10 +20,10 @@ pub view Stage() {
     >
       <Finishes/>
       <Scenery/>
-      <Wires organ={game.organ} music={@music}/>
+      <Wires organ={organ} music={@music}/>
       <g class="sprung">
         <truck.Body/>
-        <Pipes organ={game.organ} music={@music}/>
+        <Pipes organ={organ} music={@music} chosen={chosen} on.choose={on.choose(value)}/>
       </g>
       <truck.Wheels/>
       <Mechanic/>

@@ -1,2 +1,2 @@
-.transport { display: flex; gap: 8px; }
+.transport { display: flex; gap: 8px; margin-left: auto; }
 button { min-width: 9.6rem; }

@@ -1,11 +1,11 @@
 // The buttons that start and stop a performance.
 import icons { Icon }
-import ./game
+import ./organ { Organ }
 import ./show
 
-pub view Transport() {
+pub view Transport(organ: Organ) {
   <div class="transport">
-    <button on.click={show.toggle(:birds, game.organ)}>
+    <button on.click={show.toggle(:birds, organ)}>
       if show.performer == :birds {
         <Icon name={icons.square}/>
         "Hush the birds"
@@ -14,7 +14,7 @@ pub view Transport() {
         "Hear the tune"
       }
     </button>
-    <button class.primary={game.organ.stars() > 0} on.click={show.toggle(:truck, game.organ)}>
+    <button class.primary={organ.stars() > 0} on.click={show.toggle(:truck, organ)}>
       if show.performer == :truck {
         <Icon name={icons.square}/>
         "Stop the truck"

@@ -1,0 +1,47 @@
+import test_tabs { css, open_tab, role, wait }
+import ./helpers { bench, pipes, spell, weld }
+
+with test_tabs
+
+test "a friend who opens the copied link gets the same truck, and none of its stars" {
+  tab = open_tab("/")
+  tab.set_frame_rate(4)
+  weld(tab, ["octave", "suits", "model"])
+  tab.click("Start the truck")
+  wait(9s)
+  tab.click("Copy a link for a friend")
+  (_, query) = (tab.copied() else "").cut('?')
+  expect query == "truck=buns.1.OCTAVE.SUITS.MODEL"
+
+  friend = open_tab("/?{query else ""}", browser: "friend")
+  friend.set_frame_rate(4)
+  expect friend.texts(css(".tuners b")) == ["OCTAVE", "SUITS", "MODEL"]
+  friend.click("Start the truck")
+  wait(9s)
+  spell(friend, "sun")
+  friend.click("Go to my own truck")
+  expect pipes(friend) == ["No pipe", "No pipe", "No pipe"] and bench(friend) == ""
+  expect friend.count(role(:dialog)) == 0 and friend.stored(:local, "garage") is none
+}
+
+test "trying a friend's heap can be undone" {
+  tab = open_tab("/")
+  weld(tab, ["octave"])
+  tab.visit("/?truck=buns.2.SPUR.FLUNG.MOVE")
+  tab.click("Try the same heap")
+  expect tab.is_visible("Heap no. 2") and pipes(tab) == ["No pipe", "No pipe", "No pipe"]
+  expect tab.is_visible("This is a new heap. Undo brings back your pipes.")
+  tab.click("Undo")
+  tab.reload()
+  expect pipes(tab) == ["OCTAVE", "No pipe", "No pipe"]
+}
+
+test "trying the heap that one has already keeps one's pipes" {
+  tab = open_tab("/")
+  weld(tab, ["octave"])
+  tab.visit("/?truck=buns.1.COW.SUN.MODEL")
+  tab.click("Try the same heap")
+  expect pipes(tab) == ["OCTAVE", "No pipe", "No pipe"]
+}
+
+test "a broken link opens one's own truck" { expect pipes(open_tab("/?truck=polka")).size == 3 }
