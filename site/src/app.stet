@@ -1,4 +1,4 @@
-// The page's layout and its keys.
+// The page's layout.
 import icons { Icon }
 import widgets/toasts
 import widgets/tooltips
@@ -6,8 +6,9 @@ import ./advice { Advice }
 import ./bench { Bench }
 import ./game
 import ./heap { Heap }
+import ./help { Help }
+import ./keys
 import ./organ { Organ }
-import ./pitch { Letter }
 import ./review { Review }
 import ./show
 import ./songbook { Songbook }
@@ -24,7 +25,7 @@ view Page() {
     id="yard"
     class="yard dark"
     tabindex="-1"
-    on.keydown={if visit.visitor is none { press(event) }}
+    on.keydown={if visit.visitor is none { keys.press(event) }}
   >
     if visit.visitor is some(organ) { <FriendsTruck organ={organ}/> } else { <OwnTruck/> }
     <toasts.ToastList/>
@@ -37,13 +38,14 @@ view OwnTruck() {
     <Songbook/>
     <Transport organ={game.organ}/>
     <QuietSwitch/>
+    <Help/>
   </Masthead>
   <main>
-    <div class="truck-side" role="presentation" on.click={release_focus(event)}>
+    <div class="truck-side" role="presentation" on.click={keys.release_focus(event)}>
       <Stage organ={game.organ} chosen={game.best_stand} on.choose={game.choose(value)}/>
       <Stands/>
     </div>
-    <div class="workshop" role="presentation" on.click={release_focus(event)}>
+    <div class="workshop" role="presentation" on.click={keys.release_focus(event)}>
       <Advice/>
       <Bench/>
       <Heap/>
@@ -79,35 +81,4 @@ view QuietSwitch() {
   >
     <Icon name={if @is_quiet { icons.volume_x } else { icons.volume_2 }}/>
   </button>
-}
-
-// Enter welds only while no button has the focus. So a click gives the focus back to the page, or
-// else Enter would press that button again. A button that's pressed by the keyboard keeps it.
-fn release_focus(event: PointerEvent) {
-  if event.click_count > 0 { Window.focus("yard") }
-}
-
-fn press(event: KeyEvent) {
-  if event.alt or event.in_text_field { return }
-  if event.ctrl or event.meta {
-    if event.key == "z" { game.undo_last() }
-    return
-  }
-
-  stand_count = game.organ.pipes.size
-  match event.key {
-    "Enter" if event.target_is_self => if not event.repeat { game.weld(game.best_stand) }
-    "Backspace" => game.put_back_last()
-    "Escape" => game.clear_bench()
-    "ArrowLeft" => game.choose((game.stand + stand_count - 1) % stand_count)
-    "ArrowRight" => game.choose((game.stand + 1) % stand_count)
-    else => game.pick_up(typed_letter(event.key) else return)
-  }
-
-  event.prevent_default()
-  Window.focus("yard")
-}
-
-fn typed_letter(key: Str) -> Letter? {
-  if key.size == 1 { Letter.of(key.upper_ascii()[0]) } else { none }
 }

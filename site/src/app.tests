@@ -114,3 +114,9 @@ test "a note is chosen by its card or by the arrows, which wrap around" {
   weld(tab, ["cow"])
   expect pipes(tab) == ["No pipe", "COW", "No pipe"] and reading(tab).starts_with("B3")
 }
+
+test "capitals pick up pieces, and the browser's own shortcuts don't" {
+  tab = open_tab("/")
+  for key in ["shift+c", "ctrl+a", "alt+d", "7"] { tab.press(key) }
+  expect bench(tab) == "C"
+}

@@ -4,6 +4,7 @@ import icons { Icon }
 import widgets/dialog
 import widgets/toasts
 import ./game
+import ./keys
 import ./links
 import ./organ { Organ }
 import ./rating { Rating }
@@ -44,7 +45,7 @@ pub view Review(organ: Organ) {
 
 fn close() {
   show.close_review()
-  Window.focus("yard")
+  keys.focus_page()
 }
 
 fn go_on_to(tune: Tune) {

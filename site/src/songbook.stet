@@ -1,13 +1,14 @@
 // The menu of tunes, with the stars that each has earned.
 import widgets/menus
 import ./game
+import ./keys
 import ./rating { Rating }
 import ./tunes { Tune }
 
 // The menu's button would keep the focus, and take the next word that's typed for a search.
 fn pick(tune: Tune) {
   game.open_tune(tune)
-  Window.focus("yard")
+  keys.focus_page()
 }
 
 pub view Songbook() {

@@ -1,6 +1,7 @@
 // A friend's truck, which has come in a link. Hearing it doesn't touch the player's own work.
 import router
 import ./game
+import ./keys
 import ./links
 import ./organ { Organ }
 import ./rating { Rating }
@@ -33,5 +34,5 @@ fn leave() {
   show.stop()
   show.close_review()
   router.replace("?")
-  Window.focus("yard")
+  keys.focus_page()
 }

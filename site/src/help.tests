@@ -1,0 +1,13 @@
+import test_tabs { css, open_tab }
+import ./helpers { bench, spell }
+
+test "the help's examples are measured, and its keys don't reach the bench" with test_tabs {
+  tab = open_tab("/")
+  spell(tab, "co")
+  tab.click("How to play")
+  expect tab.texts(css(".measure")) == ["71 cm, 248 Hz", "60 cm, 294 Hz", "60 cm, 294 Hz"]
+  spell(tab, "a")
+  tab.press("escape")
+  spell(tab, "w")
+  expect bench(tab) == "COW" and tab.count(css(".measure")) == 0
+}
