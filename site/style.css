@@ -1,6 +1,6 @@
 @import "stet/look";
 
-@palette { color: #f5a524; gray: warm }
+@palette { color: #f5a524; gray: neutral }
 
 :root {
   --amber: #f5a524;
@@ -13,6 +13,9 @@
   --font-heading: Rockwell, "Roboto Slab", "DejaVu Serif", Georgia, serif;
   color-scheme: dark;
 }
+
+/* The widgets take the yard's own purplish grays. */
+.yard { --background: #19161b; --popover: #2a252d; --secondary: #40374a; --accent: #4a4054; }
 
 body { margin: 0; background: #19161b; }
 h1, h2, p { margin: 0; }
@@ -44,6 +47,11 @@ main { flex: 1; display: grid; grid-template-columns: minmax(0, 1fr) clamp(400px
 @media (max-width: 860px) {
   main { grid-template-columns: minmax(0, 1fr); grid-template-rows: auto 1fr; }
   .workshop { border-left: 0; }
+  .masthead { gap: 6px; padding: 6px 10px 8px; }
+
+  /* The title shares a row with the two small buttons, and the tune has the next. */
+  h1 { order: -2; flex: 1 0 calc(100% - 90px); margin: 0; font-size: 1.1rem; }
+  .masthead > .icon { order: -1; }
 }
 
 .tuning-none { --tuning: #6b6066; }

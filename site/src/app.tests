@@ -1,14 +1,14 @@
 // The first heap has the pieces of OCTAVE, TWICE and MIDDLE, and A, N, O, O, S, S, U and U.
 import test_tabs { css, open_tab }
-import ./helpers { bench, cards, pile, pipes, reading, spell, weld }
+import ./helpers { bench, cards, open_tune, pile, pipes, reading, spell, weld }
 
 with test_tabs
 
 test "the first screen lists the notes and the heap" {
   tab = open_tab("/")
-  expect cards(tab) == ["G3 88–92 cm No pipe", "A3 78–82 cm No pipe", "B3 69–73 cm No pipe"]
+  expect cards(tab) == ["G3 90 ±2 cm No pipe", "A3 80 ±2 cm No pipe", "B3 71 ±2 cm No pipe"]
   expect reading(tab) == "G3 needs a word that's 88–92 cm long."
-  expect tab.is_visible("25 pieces loose")
+  expect tab.is_visible("25 loose")
   expect tab.texts(css(".pile .piece")).join("") == "ACDEILMNOSTUVW"
   expect tab.texts(css(".pile .tag"))[..6] == ["5 ×2", "7 ×2", "8 ×2", "9 ×3", "13 ×2", "16"]
 }
@@ -18,8 +18,8 @@ test "typed and clicked pieces move to the bench, which measures them" {
   spell(tab, "ca")
   tab.click(pile("T"))
   expect bench(tab) == "CAT" and tab.is_visible("That's a word")
-  expect reading(tab) == "36 cm is 54 cm short for G3."
-  expect tab.is_visible("22 pieces loose") and tab.name_of(pile("T")) == "T, 24 cm, 1 loose"
+  expect reading(tab) == "36 cm is 54 cm too short for G3."
+  expect tab.is_visible("22 loose") and tab.name_of(pile("T")) == "T, 24 cm, 1 loose"
 
   tab.click("Put back piece 2, A")
   expect bench(tab) == "CT" and tab.is_visible("Not a word yet")
@@ -27,7 +27,7 @@ test "typed and clicked pieces move to the bench, which measures them" {
   expect bench(tab) == "C"
   tab.press("escape")
   tab.press("backspace")
-  expect bench(tab) == "" and tab.is_visible("25 pieces loose")
+  expect bench(tab) == "" and tab.is_visible("25 loose")
 }
 
 test "Enter after a click welds, and doesn't take another piece" {
@@ -54,9 +54,9 @@ test "the cards say how each pipe came out" {
   tab = open_tab("/")
   weld(tab, ["octave", "suits", "model"])
   expect cards(tab) == [
-    "G3 88–92 cm OCTAVE 90 · dead on",
-    "A3 78–82 cm SUITS 108 · 28 cm long",
-    "B3 69–73 cm MODEL 69 · in tune",
+    "G3 90 ±2 cm OCTAVE 90 dead on",
+    "A3 80 ±2 cm SUITS 108 28 cm too long",
+    "B3 71 ±2 cm MODEL 69 in tune",
   ]
 }
 
@@ -66,7 +66,7 @@ test "a word that fits another note goes there, unless the player insists" {
   expect reading(tab) == "71 cm is dead on for B3."
   tab.click("Weld onto B3")
   spell(tab, "twice")
-  tab.click("Onto G3 anyway")
+  tab.click("G3 anyway")
   expect pipes(tab) == ["TWICE", "No pipe", "MIDDLE"]
 }
 
@@ -94,9 +94,9 @@ test "a pipe can be cut up or replaced, and both can be undone" {
   weld(tab, ["cow"])
   tab.press("left")
   weld(tab, ["sun"])
-  expect pipes(tab) == ["SUN", "No pipe", "No pipe"] and tab.is_visible("22 pieces loose")
+  expect pipes(tab) == ["SUN", "No pipe", "No pipe"] and tab.is_visible("22 loose")
   tab.click("Cut up SUN on G3")
-  expect tab.is_visible("25 pieces loose")
+  expect tab.is_visible("25 loose")
 
   tab.click("Undo")
   expect pipes(tab)[0] == "SUN"
@@ -119,4 +119,13 @@ test "capitals pick up pieces, and the browser's own shortcuts don't" {
   tab = open_tab("/")
   for key in ["shift+c", "ctrl+a", "alt+d", "7"] { tab.press(key) }
   expect bench(tab) == "C"
+}
+
+test "the largest organ fits a phone" {
+  tab = open_tab("/")
+  tab.resize(360, 740)
+  open_tune(tab, "Mountain King")
+  weld(tab, ["hotel", "over", "shear"])
+  spell(tab, "ash")
+  expect tab.is_visible("C4 anyway") and not tab.overflows_horizontally(css("html"))
 }

@@ -76,5 +76,5 @@ header { display: flex; align-items: center; justify-content: space-between; hei
 .good { color: var(--close); }
 .refused { color: var(--sour); }
 
-.tools { display: flex; flex-wrap: wrap; gap: 6px; }
+.tools { display: flex; gap: 6px; }
 .end { margin-left: auto; }

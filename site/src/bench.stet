@@ -38,7 +38,7 @@ view Ruler() {
           "{Char(letter)}"
         </button>
       }
-      if game.organ.bench.is_empty() { <span class="prompt">"Type a word, or tap pieces"</span> }
+      if game.organ.bench.is_empty() { <span class="prompt">"Type, or tap pieces"</span> }
     </div>
     <div class="scale" aria-hidden="true">
       for length in 20..@span - 3 by 20 { <span style.--at={length}>"{length}"</span> }
@@ -82,7 +82,7 @@ view Tools() {
     </button>
     if game.best_stand != game.stand {
       <button class="ghost" on.click={game.weld(game.stand)}>
-        "Onto {game.organ.note(game.stand).label} anyway"
+        "{game.organ.note(game.stand).label} anyway"
       </button>
     }
     <button
@@ -104,15 +104,6 @@ view Tools() {
       on.click={game.clear_bench()}
     >
       <Icon name={icons.x}/>
-    </button>
-    <button
-      class="icon"
-      aria-label="Undo"
-      data-tip="Undo"
-      disabled={not game.can_undo}
-      on.click={game.undo_last()}
-    >
-      <Icon name={icons.undo_2}/>
     </button>
   </div>
 }

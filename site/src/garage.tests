@@ -28,7 +28,7 @@ test "a new heap starts the tune again but keeps its stars, and can be undone" {
   tab = open_tab("/")
   weld(tab, ["octave", "twice", "model"])
   tab.click("New heap")
-  expect tab.is_visible("Heap no. 2") and tab.is_visible("21 pieces loose")
+  expect tab.is_visible("Heap no. 2") and tab.is_visible("21 loose")
   tab.click("Tune")
   expect tab.name_of(css("[aria-selected=true] .rating")) == "2 of 3 stars"
   expect tab.count(css("[role=option] .earned")) == 2

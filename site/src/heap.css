@@ -6,8 +6,8 @@
   background: radial-gradient(90% 70% at 50% 100%, #3a2c24, transparent), #1d1a1e;
 }
 
-header { display: flex; align-items: center; gap: 10px; }
-.heap-count { flex: 1; color: var(--faint); font-size: 0.85rem; }
+header { display: flex; align-items: center; gap: 4px; white-space: nowrap; }
+.heap-count { flex: 1; min-width: 0; margin-left: 4px; overflow: hidden; text-overflow: ellipsis; color: var(--faint); font-size: 0.85rem; }
 
 .piles {
   flex: 1;

@@ -13,7 +13,11 @@ pub view Heap() {
   <section class="heap" aria-label="The heap">
     <header>
       <h2>"Heap no. {game.organ.puzzle.number}"</h2>
-      <p class="heap-count">"{game.organ.loose.size.with_noun("piece", "pieces")} loose"</p>
+      <p class="heap-count">"{game.organ.loose.size} loose"</p>
+      <button class="ghost small" disabled={not game.can_undo} on.click={game.undo_last()}>
+        <Icon name={icons.undo_2}/>
+        "Undo"
+      </button>
       <button
         class="ghost small"
         data-tip="Start this tune again with other pieces"

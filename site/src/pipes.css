@@ -16,7 +16,12 @@
 
 .trial { opacity: 0.72; }
 .trial .seam { display: none; }
+.replaced { opacity: 0; }
 .pipe .seam { animation: cool 1.8s ease-in; }
+
+/* A dotted ring that flies apart looks like a shower of sparks. */
+.sparks { fill: none; stroke: #ffe9a8; stroke-linecap: round; }
+.pipe .sparks { animation: spark 0.5s ease-out; }
 
 .cap {
   fill: none;
@@ -42,6 +47,11 @@
 }
 
 @keyframes roar { to { scale: 0.9 1.2; } }
+
+@keyframes spark {
+  from { r: 6px; stroke-width: 5; stroke-dasharray: 0 4 0 7; }
+  to { r: 44px; stroke-width: 1; stroke-dasharray: 0 29 0 51; translate: 0 12px; }
+}
 
 @keyframes cool {
   from { stroke: #fff; stroke-width: 7; filter: drop-shadow(0 0 6px #ffb347); }

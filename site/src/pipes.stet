@@ -65,13 +65,14 @@ view Stand(organ: Organ, stand: Size, is_chosen: Bool, scale: F64) {
 
   <rect class="outline" x={-width / 2.0} y={-@target} width={width} height={@target}/>
   <rect class="band" x="-22" y={-@target - @slack} width="44" height={@slack * 2.0} rx="2"/>
-  if @is_trying {
-    <g class="trial"><Pieces word={organ.bench} scale={scale}/></g>
-  } else if not @word.is_empty() {
-    <g class="pipe" key={@word}>
+  if not @word.is_empty() {
+    <g class="pipe" class.replaced={@is_trying} key={@word}>
       <Pieces word={@word} scale={scale}/>
       <g transform="translate(0 {-F64(word_length(@word)) * scale})"><RainCap/></g>
     </g>
+  }
+  if @is_trying {
+    <g class="trial"><Pieces word={organ.bench} scale={scale}/></g>
   }
   <rect class="plate" x="-19" y="6" width="38" height="20" rx="4"/>
   <text class="label" y="21">{organ.note(stand).label}</text>
@@ -89,6 +90,7 @@ view Pieces(word: Str, scale: F64) {
       if metal.of(letter) == :flex { <rect fill="url(#ribs)" width={width} height={height}/> }
       <rect fill="url(#shine-across)" width={width} height={height}/>
       <path class="seam" d="M0 {height} h{width}"/>
+      <circle class="sparks" cx={width / 2.0} cy={height}/>
       <text x={width / 2.0} y={height / 2.0} font-size={min(19.0, height * 0.95)}>
         "{Char(letter)}"
       </text>

@@ -22,5 +22,5 @@ test "the bench's pieces are tried on the chosen stand, which a click on the tru
   spell(tab, "co")
   tab.click(css(".mount .label", text: "B3"))
   expect tab.texts(css(".chosen text")) == ["C", "O", "B3"]
-  expect reading(tab) == "26 cm is 45 cm short for B3."
+  expect reading(tab) == "26 cm is 45 cm too short for B3."
 }

@@ -3,7 +3,6 @@
 .glow { fill: #ffd08a; opacity: 0.2; }
 .hills { fill: #a8506a; }
 .junk { fill: #6a3556; }
-.crane { fill: none; stroke: #6a3556; stroke-width: 6; stroke-linecap: round; }
 .fence { fill: #452846; }
 .fence-ribs { stroke: #3a213d; stroke-width: 80; stroke-dasharray: 5 11; }
 .ground { fill: #2b1f2b; }
@@ -25,4 +24,9 @@
 .mask { fill: #2c2f36; transform-origin: -2px -114px; rotate: -78deg; transition: rotate 0.15s; }
 .mask rect { fill: #6fe0b0; }
 
+/* She lowers her mask while there's work on the bench, and dances while the truck plays. */
+:global(.working) .mask { rotate: 0deg; }
+:global(.running) .figure { animation: dance 0.24s ease-in-out infinite alternate; }
+
+@keyframes dance { from { rotate: -3deg; } to { rotate: 3deg; translate: 0 -2px; } }
 @keyframes flicker { to { opacity: 0.55; } }

@@ -15,10 +15,6 @@ pub view Scenery() {
   <g class="junk">
     <path d="M-700 560 l90-70 60 10 50-60 80 20 40 50 90-20 60-50 70 10 40 40 60-20 40-46 50 6 20-22 44 14 26 50 60 18 30 70Z"/>
     <path d="M640 560 l70-80 50-8 26-44 52 8 16-26 60 12 34 52 80-20 50 40 90-56 70 30 120 92Z"/>
-    <path
-      class="crane"
-      d="M-170 470 V250 M-190 470 V250 M-240 262 L-60 205 M-180 215 L-240 262 M-180 215 L-60 205 V300 M-80 306 h40"
-    />
   </g>
   <rect class="fence" x="-1200" y="496" width="3200" height="80"/>
   <path class="fence-ribs" d="M-1200 536 H2000"/>

@@ -2,3 +2,12 @@
 .entry { flex: 1; display: flex; align-items: center; gap: 12px; }
 .title { flex: 1; }
 small { color: var(--faint); white-space: nowrap; }
+.current { overflow: hidden; text-overflow: ellipsis; white-space: nowrap; }
+
+/* A tick on the current tune would push its stars out of line, so it's colored instead. */
+.tune::after { display: none; }
+.tune[aria-selected="true"] { color: var(--amber); }
+
+@media (max-width: 860px) {
+  .songbook { flex: 1 1 8rem; }
+}

@@ -15,9 +15,11 @@ pub view Songbook() {
   live current = game.organ.puzzle.tune
 
   <menus.Select class="songbook" aria-label="Tune">
-    view label() { "{Int(@current) + 1}. {@current.title}" }
+    view label() {
+      <span class="current">"{Int(@current) + 1}. {@current.title}"</span>
+    }
     for tune in Tune.all {
-      <menus.Option selected={tune == @current} on.click={pick(tune)}>
+      <menus.Option class="tune" selected={tune == @current} on.click={pick(tune)}>
         <span class="entry">
           <span class="title">"{Int(tune) + 1}. {tune.title}"</span>
           " "

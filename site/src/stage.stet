@@ -11,7 +11,11 @@ import ./wires { Wires }
 pub view Stage(organ: Organ, chosen: Size?, on.choose: Size) {
   live music = score.of(organ)
 
-  <div class="stage" class.running={show.performer == :truck}>
+  <div
+    class="stage"
+    class.working={not organ.bench.is_empty()}
+    class.running={show.performer == :truck}
+  >
     <svg
       viewBox="0 0 800 620"
       preserveAspectRatio="xMidYMax meet"

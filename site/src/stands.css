@@ -9,7 +9,7 @@
   background: #19161b;
 }
 
-.stand { position: relative; flex: 0 1 150px; margin: 0; }
+.stand { position: relative; flex: 0 0 130px; margin: 0; }
 
 .note {
   all: unset;
@@ -17,13 +17,14 @@
   display: grid;
   align-content: start;
   width: 100%;
-  height: 72px;
-  padding: 6px 10px;
+  height: 68px;
+  padding: 7px 8px;
   border-left: 4px solid var(--tuning);
   border-radius: 6px;
   background: #2a252d;
   line-height: 1.3;
   white-space: nowrap;
+  overflow: hidden;
   cursor: pointer;
 }
 
@@ -33,8 +34,14 @@
 
 .wanted { color: var(--faint); font-size: 0.8rem; }
 .wanted b { margin-right: 2px; color: var(--cream); font-size: 0.95rem; }
-.word { font-weight: 800; letter-spacing: 0.04em; }
-.missing { color: var(--faint); font-weight: 400; letter-spacing: 0; }
+.word { font-weight: 800; }
+.missing { color: var(--faint); font-weight: 400; }
+small { color: var(--faint); font-size: 0.78rem; }
 .error { color: var(--tuning); font-size: 0.78rem; }
 
-.cut { position: absolute; top: -7px; right: -5px; border-radius: 50%; background: #19161b; }
+.cut { position: absolute; right: 1px; bottom: 1px; color: var(--faint); }
+
+@media (max-width: 860px) {
+  .stands { flex-wrap: nowrap; justify-content: safe center; gap: 6px; padding: 8px; overflow-x: auto; }
+  .stand { flex-basis: 120px; }
+}

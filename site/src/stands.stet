@@ -18,22 +18,20 @@ view Stand(stand: Size) {
       <span class="wanted">
         <b>{game.organ.note(stand).label}</b>
         " "
-        <span>{wording.window(game.organ, stand)}</span>
+        <span>{wording.target(game.organ, stand)}</span>
       </span>
       " "
       if @word.is_empty() {
         <span class="word missing">"No pipe"</span>
       } else {
-        <span class="word">{@word}</span>
+        <span><span class="word">{@word}</span>" "<small>{word_length(@word)}</small></span>
         " "
-        <span class="error">
-          "{word_length(@word)} · {wording.error(game.organ, @word, stand)}"
-        </span>
+        <span class="error">{wording.error(game.organ, @word, stand)}</span>
       }
     </button>
     if not @word.is_empty() {
       <button
-        class="cut icon small"
+        class="cut ghost icon small"
         aria-label="Cut up {@word} on {game.organ.note(stand).label}"
         data-tip="Cut it up"
         on.click={game.cut_up(stand)}

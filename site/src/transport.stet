@@ -5,13 +5,13 @@ import ./show
 
 pub view Transport(organ: Organ) {
   <div class="transport">
-    <button on.click={show.toggle(:birds, organ)}>
+    <button class="birds" on.click={show.toggle(:birds, organ)}>
       if show.performer == :birds {
         <Icon name={icons.square}/>
-        "Hush the birds"
+        <span>"Hush the birds"</span>
       } else {
         <Icon name={icons.bird}/>
-        "Hear the tune"
+        <span>"Hear the tune"</span>
       }
     </button>
     <button class.primary={organ.stars() > 0} on.click={show.toggle(:truck, organ)}>

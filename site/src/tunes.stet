@@ -39,7 +39,8 @@ const ode_to_joy = """
 
 const twinkle = """
   G3 G3 D4 D4 E4 E4 D4 - C4 C4 B3 B3 A3 A3 G3 -
-  D4 D4 C4 C4 B3 B3 A3 - G3 G3 D4 D4 E4 E4 D4 - C4 C4 B3 B3 A3 A3 G3 -
+  D4 D4 C4 C4 B3 B3 A3 - D4 D4 C4 C4 B3 B3 A3 -
+  G3 G3 D4 D4 E4 E4 D4 - C4 C4 B3 B3 A3 A3 G3 -
   """
 
 const amazing_grace = """
@@ -68,7 +69,7 @@ pub table Tune | title: Str                         | tolerance: Tolerance | ste
   lamb         | "Mary Had a Little Lamb"           | 3                    | 330           | little_lamb
   joy          | "Ode to Joy"                       | 2                    | 200           | ode_to_joy
   fifth        | "Beethoven's Fifth"                | 2                    | 170           | beethoven_fifth
-  star         | "Twinkle, Twinkle, Little Star"    | 2                    | 360           | twinkle
+  star         | "Twinkle, Twinkle, Little Star"    | 2                    | 300           | twinkle
   grace        | "Amazing Grace"                    | 2                    | 290           | amazing_grace
   jacques      | "Frère Jacques"                    | 2                    | 200           | frere_jacques
   birthday     | "Happy Birthday"                   | 2                    | 260           | happy_birthday

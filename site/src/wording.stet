@@ -5,18 +5,24 @@ import ./words
 
 // The lengths that are in tune on a stand, such as "88–92 cm".
 pub fn window(organ: Organ, stand: Size) -> Text {
-  (target, slack) = (organ.note(stand).length, organ.slack(stand))
-  if slack == 0 { "{target} cm" } else { "{target - slack}–{target + slack} cm" }
+  (length, slack) = (organ.note(stand).length, organ.slack(stand))
+  if slack == 0 { "{length} cm" } else { "{length - slack}–{length + slack} cm" }
 }
 
-// How a word would sound on a stand, such as "9 cm short". Errors count from the exact length.
+// The same as an exact length and its allowed error, such as "90 ±2 cm".
+pub fn target(organ: Organ, stand: Size) -> Text {
+  (length, slack) = (organ.note(stand).length, organ.slack(stand))
+  if slack == 0 { "{length} cm" } else { "{length} ±{slack} cm" }
+}
+
+// How a word would sound on a stand, such as "9 cm too short". Errors count from the exact length.
 pub fn error(organ: Organ, word: Str, stand: Size) -> Text {
   distance = (word_length(word) - organ.note(stand).length).abs()
   match organ.tuning_of(word, stand) {
     :dead_on => "dead on"
     :close => "in tune"
-    :sharp => "{distance} cm short"
-    :flat => "{distance} cm long"
+    :sharp => "{distance} cm too short"
+    :flat => "{distance} cm too long"
   }
 }
 
