@@ -1,7 +1,8 @@
 import test_tabs { BrowserTab, css, open_tab }
-import ./helpers { open_tune, reading, weld }
+import ./helpers { Listener, open_tune, reading, weld }
+import ./speaker { Speaker }
 
-with test_tabs
+with test_tabs, Speaker = Listener {}
 
 fn speech(tab: BrowserTab) -> Text { tab.texts(css(".speech")).join("") }
 

@@ -129,3 +129,23 @@ test "the largest organ fits a phone" {
   spell(tab, "ash")
   expect tab.is_visible("C4 anyway") and not tab.overflows_horizontally(css("html"))
 }
+
+test "the ruler draws the pieces and the mark to one scale" {
+  tab = open_tab("/")
+  spell(tab, "twice")
+  ruler = tab.bounding_box(css(".laid-out"))
+  last = tab.bounding_box("Put back piece 5, E")
+  mark = tab.bounding_box(css(".mark.chosen"))
+  centimeter = ruler.width / 105.0
+  measured = [last.x, last.x + last.width, mark.x, mark.x + mark.width].map(
+    x => ((x - ruler.x) / centimeter).to_fixed(1)
+  )
+  expect measured == ["71.0", "80.0", "77.5", "82.5"]
+}
+
+test "no mix of clicks and keys breaks the page" {
+  set_time_limit(120s)
+  tab = open_tab("/")
+  weld(tab, ["octave", "suits"])
+  tab.run_random_steps(80)
+}

@@ -1,7 +1,8 @@
 import test_tabs { css, open_blank_tab, open_tab }
-import ./helpers { bench, cards, open_tune, pipes, reading, spell, weld }
+import ./helpers { Listener, bench, cards, open_tune, pipes, reading, spell, weld }
+import ./speaker { Speaker }
 
-with test_tabs
+with test_tabs, Speaker = Listener {}
 
 test "each tune keeps its own pipes, and a reload comes back to the same one" {
   tab = open_tab("/")

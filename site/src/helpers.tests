@@ -1,4 +1,30 @@
 import test_tabs { BrowserTab, css }
+import ./score { Score }
+import ./speaker { Speaker }
+import ./synth { Sound }
+
+// Stands in for the loudspeaker, and writes down what it was asked to play.
+pub data Listener { heard: List<Text> = [] }
+
+pub Listener is Speaker {
+  fn play(edit self, sound: Sound) {
+    @heard.push(match sound {
+      :clank(length) => "clank {length}"
+      :thud => "thud"
+      :weld(length) => "weld {length}"
+      :cut => "cut"
+      :toot(length) => "toot {length}"
+      :truck(music) => "truck {opening(music)}"
+      :birds(music) => "birds {opening(music)}"
+    })
+  }
+
+  fn stop_tune(edit self) { @heard.push("stop") }
+}
+
+fn opening(music: Score) -> Text {
+  music.toots[..3].map(toot => "{toot.length else 0}").join(" ")
+}
 
 pub fn spell(tab: BrowserTab, word: Str) {
   for letter in word.lower_ascii().chars { tab.press("{letter}") }

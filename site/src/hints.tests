@@ -76,3 +76,8 @@ test "a pipe that's nearly right gets a hint that's dead on" {
   follow_hint(edit organ, 2)
   expect organ.stars() == 3
 }
+
+test "a pipe that's in tune has to go if the rest can't be finished around it" {
+  organ = Organ.rebuilt(Puzzle(:lamb, 1), ["BRUSH", "TRIO", "SOAR", "CAT"])
+  expect organ.is_in_tune(2) and for_stand(organ, 3).obstacle(organ) == "SOAR"
+}

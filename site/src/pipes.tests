@@ -1,7 +1,8 @@
 import test_tabs { css, open_tab }
-import ./helpers { reading, spell, weld }
+import ./helpers { Listener, reading, spell, weld }
+import ./speaker { Speaker }
 
-with test_tabs
+with test_tabs, Speaker = Listener {}
 
 test "each pipe is drawn to scale against its mark, with its word from the top down" {
   tab = open_tab("/")

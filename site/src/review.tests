@@ -1,7 +1,8 @@
 import test_tabs { BrowserTab, css, open_tab, role, wait }
-import ./helpers { pipes, pitch_at, reading, spell, weld }
+import ./helpers { Listener, pipes, pitch_at, reading, spell, weld }
+import ./speaker { Speaker }
 
-with test_tabs
+with test_tabs, Speaker = Listener {}
 
 fn perform(words: [Str]) -> BrowserTab {
   tab = open_tab("/")
@@ -13,6 +14,7 @@ fn perform(words: [Str]) -> BrowserTab {
 }
 
 test "the verdict measures each pipe, and names the sour ones" {
+  set_time_limit(120s)
   tab = perform(["octave", "suits", "model"])
   expect tab.name_of(css(".review .rating")) == "1 of 3 stars"
   expect tab.has_text(css(".verdict"), "It was sour on A3.")

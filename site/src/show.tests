@@ -1,28 +1,5 @@
 import test_tabs { css, open_tab, wait }
-import ./helpers { spell, weld }
-import ./synth { Sound }
-
-type Listener { heard: List<Text> = [] }
-
-Listener is Speaker {
-  fn play(edit self, sound: Sound) {
-    @heard.push(match sound {
-      :clank(length) => "clank {length}"
-      :thud => "thud"
-      :weld(length) => "weld {length}"
-      :cut => "cut"
-      :toot(length) => "toot {length}"
-      :truck(music) => "truck {opening(music)}"
-      :birds(music) => "birds {opening(music)}"
-    })
-  }
-
-  fn stop_tune(edit self) { @heard.push("stop") }
-}
-
-fn opening(music: score.Score) -> Text {
-  music.toots[..3].map(toot => "{toot.length else 0}").join(" ")
-}
+import ./helpers { Listener, spell, weld }
 
 with test_tabs, Speaker = Listener {}
 
@@ -91,4 +68,15 @@ test "with the workshop's noises off, only the tune is heard, even after a reloa
   weld(tab, ["cow"])
   tab.click("Start the truck")
   expect Speaker.heard == ["truck 0 0 53"]
+}
+
+test "each bird sits on its note's wire, in the order of the tune" {
+  tab = open_tab("/")
+  birds = tab.bounding_boxes(css(".bird"))
+  wires = tab.bounding_boxes(css(".wire"))
+  for beat, stand in [2, 1, 0, 2, 1, 0, 0] {
+    feet = birds[beat].y + birds[beat].height
+    expect wires[stand].y - 2.0 < feet < wires[stand].y + wires[stand].height + 2.0
+    expect birds[beat].x < birds[beat + 1].x
+  }
 }

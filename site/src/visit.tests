@@ -1,7 +1,8 @@
 import test_tabs { css, open_tab, role, wait }
-import ./helpers { bench, pipes, spell, weld }
+import ./helpers { Listener, bench, pipes, spell, weld }
+import ./speaker { Speaker }
 
-with test_tabs
+with test_tabs, Speaker = Listener {}
 
 test "a friend who opens the copied link gets the same truck, and none of its stars" {
   tab = open_tab("/")
