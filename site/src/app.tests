@@ -149,3 +149,9 @@ test "no mix of clicks and keys breaks the page" {
   weld(tab, ["octave", "suits"])
   tab.run_random_steps(80)
 }
+
+test "the browser's own speaker starts and stops a tune" {
+  tab = open_tab("/")
+  for button in ["Start the truck", "Hear the tune", "Hush the birds"] { tab.click(button) }
+  expect tab.is_visible("Start the truck") and tab.is_visible("Hear the tune")
+}

@@ -16,6 +16,11 @@ test "each pipe is drawn to scale against its mark, with its word from the top d
   expect (walls[0].y - outlines[0].y).abs() < 1.5                        // OCTAVE is dead on.
   expect ((walls[6].y - outlines[1].y) / centimeter - 27.0).abs() < 0.5  // COW is 53 cm, of 80.
   expect (walls[8].y + walls[8].height - floor).abs() < 1.5
+
+  // A3's green mark reaches half a centimeter past 78 and 82 cm, as it does on the ruler.
+  band = tab.bounding_boxes(css(".band"))[1]
+  expect ((floor - band.y) / centimeter - 82.5).abs() < 0.5
+  expect (band.height / centimeter - 5.0).abs() < 0.2
 }
 
 test "the bench's pieces are tried on the chosen stand, which a click on the truck changes" {
