@@ -1,5 +1,5 @@
 import test_tabs { css, open_blank_tab, open_tab }
-import ./helpers { Listener, bench, cards, open_tune, pipes, reading, spell, weld }
+import ./helpers { Listener, bench, cards, old_trucks, open_tune, pipes, reading, spell, weld }
 import ./speaker { Speaker }
 
 with test_tabs, Speaker = Listener {}
@@ -76,4 +76,16 @@ test "the game goes on if its save is damaged, or there's no room for one" {
   tab.set_storage_full(true)
   weld(tab, ["octave", "twice"])
   expect pipes(tab) == ["OCTAVE", "TWICE", "No pipe"]
+}
+
+test "an old save of any tune still opens with its pipes and its stars" {
+  (name, title, words) = each(old_trucks)
+  job = `{"heap": 999999, "best": 3, "pipes": ["` + words.replace(".", `", "`) + `"]}`
+  tab = open_blank_tab()
+  tab.store(:local, "garage", "\{\"tune\": \"{name}\", \"jobs\": [[\"{name}\", {job}]]}")
+  tab.visit("/")
+  expect tab.has_text(css(".current"), title) and tab.is_visible("Heap no. 999999")
+  expect pipes(tab).join(".") == words
+  tab.click("Tune")
+  expect tab.name_of(css("[aria-selected=true] .rating")) == "3 of 3 stars"
 }

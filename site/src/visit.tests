@@ -1,5 +1,5 @@
 import test_tabs { css, open_tab, role, wait }
-import ./helpers { Listener, bench, pipes, spell, weld }
+import ./helpers { Listener, bench, old_trucks, pipes, spell, weld }
 import ./speaker { Speaker }
 
 with test_tabs, Speaker = Listener {}
@@ -46,3 +46,11 @@ test "trying the heap that one has already keeps one's pipes" {
 }
 
 test "a broken link opens one's own truck" { expect pipes(open_tab("/?truck=polka")).size == 3 }
+
+test "an old link to any tune still opens its truck, with every pipe dead on" {
+  (name, title, words) = each(old_trucks)
+  tab = open_tab("/?truck={name}.999999.{words}")
+  expect tab.texts(css(".visit .title")) == [title]
+  expect tab.texts(css(".tuners b")).join(".") == words
+  expect tab.name_of(css(".visit .rating")) == "3 of 3 stars"
+}
