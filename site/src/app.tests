@@ -13,6 +13,13 @@ test "the first screen lists the notes and the heap" {
   expect tab.texts(css(".pile .tag"))[..6] == ["5 ×2", "7 ×2", "8 ×2", "9 ×3", "13 ×2", "16"]
 }
 
+test "a later tune's cards allow only 2%" {
+  tab = open_tab("/")
+  open_tune(tab, "Amazing Grace")
+  expect tab.texts(css(".stand .wanted"))
+    == ["D3 120 ±2 cm", "E3 107 ±2 cm", "G3 90 ±1 cm", "A3 80 ±1 cm", "B3 71 ±1 cm", "D4 60 ±1 cm"]
+}
+
 test "typed and clicked pieces move to the bench, which measures them" {
   tab = open_tab("/")
   spell(tab, "ca")

@@ -76,6 +76,11 @@ pub table Tune | title: Str                         | tolerance: Tolerance | ste
   king         | "In the Hall of the Mountain King" | 2                    | 250           | mountain_king
 }
 
+// The allowed error is 3% in the first two tunes, and 2% after that.
+claim every tune: Tune {
+  tune.tolerance == if Int(tune) < 2 { 3 } else { 2 }
+}
+
 // One sounding of a note, which begins at a step and lasts for some steps.
 pub data Beat { note: Note, start: Int, steps: Int }
 

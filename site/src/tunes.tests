@@ -33,3 +33,90 @@ test "a tune's notes are just those that it plays" {
   tune = each(Tune.all)
   expect tune.notes() == Note.all.filter(note => tune.beats().any(beat => beat.note == note))
 }
+
+// A note's place on a piano, going only by its pipe's frequency. Middle C is 60.
+fn piano_key(note: Note) -> Int {
+  (69.0 + 12.0 * (pitch.frequency(note.length) / 440.0).log2()).round().to_int_clamped(0, 127)
+}
+
+test "each note is labeled with the pitch that it sounds" {
+  names = ["C", "D♭", "D", "E♭", "E", "F", "G♭", "G", "A♭", "A", "B♭", "B"]
+  for note in Note.all {
+    expect note.label == "{names[piano_key(note) % 12]}{piano_key(note) / 12 - 1}"
+  }
+}
+
+// The tune in sol-fa, as a singer would learn it, so that a slip in a melody isn't easily made here
+// too. A comma marks the octave below and an apostrophe the one above. A number is the steps that a
+// note is held, and each _ is a step of silence.
+fn sung(tune: Tune, keynote: Note) -> Text {
+  syllables = ["do", "ra", "re", "me", "mi", "fa", "fi", "so", "le", "la", "te", "ti"]
+  var sounds = List<Text>(), step = 0
+  for beat in tune.beats() {
+    for _ in step..beat.start { sounds.push("_") }
+    rise = piano_key(beat.note) - piano_key(keynote)
+    octave = [",", "", "'"][rise.floor_div(12) + 1]
+    held = if beat.steps == 1 { "" } else { "{beat.steps}" }
+    sounds.push("{syllables[rise.floor_mod(12)]}{octave}{held}")
+    step = beat.start + beat.steps
+  }
+
+  for _ in step..tune.step_count() { sounds.push("_") }
+  sounds.join(" ")
+}
+
+test "Hot Cross Buns goes as it should" {
+  call = "mi2 re2 do2 _ _"
+  expect sung(:buns, :g3) == "{call} {call} do do do do re re re re mi2 re2 do4"
+}
+
+test "Mary Had a Little Lamb goes as it should" {
+  expect sung(:lamb, :g3)
+    == "mi re do re mi mi mi2 re re re2 mi so so2 mi re do re mi mi mi mi re re mi re do4"
+}
+
+test "Ode to Joy goes as it should" {
+  theme = "mi2 mi2 fa2 so2 so2 fa2 mi2 re2 do2 do2 re2 mi2"
+  expect sung(:joy, :g3) == "{theme} mi3 re re4 {theme} re3 do do4"
+}
+
+test "Beethoven's Fifth goes as it should" {
+  expect sung(:fifth, :g3)
+    == "_ so so so me8 _ fa fa fa re12 _ so so so me4 _ fa fa fa re4 _ so fa me do8"
+}
+
+test "Twinkle goes as it should" {
+  twinkle_twinkle = "do do so so la la so2 fa fa mi mi re re do2"
+  up_above = "so so fa fa mi mi re2"
+  expect sung(:star, :g3) == "{twinkle_twinkle} {up_above} {up_above} {twinkle_twinkle}"
+}
+
+test "Amazing Grace goes as it should" {
+  opening = "so,2 do4 mi do mi4 re2"
+  expect sung(:grace, :g3) == "{opening} do4 la,2 so,4 {opening} so8"
+}
+
+test "Frère Jacques goes as it should" {
+  lines = ["do2 re2 mi2 do2", "mi2 fa2 so4", "so la so fa mi2 do2", "do2 so,2 do4"]
+  expect sung(:jacques, :g3) == lines.map(line => "{line} {line}").join(" ")
+}
+
+test "Happy Birthday goes as it should" {
+  expect sung(:birthday, :c4)
+    == [
+      "so, so, la,2 so,2 do2 ti,4",
+      "so, so, la,2 so,2 re2 do4",
+      "so, so, so2 mi2 do2 ti,2 la,2",
+      "fa fa mi2 do2 re2 do4",
+    ].join(" ")
+}
+
+test "the Mountain King goes as it should" {
+  climb = "do re me fa so me"
+  expect sung(:king, :a3) == "{climb} so2 fi re fi2 fa ra fa2 {climb} so do' te so me so te4"
+}
+
+test "each tune keeps its tempo" {
+  expect Tune.all.map(tune => tune.step_count() * tune.step_ms)
+    == [7680, 10_560, 12_800, 9520, 14_400, 13_340, 12_800, 12_480, 8000]
+}
