@@ -25,6 +25,17 @@ pub proof fn no_piece_is_in_two_pipes(organ: Organ, letter: u8) {
   claim pieces_in_all(organ.pipes, letter) <= pieces_in(organ.puzzle.heap, letter)
 }
 
+// Of any two pipes that could be welded, the longer one sounds lower.
+pub proof fn a_longer_pipe_sounds_lower(shorter: Str, longer: Str) {
+  require words.is_listed(shorter) and words.is_listed(longer)
+  require word_length(shorter) < word_length(longer)
+  claim pitch.frequency(word_length(longer)) < pitch.frequency(word_length(shorter))
+
+  words.listed_words_are_well_formed(shorter)
+  words.listed_words_are_well_formed(longer)
+  pitch.longer_is_lower(word_length(shorter), word_length(longer))
+}
+
 pub fn Organ.new(puzzle: Puzzle) -> Organ {
   claim result.puzzle == puzzle and result.bench == "" and result.pipes.all(word => word == "")
 

@@ -5,7 +5,16 @@ pub type Letter = u8 where 'A' <= it <= 'Z'
 // A is 5 cm long, and each letter is 1 cm longer than the one before, up to Z at 30 cm.
 pub fn piece_length(letter: u8) -> Int { Int(letter) - 'A' + 5 }
 
+claim every i, letter in "ABCDEFGHIJKLMNOPQRSTUVWXYZ".bytes { piece_length(letter) == 5 + i }
+
 pub fn word_length(word: [u8]) -> Int { word.sum(piece_length) }
+
+// A pipe's length is the sum of its letters, so welding neither adds to it nor takes any away.
+pub proof fn lengths_add_up(letter: Letter, front: [u8], back: [u8], whole: [u8]) {
+  require whole == front + back
+  claim word_length([letter]) == piece_length(letter)
+  claim word_length(whole) == word_length(front) + word_length(back)
+}
 
 // An open pipe holds half a wave. This is half the speed of sound in warm exhaust, in cm a second,
 // which makes a 90 cm pipe sound the G below middle C.
@@ -13,6 +22,12 @@ const half_sound_speed = 17_640.0
 
 // The pitch of a pipe, in hertz.
 pub fn frequency(length: Int) -> F64 { half_sound_speed / F64(length) }
+
+// The limit is far beyond any pipe. Without one, two huge lengths could round to the same float.
+pub proof fn longer_is_lower(shorter: Int, longer: Int) {
+  require 1 <= shorter < longer <= 10_000
+  claim 0.0 < frequency(longer) < frequency(shorter)
+}
 
 // How far a pipe is above the note that it should play, in hundredths of a semitone.
 pub fn cents_sharp(length: Int, target: Int) -> F64 {
