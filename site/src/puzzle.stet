@@ -36,6 +36,11 @@ pub type Puzzle {
   claim every letter: u8 { pieces_in_all(@answer, letter) <= pieces_in(@heap, letter) }
 
 pub fn Puzzle.new(tune: Tune, number: HeapNumber) -> Puzzle {
+  // Every tune has a heap for every number.
+  claim never panics
+  claim terminates
+  claim result.tune == tune and result.number == number
+
   var rng = random.stream(Int(tune), number)
   notes = tune.notes()
   var answer = List<Text>(), heap = ""
@@ -54,10 +59,29 @@ pub fn Puzzle.new(tune: Tune, number: HeapNumber) -> Puzzle {
 fn choose_word(note: Note, edit rng: random.Rng) -> Text {
   claim words.is_listed(result) and word_length(result) == note.length
 
-  choices =
-    words.everyday.filter(word => word.size <= longest_answer and word_length(word) == note.length)
-  if choices.is_empty() { panic("no everyday word has this note's length") }
+  choices = stock.by_note[Int(note)]
   choices[rng.below(choices.size)]
+}
+
+// The words that answers are chosen from. Every note has at least one.
+type Stock { by_note: List<List<Text>> }
+  claim @by_note.size == Note.all.size
+  claim every i, choices in @by_note {
+    not choices.is_empty() and every word in choices {
+      words.is_listed(word) and word_length(word) == Note.all[i].length
+    }
+  }
+
+// The build works this out, so a note that has no word stops the build, and never a player's game.
+const stock: Stock = gather_stock()
+
+fn gather_stock() -> Stock {
+  by_note = Note.all.map(note => {
+    words.everyday.filter(word => word.size <= longest_answer and word_length(word) == note.length)
+  })
+
+  if by_note.any(choices => choices.is_empty()) { panic("no everyday word has a note's length") }
+  Stock { by_note }
 }
 
 fn choose_spares(edit rng: random.Rng) -> Text {
