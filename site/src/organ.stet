@@ -1,8 +1,8 @@
 // The organ as it's being built. Each note of the tune has a stand on the truck, and every piece of
 // the heap is either loose, on the bench, or in the pipe on one of those stands.
 import ./pitch { Tuning, word_length }
-import ./puzzle { Puzzle, pieces_in, pieces_in_all }
-import ./tunes { Note }
+import ./puzzle { HeapNumber, Puzzle, pieces_in, pieces_in_all }
+import ./tunes { Note, Tune }
 import ./words
 
 pub type Organ {
@@ -31,8 +31,6 @@ pub proof fn a_longer_pipe_sounds_lower(shorter: Str, longer: Str) {
   require word_length(shorter) < word_length(longer)
   claim pitch.frequency(word_length(longer)) < pitch.frequency(word_length(shorter))
 
-  words.listed_words_are_well_formed(shorter)
-  words.listed_words_are_well_formed(longer)
   pitch.longer_is_lower(word_length(shorter), word_length(longer))
 }
 
@@ -143,13 +141,48 @@ pub fn Organ.stars(self) -> Stars {
   if @stands().all(stand => @tuning(stand) == :dead_on) { 3 } else { 2 }
 }
 
+// Whether these could be an organ's pipes. That takes a listed word or "" for each stand, and
+// enough pieces for all of them at once.
+pub spec fn could_be_pipes(puzzle: Puzzle, pipes: [Text]) -> Bool {
+  pipes.size == puzzle.notes.size
+    and (every word in pipes { word == "" or words.is_listed(word) })
+    and every letter: u8 {
+      pieces_in_all(pipes, letter) <= pieces_in(puzzle.heap, letter)
+    }
+}
+
 // Builds an organ from words that were saved or shared. Those could have been changed by hand, so
 // each is picked up and welded as a player would, and one that can't be is left out.
 pub fn Organ.rebuilt(puzzle: Puzzle, pipes: [Text]) -> Organ {
-  claim result.puzzle == puzzle
+  spec is_honest = could_be_pipes(puzzle, pipes)
+  claim never panics
+  claim terminates
+  claim result.puzzle == puzzle and result.bench == ""
+  claim if is_honest { result.pipes == pipes }
+
+  // No pipe is ever made up, or moved to another stand.
+  claim every stand, word in result.pipes { word == "" or pipes.get(stand) == word }
 
   var organ = Organ(puzzle)
   for stand in 0..min(pipes.size, puzzle.notes.size) {
+    invariant organ.puzzle == puzzle and organ.bench == ""
+    invariant every i, word in organ.pipes { word == "" or (i < stand and word == pipes[i]) }
+    invariant if is_honest {
+      every i in 0..stand { organ.pipes[i] == pipes[i] }
+    }
+
+    invariant if is_honest {
+      every letter: u8 {
+        pieces_in_all(organ.pipes, letter) == pieces_in_all(pipes[..stand], letter)
+      }
+    }
+
+    prove if is_honest {
+      every letter: u8 {
+        pieces_in(pipes[stand], letter) <= pieces_in(organ.loose, letter)
+      }
+    }
+
     if organ.lay_out(pipes[stand]) { _ = organ.weld(stand) }
     organ.clear_bench()
   }
@@ -158,12 +191,35 @@ pub fn Organ.rebuilt(puzzle: Puzzle, pipes: [Text]) -> Organ {
 }
 
 fn Organ.lay_out(edit self, word: Str) -> Bool {
-  for byte in word.bytes {
+  spec is_possible = old @bench.size + word.size <= words.longest
+    and word.bytes.all(letter => 'A' <= letter <= 'Z')
+    and every letter: u8 { pieces_in(word, letter) <= pieces_in(old @loose, letter) }
+  claim if is_possible { result }
+  claim if result { @bench.bytes == old @bench.bytes + word.bytes }
+  claim @pipes == old @pipes and @puzzle == old @puzzle
+
+  for at, byte in word.bytes {
+    invariant @pipes == old @pipes and @puzzle == old @puzzle
+    invariant @bench.bytes == old @bench.bytes + word.bytes[..at]
+    invariant if is_possible {
+      every letter: u8 {
+        pieces_in(word.bytes[at..], letter) <= pieces_in(@loose, letter)
+      }
+    }
+
+    prove if is_possible { pieces_in(@loose, byte) >= 1 }
     letter = pitch.Letter.of(byte) else return false
     if not @pick_up(letter) { return false }
   }
 
   true
+}
+
+// A player can pick up and weld every heap's answer, and it earns three stars.
+pub proof fn every_heap_can_be_solved(tune: Tune, number: HeapNumber) {
+  spec puzzle = Puzzle(tune, number)
+  claim Organ.rebuilt(puzzle, puzzle.answer).pipes == puzzle.answer
+  claim Organ.rebuilt(puzzle, puzzle.answer).stars() == 3
 }
 
 // The stand that the bench's word would suit best. That's the chosen one, unless the word is in

@@ -16,7 +16,15 @@ fn read_words(file: [u8]) -> List<Text> {
   file.utf8_lossy().words().list().map(word => word.upper_ascii())
 }
 
-pub fn is_listed(word: Str) -> Bool { everyday.has(word) or further.has(word) }
+pub fn is_listed(word: Str) -> Bool {
+  // Every listed word is made of pieces that exist, and fits on the bench.
+  claim if result { is_well_formed(word) }
+
+  prove is_everyday_well_formed and is_further_well_formed
+  prove are_well_formed(everyday)
+  prove are_well_formed(further)
+  everyday.has(word) or further.has(word)
+}
 
 pub fn is_well_formed(word: Str) -> Bool {
   2 <= word.size <= longest and word.bytes.all(letter => 'A' <= letter <= 'Z')
@@ -27,13 +35,3 @@ fn are_well_formed(list: [Text]) -> Bool { list.all(word => is_well_formed(word)
 // The build goes through the files, since a proof can't.
 const is_everyday_well_formed: Bool = are_well_formed(everyday)
 const is_further_well_formed: Bool = are_well_formed(further)
-
-// Every listed word is made of pieces that exist, and fits on the bench.
-pub proof fn listed_words_are_well_formed(word: Str) {
-  require is_listed(word)
-  claim is_well_formed(word)
-
-  prove is_everyday_well_formed and is_further_well_formed
-  prove are_well_formed(everyday)
-  prove are_well_formed(further)
-}
