@@ -1,7 +1,7 @@
 // What the browser keeps between visits: the work so far on each tune.
 import json { Json }
-import ./organ { Organ, Stars }
-import ./puzzle { HeapNumber, Puzzle }
+import ./organ { Organ, Stars, could_be_pipes }
+import ./puzzle { HeapNumber, Puzzle, is_dealt_again }
 import ./tunes { Tune }
 
 // `best` is the most stars that the tune has ever had, from any heap.
@@ -12,6 +12,11 @@ pub data Garage is Json { tune: Tune = :buns, jobs: Map<Tune, Job> = Map(), is_q
 pub fn Garage.job(self, tune: Tune) -> Job { @jobs.get(tune) else Job {} }
 
 pub fn Garage.organ(self, tune: Tune) -> Organ {
+  claim never panics
+  claim terminates
+  claim result.puzzle == Puzzle(tune, @job(tune).heap)
+  claim if could_be_pipes(result.puzzle, @job(tune).pipes) { result.pipes == @job(tune).pipes }
+
   job = @job(tune)
   Organ.rebuilt(Puzzle(tune, job.heap), job.pipes)
 }
@@ -22,6 +27,12 @@ pub fn Garage.holds(self, organ: Organ) -> Bool {
 }
 
 pub fn Garage.park(edit self, organ: Organ) {
+  // The next visit opens this tune, with the same heap and the same pipes.
+  claim @tune == organ.puzzle.tune
+  claim @organ(@tune).puzzle == organ.puzzle and @organ(@tune).pipes == organ.pipes
+  claim @job(@tune).best == max((old self).job(@tune).best, organ.stars())
+  claim @is_quiet == old @is_quiet
+
   // Stars are never lost, and work on one tune leaves the others alone.
   claim every tune: Tune { @job(tune).best >= (old self).job(tune).best }
   claim every tune: Tune {
@@ -31,4 +42,8 @@ pub fn Garage.park(edit self, organ: Organ) {
   @tune = organ.puzzle.tune
   best = max(@job(@tune).best, organ.stars())
   @jobs[@tune] = Job { heap: organ.puzzle.number, pipes: organ.pipes, best }
+  proof is_dealt_again(organ.puzzle)
+  prove could_be_pipes(organ.puzzle, organ.pipes)
+  prove @job(@tune).heap == organ.puzzle.number and @job(@tune).pipes == organ.pipes
+  prove @organ(@tune).puzzle == organ.puzzle
 }

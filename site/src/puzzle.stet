@@ -34,6 +34,8 @@ pub type Puzzle {
   }
   // The heap has enough pieces to weld all of those words at once.
   claim every letter: u8 { pieces_in_all(@answer, letter) <= pieces_in(@heap, letter) }
+  // Nothing but the tune and the number decides the pieces, so a save or a link needs only those.
+  claim (@answer, @heap) == deal(@tune, @number)
 
 pub fn Puzzle.new(tune: Tune, number: HeapNumber) -> Puzzle {
   // Every tune has a heap for every number.
@@ -41,10 +43,20 @@ pub fn Puzzle.new(tune: Tune, number: HeapNumber) -> Puzzle {
   claim terminates
   claim result.tune == tune and result.number == number
 
+  (answer, heap) = deal(tune, number)
+  Puzzle { tune, number, notes: tune.notes(), heap, answer }
+}
+
+pub proof fn is_dealt_again(puzzle: Puzzle) { claim Puzzle(puzzle.tune, puzzle.number) == puzzle }
+
+// Chooses an answer, and makes a heap of its pieces and some spares.
+fn deal(tune: Tune, number: HeapNumber) -> (List<Text>, Text) {
+  claim never panics
+  claim terminates
+
   var rng = random.stream(Int(tune), number)
-  notes = tune.notes()
   var answer = List<Text>(), heap = ""
-  for note in notes {
+  for note in tune.notes() {
     invariant every letter: u8 { pieces_in_all(answer, letter) == pieces_in(heap, letter) }
 
     word = choose_word(note, edit rng)
@@ -53,7 +65,7 @@ pub fn Puzzle.new(tune: Tune, number: HeapNumber) -> Puzzle {
   }
 
   heap.add(choose_spares(edit rng))
-  Puzzle { tune, number, notes, heap, answer }
+  (answer, heap)
 }
 
 fn choose_word(note: Note, edit rng: random.Rng) -> Text {
