@@ -1,6 +1,6 @@
 // An organ written into an address, so that it can be sent to a friend.
-import ./organ { Organ }
-import ./puzzle { HeapNumber, Puzzle }
+import ./organ { Organ, could_be_pipes }
+import ./puzzle { HeapNumber, Puzzle, is_dealt_again }
 import ./tunes { Tune }
 
 // The value of the address's `truck` parameter, such as "buns.1.OCTAVE.TWICE.MODEL".
@@ -9,8 +9,46 @@ pub fn write(organ: Organ) -> Text {
 }
 
 pub fn read(text: Str) -> Organ? {
+  // Anyone can write a link.
+  claim never panics
+  claim terminates
+
   parts = text.split('.').list()
   tune = try Tune.from_name(try parts.get(0))
   number = try HeapNumber.of(try (try parts.get(1)).to_int())
   Organ.rebuilt(Puzzle(tune, number), parts[2..].map(word => "{word}"))
+}
+
+// A friend who opens the link gets the same tune, the same heap and the same pipes.
+pub proof fn a_link_reads_back(organ: Organ) {
+  claim read(write(organ)) is some(opened)
+    and opened.puzzle == organ.puzzle
+    and opened.pipes == organ.pipes
+
+  spec name = organ.puzzle.tune.name.bytes
+  spec number = signed_decimal(organ.puzzle.number)
+  spec joined = organ.pipes.join(".")
+  is_dealt_again(organ.puzzle)
+  prove could_be_pipes(organ.puzzle, organ.pipes)
+  prove not name.has('.')
+  prove not number.has('.')
+  prove Tune.from_name(organ.puzzle.tune.name) == organ.puzzle.tune
+  prove every word in organ.pipes { not word.bytes.has('.') }
+  parts_join(number, '.', joined)
+  parts_join(name, '.', number + ['.'] + joined)
+  prove write(organ).bytes.parts('.') == [name, number] + joined.parts('.')
+  if organ.pipes.size > 0 { words_come_apart(organ.pipes) }
+}
+
+proof fn words_come_apart(pipes: [Text]) {
+  require pipes.size > 0 and every word in pipes { not word.bytes.has('.') }
+
+  spec parts = pipes.join(".").parts('.')
+  claim parts.size == pipes.size and every i, word in pipes { parts[i] == word.bytes }
+
+  last = pipes.size - 1
+  if last > 0 {
+    words_come_apart(pipes[..last])
+    parts_join(pipes[..last].join("."), '.', pipes[last])
+  }
 }
