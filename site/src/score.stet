@@ -14,6 +14,8 @@ pub data Score { toots: List<Toot>, step_ms: Int, duration_ms: Int }
 
 pub fn of(organ: Organ) -> Score {
   spec beats = organ.puzzle.tune.beats()
+  spec step_ms = organ.puzzle.tune.step_ms
+  claim never panics
 
   // Each note of the tune is played on its own stand, at the length of the pipe that's there.
   claim result.toots.size == beats.size
@@ -21,6 +23,24 @@ pub fn of(organ: Organ) -> Score {
   claim every toot in result.toots {
     word = organ.pipes[toot.stand]
     if word == "" { toot.length is none } else { toot.length == word_length(word) }
+  }
+
+  // It starts on its step of the melody, and lasts for as many steps as it's held.
+  claim result.step_ms == step_ms
+  claim every i, toot in result.toots {
+    toot.start_ms == lead_in_ms + beats[i].start * step_ms
+      and toot.duration_ms == beats[i].steps * step_ms
+  }
+
+  claim result.duration_ms == lead_in_ms + organ.puzzle.tune.step_count() * step_ms + lead_out_ms
+
+  // No note is too short to hear, is cut off by either end, or runs into the next.
+  claim every toot in result.toots {
+    toot.duration_ms >= 150 and 0 < toot.start_ms < result.duration_ms - toot.duration_ms
+  }
+
+  claim every i in 1..result.toots.size {
+    result.toots[i - 1].start_ms + result.toots[i - 1].duration_ms <= result.toots[i].start_ms
   }
 
   tune = organ.puzzle.tune
@@ -45,6 +65,13 @@ fn toot_for(organ: Organ, beat: Beat) -> Toot {
 
 // The tune as it ought to sound.
 pub fn ideal(organ: Organ) -> Score {
+  spec played = of(organ)
+  claim result.step_ms == played.step_ms and result.duration_ms == played.duration_ms
+  claim result.toots.size == played.toots.size
+  claim every i, toot in played.toots {
+    result.toots[i] == Toot { ..toot, length: organ.puzzle.tune.beats()[i].note.length }
+  }
+
   var score = of(organ)
   for edit toot in score.toots { toot.length = organ.note(toot.stand).length }
   score

@@ -85,6 +85,46 @@ claim every tune: Tune {
 pub data Beat { note: Note, start: Int, steps: Int }
 
 pub fn Tune.beats(self) -> List<Beat> {
+  claim never panics
+  claim @is_played_by(result)
+
+  sheet_music.by_tune[Int(self)]
+}
+
+// Whether the beats are just the melody's notes, in order, and each is held for all of its dashes.
+fn Tune.is_played_by(self, beats: [Beat]) -> Bool {
+  written = @melody.words().list()
+  beats.size == written.count(word => word != "-" and word != ".")
+    and (beats.all(beat => is_written_in(beat, written) and @notes().has(beat.note)))
+    and every i in 1..beats.size { beats[i - 1].start + beats[i - 1].steps <= beats[i].start }
+}
+
+fn is_written_in(beat: Beat, written: [Str]) -> Bool {
+  if not (0 <= beat.start and 1 <= beat.steps <= written.size - beat.start) { return false }
+  end = beat.start + beat.steps
+  written[beat.start] == beat.note.label
+    and written[beat.start + 1..end].all(word => word == "-")
+    and written.get(end) != "-"
+}
+
+type SheetMusic { by_tune: List<List<Beat>> }
+  claim @by_tune.size == Tune.all.size
+  claim every i, beats in @by_tune { Tune.all[i].is_played_by(beats) }
+
+// The build reads the melodies and checks each reading, so a bad one never reaches a player.
+const sheet_music: SheetMusic = read_melodies()
+
+fn read_melodies() -> SheetMusic {
+  by_tune = Tune.all.map(tune => {
+    beats = tune.read_melody()
+    if not tune.is_played_by(beats) { panic("a melody was misread") }
+    beats
+  })
+
+  SheetMusic { by_tune }
+}
+
+fn Tune.read_melody(self) -> List<Beat> {
   var beats = List<Beat>()
   for step, word in @melody.words().list() {
     match word {
