@@ -18,6 +18,11 @@ pub live saved = storage.slot("garage", Garage {}, on.outside_change: follow_oth
 
 pub var organ = @saved.value.organ(@saved.value.tune)
 
+// Whatever a handler does to the pipes or the heap, it saves. Every page test checks this after
+// each of its steps.
+tested claim @saved.value.organ(@organ.puzzle.tune).pipes == @organ.pipes
+tested claim @saved.value.job(@organ.puzzle.tune).heap == @organ.puzzle.number
+
 // The stand that the player has chosen to work on.
 pub var stand = @organ.next_to_work_on(0)
 

@@ -78,6 +78,19 @@ test "the game goes on if its save is damaged, or there's no room for one" {
   expect pipes(tab) == ["OCTAVE", "TWICE", "No pipe"]
 }
 
+test "with no room for a save, a tune's pipes still last until the tab is closed" {
+  tab = open_tab("/")
+  tab.set_storage_full(true)
+  weld(tab, ["octave"])
+  open_tune(tab, "Little Lamb")
+  open_tune(tab, "Hot Cross Buns")
+  expect pipes(tab) == ["OCTAVE", "No pipe", "No pipe"]
+}
+
+test "a garage reads back from the JSON that it's saved as" (garage: Garage) {
+  expect json.try_decode<Garage>(json.encode(garage)) == garage
+}
+
 test "an old save of any tune still opens with its pipes and its stars" {
   (name, title, words) = each(old_trucks)
   job = `{"heap": 999999, "best": 3, "pipes": ["` + words.replace(".", `", "`) + `"]}`
