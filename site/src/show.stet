@@ -44,6 +44,15 @@ fn reset() {
 action perform(performer: Performer, organ: Organ) {
   restart if running
 
+  // The truck plays just what was welded, and only the birds play the tune as it should be.
+  claim before Speaker.play(sound) {
+    match sound {
+      :truck(played) => performer == :truck and played == score.of(organ)
+      :birds(played) => performer == :birds and played == score.ideal(organ)
+      else => false
+    }
+  }
+
   music = score.of(organ)
   Speaker.play(match performer {
     :truck => :truck(music)

@@ -20,6 +20,31 @@ test "a single pipe sounds at its own pitch" {
   expect is_near(pitch_at(render(:weld(length)), 500), 17_640.0 / F64(length))
 }
 
+test "so does every length from the shortest word, AD, to the longest, TRUSTIEST" {
+  set_time_limit(120s)
+  for length in 13..=187 {
+    expect is_near(pitch_at(render(:toot(length)), 100), 17_640.0 / F64(length))
+  }
+}
+
+test "a note sounds for as long as it's held, and not in a rest" {
+  samples = render(:truck(score.of(Organ.rebuilt(Puzzle(:buns, 1), ["OCTAVE", "TWICE", "MIDDLE"]))))
+
+  // The first G is held from 1660 to 2140 ms, and then there's a rest until 2620. The engine
+  // strikes on each step and echoes 115 ms later, so quiet is measured between those.
+  expect is_near(pitch_at(samples, 1930), 196.0)
+  expect loudness(samples, 2060) > 0.1 and loudness(samples, 2330) < 0.02
+  expect loudness(samples, 2590) < 0.02 and loudness(samples, 2630) > 0.1
+
+  // The last is held twice as long, from 7420 to 8380 ms.
+  expect is_near(pitch_at(samples, 8170), 196.0)
+  expect loudness(samples, 8300) > 0.1 and loudness(samples, 8590) < 0.02
+}
+
+fn loudness(samples: [F32], start_ms: Int) -> F32 {
+  samples[start_ms * 24..(start_ms + 20) * 24].map(sample => sample.abs()).max() else 0.0
+}
+
 fn is_audible_and_unclipped(sound: Sound) -> Bool {
   peak = render(sound).map(sample => sample.abs()).max() else 0.0
   0.05 < peak < 0.95
