@@ -12,6 +12,9 @@ pub data Hint { stand: Size, word: Text, shown: Size = 1, doomed: List<Text> }
 
 // A stand that's in tune already gets a word that's dead on.
 pub fn for_stand(organ: Organ, stand: Size) -> Hint {
+  claim result.stand == stand
+  claim words.is_listed(result.word) and organ.tuning_of(result.word, stand).is_in_tune
+
   is_exact = organ.is_in_tune(stand)
   good = organ.stands()
     .filter(other => if is_exact {

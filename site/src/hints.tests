@@ -81,3 +81,9 @@ test "a pipe that's in tune has to go if the rest can't be finished around it" {
   organ = Organ.rebuilt(Puzzle(:lamb, 1), ["BRUSH", "TRIO", "SOAR", "CAT"])
   expect organ.is_in_tune(2) and for_stand(organ, 3).obstacle(organ) == "SOAR"
 }
+
+test "a hint settles for a word that's only in tune, if that saves the player's pipes" {
+  organ = Organ.rebuilt(Puzzle(:lamb, 1), ["", "STICK", "SOAR", "HUT"])
+  hint = for_stand(organ, 0)
+  expect organ.tuning_of(hint.word, 0) == :close and hint.obstacle(organ) is none
+}

@@ -119,6 +119,13 @@ pub fn Organ.tuning(self, stand: Size) -> Tuning? {
 
 pub fn Organ.is_in_tune(self, stand: Size) -> Bool { @tuning(stand)?.is_in_tune else false }
 
+// The cards and the green marks show the slack, so a word that ends on a mark is never called sour.
+pub proof fn the_mark_is_what_is_in_tune(organ: Organ, stand: Size, word: Str) {
+  require stand < organ.pipes.size
+  claim organ.tuning_of(word, stand).is_in_tune
+    == ((word_length(word) - organ.puzzle.notes[stand].length).abs() <= organ.slack(stand))
+}
+
 pub fn Organ.stands(self) -> List<Size> { List.filled_by(@pipes.size, stand => stand) }
 
 pub type Stars = Int where 0 <= it <= 3

@@ -38,6 +38,13 @@ test "an organ that's in tune leads on to the next tune" {
   expect reading(tab) == "90 cm is dead on for G3."
 }
 
+test "an organ that's dead on gets all three stars" {
+  tab = perform(["octave", "twice", "middle"])
+  expect tab.name_of(css(".review .rating")) == "3 of 3 stars"
+  expect tab.texts(css(".verdict h2, .verdict p"))
+    == ["Fit for a cathedral", "Every pipe was right to the centimeter."]
+}
+
 test "an organ with a pipe missing gets no verdict" {
   tab = perform(["octave", "twice"])
   expect tab.is_visible("Start the truck") and tab.count(role(:dialog)) == 0
