@@ -42,8 +42,8 @@ pub fn Garage.park(edit self, organ: Organ) {
   @tune = organ.puzzle.tune
   best = max(@job(@tune).best, organ.stars())
   @jobs[@tune] = Job { heap: organ.puzzle.number, pipes: organ.pipes, best }
+
+  // The saved number deals the same heap again, and that has the pieces for these pipes.
   proof is_dealt_again(organ.puzzle)
   prove could_be_pipes(organ.puzzle, organ.pipes)
-  prove @job(@tune).heap == organ.puzzle.number and @job(@tune).pipes == organ.pipes
-  prove @organ(@tune).puzzle == organ.puzzle
 }

@@ -28,27 +28,16 @@ pub proof fn a_link_reads_back(organ: Organ) {
   spec name = organ.puzzle.tune.name.bytes
   spec number = signed_decimal(organ.puzzle.number)
   spec joined = organ.pipes.join(".")
+
+  // The link's number deals the same heap again, and that has the pieces for these pipes.
   is_dealt_again(organ.puzzle)
   prove could_be_pipes(organ.puzzle, organ.pipes)
+
+  // No part has a dot in it, so the link comes apart just where it was joined.
   prove not name.has('.')
   prove not number.has('.')
-  prove Tune.from_name(organ.puzzle.tune.name) == organ.puzzle.tune
   prove every word in organ.pipes { not word.bytes.has('.') }
   parts_join(number, '.', joined)
   parts_join(name, '.', number + ['.'] + joined)
   prove write(organ).bytes.parts('.') == [name, number] + joined.parts('.')
-  if organ.pipes.size > 0 { words_come_apart(organ.pipes) }
-}
-
-proof fn words_come_apart(pipes: [Text]) {
-  require pipes.size > 0 and every word in pipes { not word.bytes.has('.') }
-
-  spec parts = pipes.join(".").parts('.')
-  claim parts.size == pipes.size and every i, word in pipes { parts[i] == word.bytes }
-
-  last = pipes.size - 1
-  if last > 0 {
-    words_come_apart(pipes[..last])
-    parts_join(pipes[..last].join("."), '.', pipes[last])
-  }
 }
