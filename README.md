@@ -11,37 +11,45 @@ A word game that you can hear. Each letter is a piece of exhaust, from A at 5 cm
 It's written in Stet, whose pages are experimental, and it has only been tried in Chromium.
 
     stet run --watch    # serves it at http://127.0.0.1:8080
-    stet test
+    stet test --scripts # the script needs Python 3.10 or later, and Chromium
     stet prove
     stet release        # writes the site to site/dist
 
 ## The rules, and how they're kept
 
-These are proved, for every heap and everything that a player can do.
+These are proved, for every heap and everything that a player can do. Unless a row says that something can't crash, its proof is about the calls that return. The proofs assume that memory doesn't run out, and that the helpers which a claim calls return.
 
-| Rule | Where |
-|-|-|
-| Anagrams have the same length, and so the same frequency. | pitch.stet |
-| No piece is in two pipes, and none is lost: the loose pieces, the bench and the pipes always add up to the heap. That holds for a saved game or a link that was edited by hand, too. | organ.stet |
-| Every pipe is a word from the list, and any listed word on the bench can be welded. | organ.stet |
-| Every heap that's made has the pieces for a listed word of exactly the right length for each note, all at once. | puzzle.stet |
-| A pipe counts as in tune just when it's within the allowed error, and the stars follow from that. | pitch.stet, organ.stet |
-| The truck's score gives each note the length of the pipe on that note's stand. | score.stet |
-| The plan behind a hint is a whole organ that's in tune. The search isn't proved: its result is checked on every call, and the heap's own answer is used if that fails. | hints.stet |
-| Saving an organ never lowers a tune's best stars, or changes another tune's work. | garage.stet |
+| Rule | Where the proof stops | File |
+|-|-|-|
+| A is 5 cm and so on up to Z at 30, and a pipe's length is the sum of its letters. Anagrams have the same frequency, and of any two pipes the longer has the lower one. | At the frequency. The sound is only tested. | pitch, organ |
+| No piece is in two pipes, and none is lost: the loose pieces, the bench and the pipes always add up to the heap. That holds for a saved game or a link that was edited by hand, too. | At the organ. What's drawn is only tested. | organ |
+| Every pipe is a word from the list, and any listed word on the bench can be welded. Every listed word is two to nine letters, so it fits on the bench. | Reading the list from its files is only tested. | organ, words |
+| Every tune and number gets a heap, and dealing it can't crash or hang. It has the pieces for a listed word of exactly the right length for each note, all at once. Picking those up and welding them earns three stars. | That a later version deals the same pieces is only tested. | puzzle, organ |
+| The allowed error is 3% in the first two tunes and 2% after. A pipe counts as in tune just when it's within that, and the ± on its card and the stars follow. | At the figures. What's drawn is only tested. | tunes, pitch, organ |
+| The truck's score has the written melody's notes, each at the length of the pipe on its stand. Each starts on its step and lasts as long as it's held, which is at least 150 ms, and none overlaps the next or is cut off. The birds' score is the same, at the right lengths. | That the written melodies are the real tunes is only tested. | tunes, score |
+| A performance never hands the speaker anything but that score. | That it's played at all, and for the organ on the screen, is only tested. Claims on a page's actions are experimental in Stet. | show |
+| A saved organ comes back with its tune, heap and pipes, though not the pieces on the bench. Saving keeps a tune's best stars, and doesn't change another tune's work. | At the value that's saved. Its JSON, the browser's storage and when the page saves are only tested. | garage |
+| An organ's link reads back with the same tune, heap and pipes. No link can crash or hang its reader. | At the text after `?truck=`. The clipboard and the address are only tested. | links |
+
+These hold because the code checks its own answer.
+
+- The plan behind a hint is a whole organ that's in tune, so a hint's word is listed and in tune. The search isn't proved: its result is checked on every call, and the heap's own answer is used if that fails.
+- The build checks the letters of every listed word, that every note has an everyday word, and its reading of each melody. The proofs above rest on those checks, and a release stops if one fails.
 
 These are only tested.
 
-- The letters' lengths and their sum, which the proofs above take as given, and that a longer pipe sounds lower.
-- That making a heap never stops for want of a word. Every note has several.
-- That the sound has the score's pitches. Tests measure the synthesized samples and the saved recording, to within two cents. No test or person has judged how pleasant it sounds.
+- That the sound has the score's pitches and timing. Tests measure the samples for every length of word, and the saved recording, to within two cents. Timing is measured for Hot Cross Buns alone. No test or person has judged how pleasant it sounds.
+- What reaches the loudspeaker. test/loudspeaker.py plays the built page in Chromium, and records Web Audio's output in place of a sound card. It measures each note of Hot Cross Buns from the truck and the birds, a weld, and the silence after a stop.
+- That old saves and links still work. Tests pin the words that heaps are dealt from and about 200 heaps of each tune, and open an old save and an old link for each.
+- That each melody is the tune that it's named for, note by note, and keeps its tempo.
+- That the page saves every change to the pipes. Two `tested claim`s in game.stet check that after each step of every page test.
 - That following the hints tunes an organ, with at most one word for each note.
-- Reading the melodies, and everything on the screen: the figures, the drawings' scale, the keys, undo, saving, two tabs at once, and links.
+- Everything on the screen: the figures, the drawings' scale, the keys, undo, and two tabs at once.
 
 ## The code
 
-It's all in site/src. The files in the table, with tunes, words, search, links, wording, metal, synth and tape, have no vars or views. game.stet and show.stet have the page's state, speaker.stet is the way out to Web Audio, and the rest are views.
+It's all in site/src. The files in the table, apart from show, have no vars or views, and nor do hints, search, wording, metal, synth and tape. game.stet and show.stet have the page's state, speaker.stet is the way out to Web Audio, and the rest are views.
 
-The word list was written for this page, and has about 21,000 words with their endings, so it will lack some real ones. Heaps and hints use only the 3,300 in words/everyday.txt. Words can be added to words/further.txt freely. A change to everyday.txt, or to the order of the tunes, deals different heaps, and saved games and links then lose the pipes that no longer fit.
+The word list was written for this page, and has about 21,000 words with their endings, so it will lack some real ones. Heaps and hints use only the 3,300 in words/everyday.txt. Words can be added to words/further.txt freely. A change to everyday.txt, or to the order of the tunes, can deal different heaps, and saved games and links would then lose the pipes that no longer fit. puzzle.tests fails if it does.
 
 The page uses Stet's look, icons, dialog, menus, toasts, tooltips, shortcuts and undo. It leaves out extra/data_table, since the tuner's readings are a few dials with nothing to sort or filter, and extra/sortable, since a word is quicker to retype than to drag into order, and its order doesn't change its pitch.
