@@ -37,6 +37,17 @@ test "trying a friend's heap can be undone" {
   expect pipes(tab) == ["OCTAVE", "No pipe", "No pipe"]
 }
 
+test "one's own pipes outlast a try at a friend's heap" {
+  tab = open_tab("/")
+  weld(tab, ["octave", "twice", "middle"])
+  for link in ["/?truck=buns.2.SPUR.FLUNG.MOVE", "/?truck=buns.1.COW.SUN.MODEL"] {
+    tab.visit(link)
+    tab.click("Try the same heap")
+  }
+
+  expect pipes(tab) == ["OCTAVE", "TWICE", "MIDDLE"]
+}
+
 test "trying the heap that one has already keeps one's pipes" {
   tab = open_tab("/")
   weld(tab, ["octave"])
