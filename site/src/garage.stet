@@ -11,6 +11,13 @@ pub data Garage is Json { tune: Tune = :buns, jobs: Map<Tune, Job> = Map(), is_q
 
 pub fn Garage.job(self, tune: Tune) -> Job { @jobs.get(tune) else Job {} }
 
+// The words that are saved for one of the tune's heaps.
+fn Job.pipes_from(self, heap: HeapNumber) -> List<Text> {
+  if heap == @heap { @pipes } else { [] }
+}
+
+fn Job.has_pipes_from(self, heap: HeapNumber) -> Bool { @pipes_from(heap).any(word => word != "") }
+
 pub fn Garage.organ(self, tune: Tune) -> Organ {
   claim never panics
   claim terminates
@@ -37,6 +44,13 @@ pub fn Garage.park(edit self, organ: Organ) {
   claim every tune: Tune { @job(tune).best >= (old self).job(tune).best }
   claim every tune: Tune {
     tune == organ.puzzle.tune or @job(tune) == (old self).job(tune)
+  }
+
+  // Work on one heap never costs a player the pipes from another.
+  claim every heap: HeapNumber {
+    if heap != organ.puzzle.number and (old self).job(@tune).has_pipes_from(heap) {
+      @job(@tune).pipes_from(heap) == (old self).job(@tune).pipes_from(heap)
+    }
   }
 
   @tune = organ.puzzle.tune
