@@ -4,7 +4,7 @@ A word game that you can hear. Each letter is a piece of exhaust, from A at 5 cm
 
 - Type a word or tap its pieces, and press Enter to weld it. Aim for the green mark on the ruler. Pieces that would reach it light up.
 - One star is for a pipe on every note, two for all of them in tune, and three for all of them right to the centimeter. "In tune" is within 3% of the note's length in the first two tunes, and 2% after that.
-- There are nine tunes, of three to nine pipes, and each has as many heaps as you like. The mechanic gives hints, a letter at a time, and they cost nothing.
+- There are nine tunes, of three to nine pipes, and each has as many heaps as you like. Pipes that you leave behind in one are kept under Other heaps. The mechanic gives hints, a letter at a time, and they cost nothing.
 - The birds on the wires are the score. They'll whistle the tune for you, and they keel over at a sour pipe.
 - After a performance, you can save it as a WAV file, or copy a link that plays your truck for a friend. Your pipes and stars are kept in the browser.
 
@@ -28,7 +28,7 @@ These are proved, for every heap and everything that a player can do. Unless a r
 | The allowed error is 3% in the first two tunes and 2% after. A pipe counts as in tune just when it's within that, and the ± on its card and the stars follow. | At the figures. What's drawn is only tested. | tunes, pitch, organ |
 | The truck's score has the written melody's notes, each at the length of the pipe on its stand. Each starts on its step and lasts as long as it's held, which is at least 150 ms, and none overlaps the next or is cut off. The birds' score is the same, at the right lengths. | That the written melodies are the real tunes is only tested. | tunes, score |
 | A performance never hands the speaker anything but that score. | That it's played at all, and for the organ on the screen, is only tested. Claims on a page's actions are experimental in Stet. | show |
-| A saved organ comes back with its tune, heap and pipes, though not the pieces on the bench. Saving keeps a tune's best stars, and doesn't change another tune's work. | At the value that's saved. Its JSON, the browser's storage and when the page saves are only tested. | garage |
+| A saved organ comes back with its tune, heap and pipes, though not the pieces on the bench. Saving keeps a tune's best stars and the words saved for its other heaps, and doesn't change another tune's work. | At the value that's saved. Its JSON, the browser's storage and when the page saves are only tested. | garage |
 | An organ's link reads back with the same tune, heap and pipes. No link can crash or hang its reader. | At the text after `?truck=`. The clipboard and the address are only tested. | links |
 
 These hold because the code checks its own answer.

@@ -6,7 +6,7 @@ import ./garage { Garage }
 import ./hints { Hint }
 import ./organ { Organ }
 import ./pitch { Letter, piece_length, word_length }
-import ./puzzle { HeapNumber, Puzzle }
+import ./puzzle { HeapNumber }
 import ./show
 import ./speaker { Speaker }
 import ./synth { Sound }
@@ -33,6 +33,7 @@ pub var hint: Hint? = none
 
 var history = undo.History<Organ>.new(max_steps: 100)
 
+pub live job = @saved.value.job(@organ.puzzle.tune)
 pub live can_undo = @history.can_undo()
 pub live is_word = words.is_listed(@organ.bench)
 pub live best_stand = @organ.best_stand(@stand)
@@ -97,7 +98,12 @@ pub fn cut_up(stand: Size) {
 }
 
 pub fn undo_last() {
-  if @history.undo(edit @organ) { after_change() }
+  if not @history.undo(edit @organ) { return }
+
+  // Going back to a heap mustn't erase what another tab has welded there since.
+  kept = @saved.value.organ_from(@organ.puzzle.tune, @organ.puzzle.number)
+  if kept.puzzle.number != @job.heap and kept.pipes != @organ.pipes { load(kept) }
+  after_change()
 }
 
 // Gives the first letter of a word for the chosen stand, or one more of the same word.
@@ -110,17 +116,17 @@ pub fn ask_for_hint() {
   }
 }
 
-pub fn next_heap() { take_heap(HeapNumber.of(@organ.puzzle.number + 1) else 1) }
+pub fn next_heap() { take_heap(@job.fresh_heap()) }
 
-// Starts the tune again from another heap.
+// Goes to another of the tune's heaps, and to any pipes that were left there.
 pub fn take_heap(number: HeapNumber) {
   if number == @organ.puzzle.number { return }
   if @organ.pipes.any(word => word != "") {
-    toasts.show("This is a new heap. Undo brings back your pipes.")
+    toasts.show("Your pipes from heap no. {@organ.puzzle.number} are kept under Other heaps.")
   }
 
   @history.record(@organ)
-  @organ = Organ(Puzzle(@organ.puzzle.tune, number))
+  @organ = @saved.value.organ_from(@organ.puzzle.tune, number)
   @stand = 0
   after_change()
 }

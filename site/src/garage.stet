@@ -4,8 +4,14 @@ import ./organ { Organ, Stars, could_be_pipes }
 import ./puzzle { HeapNumber, Puzzle, is_dealt_again }
 import ./tunes { Tune }
 
-// `best` is the most stars that the tune has ever had, from any heap.
-pub data Job is Json { heap: HeapNumber = 1, pipes: List<Text> = [], best: Stars = 0 }
+pub data Job is Json {
+  heap: HeapNumber = 1,
+  pipes: List<Text> = [],
+  // The most stars that the tune has ever had, from any heap.
+  best: Stars = 0,
+  // The pipes that were left behind in the tune's other heaps.
+  shelf: Map<HeapNumber, List<Text>> = Map(),
+}
 
 pub data Garage is Json { tune: Tune = :buns, jobs: Map<Tune, Job> = Map(), is_quiet: Bool = false }
 
@@ -13,19 +19,39 @@ pub fn Garage.job(self, tune: Tune) -> Job { @jobs.get(tune) else Job {} }
 
 // The words that are saved for one of the tune's heaps.
 fn Job.pipes_from(self, heap: HeapNumber) -> List<Text> {
-  if heap == @heap { @pipes } else { [] }
+  if heap == @heap { @pipes } else { @shelf.get(heap) else [] }
 }
 
 fn Job.has_pipes_from(self, heap: HeapNumber) -> Bool { @pipes_from(heap).any(word => word != "") }
 
+// The tune's other heaps that have pipes, in order.
+pub fn Job.shelved_heaps(self) -> List<HeapNumber> { @shelf.keys().sorted() }
+
+// The next heap that has no pipes, going round at the end.
+pub fn Job.fresh_heap(self) -> HeapNumber {
+  var heap = @heap
+  loop {
+    heap = HeapNumber.of(heap + 1) else 1
+    if not @shelf.has(heap) { return heap }
+  }
+}
+
+// The organ on the heap that the tune was last left at.
 pub fn Garage.organ(self, tune: Tune) -> Organ {
   claim never panics
   claim terminates
   claim result.puzzle == Puzzle(tune, @job(tune).heap)
   claim if could_be_pipes(result.puzzle, @job(tune).pipes) { result.pipes == @job(tune).pipes }
 
-  job = @job(tune)
-  Organ.rebuilt(Puzzle(tune, job.heap), job.pipes)
+  @organ_from(tune, @job(tune).heap)
+}
+
+pub fn Garage.organ_from(self, tune: Tune, heap: HeapNumber) -> Organ {
+  spec kept = @job(tune).pipes_from(heap)
+  claim result.puzzle == Puzzle(tune, heap)
+  claim if could_be_pipes(result.puzzle, kept) { result.pipes == kept }
+
+  Organ.rebuilt(Puzzle(tune, heap), @job(tune).pipes_from(heap))
 }
 
 pub fn Garage.holds(self, organ: Organ) -> Bool {
@@ -54,8 +80,12 @@ pub fn Garage.park(edit self, organ: Organ) {
   }
 
   @tune = organ.puzzle.tune
-  best = max(@job(@tune).best, organ.stars())
-  @jobs[@tune] = Job { heap: organ.puzzle.number, pipes: organ.pipes, best }
+  job = @job(@tune)
+  var shelf = job.shelf
+  if job.has_pipes_from(job.heap) { shelf[job.heap] = job.pipes }
+  _ = shelf.swap_remove(organ.puzzle.number)
+  best = max(job.best, organ.stars())
+  @jobs[@tune] = Job { heap: organ.puzzle.number, pipes: organ.pipes, best, shelf }
 
   // The saved number deals the same heap again, and that has the pieces for these pipes.
   proof is_dealt_again(organ.puzzle)

@@ -1,4 +1,4 @@
-import test_tabs { css, open_blank_tab, open_tab }
+import test_tabs { css, open_blank_tab, open_tab, role }
 import ./helpers { Listener, bench, cards, old_trucks, open_tune, pipes, reading, spell, weld }
 import ./speaker { Speaker }
 
@@ -38,6 +38,45 @@ test "a new heap starts the tune again but keeps its stars, and can be undone" {
   tab.click("Undo")
   tab.reload()
   expect tab.is_visible("Heap no. 1") and pipes(tab) == ["OCTAVE", "TWICE", "MODEL"]
+}
+
+test "the heaps that have pipes can be gone back to after a reload, and a new heap has none" {
+  tab = open_tab("/")
+  weld(tab, ["octave"])
+  expect not tab.is_visible("Other heaps")
+  tab.click("New heap")
+  weld(tab, ["spur"])
+  for _ in 0..2 { tab.click("New heap") }
+  tab.reload()
+  tab.click("Other heaps")
+  expect tab.texts(role(:menuitem)) == ["Back to heap no. 1", "Back to heap no. 2"]
+  tab.click("Back to heap no. 1")
+  weld(tab, ["twice"])
+  expect pipes(tab) == ["OCTAVE", "TWICE", "No pipe"]
+
+  tab.click("New heap")
+  expect tab.is_visible("Heap no. 3") and pipes(tab) == ["No pipe", "No pipe", "No pipe"]
+  tab.press_in("Other heaps", "enter")
+  for key in ["down", "enter"] { tab.press(key) }
+  expect pipes(tab) == ["SPUR", "No pipe", "No pipe"]
+  tab.click("Other heaps")
+  expect tab.texts(role(:menuitem)) == ["Back to heap no. 1"]
+}
+
+expect Job { heap: 999_999 }.fresh_heap() == 1
+
+test "undoing a new heap keeps what another tab has since welded in the old one" {
+  tab = open_tab("/")
+  weld(tab, ["octave"])
+  tab.click("New heap")
+
+  // A tab that was asleep hears only the last save, by when the other was back at heap 2.
+  var garage = Garage {}
+  garage.park(Organ.rebuilt(Puzzle(:buns, 1), ["OCTAVE", "TWICE"]))
+  garage.park(Organ(Puzzle(:buns, 2)))
+  tab.store(:local, "garage", json.encode(garage))
+  tab.click("Undo")
+  expect pipes(tab) == ["OCTAVE", "TWICE", "No pipe"] and tab.is_disabled("Undo")
 }
 
 test "keys that are pressed in the menu of tunes don't reach the bench" {

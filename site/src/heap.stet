@@ -1,9 +1,11 @@
 // The loose pieces, in a pile for each letter.
 import icons { Icon }
+import widgets/menus
 import ./game
+import ./keys
 import ./metal
 import ./pitch { Letter, piece_length, word_length }
-import ./puzzle { pieces_in }
+import ./puzzle { HeapNumber, pieces_in }
 
 pub view Heap() {
   // A pile keeps its place when it runs out, so that the others don't move under the pointer.
@@ -30,7 +32,26 @@ pub view Heap() {
     <div class="piles">
       for letter in @letters { <Pile letter={letter}/> }
     </div>
+    if not game.job.shelf.is_empty() { <OtherHeaps/> }
   </section>
+}
+
+// The way back to the pipes that were left in the tune's other heaps.
+view OtherHeaps() {
+  fn pick(heap: HeapNumber) {
+    game.take_heap(heap)
+    keys.focus_page()
+  }
+
+  // A click in the workshop would otherwise take the focus from the open menu.
+  <div role="presentation" on.click={event.stop_propagation()}>
+    <menus.Menu class="ghost small">
+      view label() { "Other heaps" }
+      for heap in game.job.shelved_heaps() {
+        <menus.MenuItem on.click={pick(heap)}>"Back to heap no. {heap}"</menus.MenuItem>
+      }
+    </menus.Menu>
+  </div>
 }
 
 view Pile(letter: Letter) {

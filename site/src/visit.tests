@@ -31,7 +31,7 @@ test "trying a friend's heap can be undone" {
   tab.visit("/?truck=buns.2.SPUR.FLUNG.MOVE")
   tab.click("Try the same heap")
   expect tab.is_visible("Heap no. 2") and pipes(tab) == ["No pipe", "No pipe", "No pipe"]
-  expect tab.is_visible("This is a new heap. Undo brings back your pipes.")
+  expect tab.is_visible("Your pipes from heap no. 1 are kept under Other heaps.")
   tab.click("Undo")
   tab.reload()
   expect pipes(tab) == ["OCTAVE", "No pipe", "No pipe"]
