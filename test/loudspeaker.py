@@ -117,6 +117,22 @@ def test_a_weld_is_heard_even_after_a_call_has_suspended_the_sound(open_tab):
     heard.expect_pitch(3.5, pipe_hertz(7 + 19 + 27))
 
 
+def test_a_tune_that_ended_during_a_call_does_not_come_back(open_tab):
+    tab = open_tab(SOUR_TRUCK)
+    tab.click("Start the truck")
+    listen(tab, 1)
+    tab.evaluate("microphone.take_a_call()")
+
+    # This waits for the performance to end on the screen, while the sound's clock stands still.
+    tab.click("Start the truck")
+    listen(tab, 1)
+    tab.click("Stop the truck")
+    listen(tab, 1)
+    heard = Recording(tab)
+    assert heard.peak(2.01, 3) == 0, "the first tune played on"
+    heard.expect_pitch(1.74, pipe_hertz(WELDED["B"]))
+
+
 def main():
     signal.alarm(300)
     failures = 0
