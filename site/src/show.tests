@@ -1,5 +1,5 @@
 import test_tabs { css, open_tab, wait }
-import ./helpers { Listener, spell, weld }
+import ./helpers { Listener, open_tune, spell, weld }
 
 with test_tabs, Speaker = Listener {}
 
@@ -48,6 +48,24 @@ test "stopping the truck, or changing a pipe, ends the performance at once" {
   expect Speaker.heard.has("stop") and tab.is_visible("Start the truck")
   wait(500ms)
   expect tab.count(css(".blowing, .singing, .smoke")) == 0
+}
+
+test "however a performance ends on the screen, the speaker is told to stop it" {
+  (start, stop) = each(("Start the truck", "Stop the truck"), ("Hear the tune", "Hush the birds"))
+  tab = open_tab("/")
+  tab.set_frame_rate(4)
+  tab.click(start)
+  expect tab.is_visible(stop)
+  match each(0..6) {
+    0 => wait(9s)
+    1 => tab.click(stop)
+    2 => tab.click("New heap")
+    3 => open_tune(tab, "Little Lamb")
+    4 => weld(tab, ["so"])
+    else => tab.store(:local, "garage", `{"jobs": [["buns", {"pipes": ["COW"]}]]}`)
+  }
+
+  expect not tab.is_visible(stop) and Speaker.heard.get(1) == "stop"
 }
 
 test "the workshop makes its noises, except during a performance" {
