@@ -29,13 +29,14 @@ pub fn toggle(performer: Performer, organ: Organ) {
 pub fn stop() {
   if @performer is none { return }
   perform.stop()
-  Speaker.stop_tune()
-  reset()
+  finish()
 }
 
 pub fn close_review() { @reviewed = none }
 
-fn reset() {
+// The sound is stopped even at the tune's end, since it falls behind if a phone suspends it.
+fn finish() {
+  Speaker.stop_tune()
   @performer = none
   @begun = 0
   @is_sounding = false
@@ -72,7 +73,7 @@ action perform(performer: Performer, organ: Organ) {
   }
 
   await wait_until(started, music.duration_ms)
-  reset()
+  finish()
   if performer == :truck and organ.stars() > 0 { @reviewed = organ }
 }
 
