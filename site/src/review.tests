@@ -4,11 +4,16 @@ import ./speaker { Speaker }
 
 with test_tabs, Speaker = Listener {}
 
-fn perform(words: [Str]) -> BrowserTab {
+fn start_truck(words: [Str]) -> BrowserTab {
   tab = open_tab("/")
   tab.set_frame_rate(4)
   weld(tab, words)
   tab.click("Start the truck")
+  tab
+}
+
+fn perform(words: [Str]) -> BrowserTab {
+  tab = start_truck(words)
   wait(9s)
   tab
 }
@@ -48,6 +53,15 @@ test "an organ that's dead on gets all three stars" {
 test "an organ with a pipe missing gets no verdict" {
   tab = perform(["octave", "twice"])
   expect tab.is_visible("Start the truck") and tab.count(role(:dialog)) == 0
+}
+
+test "a word that's being typed as the truck finishes is welded" {
+  tab = start_truck(["octave", "twice", "model"])
+  wait(8s)
+  spell(tab, "su")
+  wait(1s)
+  weld(tab, ["n"])
+  expect pipes(tab) == ["OCTAVE", "TWICE", "SUN"]
 }
 
 test "the recording has the pitches of the pipes that were welded" {
