@@ -1,5 +1,5 @@
 import test_tabs { BrowserTab, css, open_tab, role, wait }
-import ./helpers { Listener, pipes, pitch_at, reading, spell, weld }
+import ./helpers { Listener, pile, pipes, pitch_at, reading, spell, weld }
 import ./speaker { Speaker }
 
 with test_tabs, Speaker = Listener {}
@@ -62,6 +62,27 @@ test "a word that's being typed as the truck finishes is welded" {
   wait(1s)
   weld(tab, ["n"])
   expect pipes(tab) == ["OCTAVE", "TWICE", "SUN"]
+}
+
+test "the verdict never breaks in on work at the bench, and the next performance has one" {
+  set_time_limit(120s)
+  tab = open_tab("/")
+  tab.set_frame_rate(4)
+  weld(tab, ["octave", "twice", "model"])
+  spell(tab, "su")
+  tab.click("Start the truck")
+  wait(8s)
+  if each(true, false) {
+    tab.press(each("n", "z", "backspace", "escape"))
+  } else {
+    tab.click(each(pile("N"), "Put back piece 1, S", "Clear the bench"))
+  }
+
+  wait(1s)
+  expect tab.count(role(:dialog)) == 0
+  tab.click("Start the truck")
+  wait(9s)
+  expect tab.count(role(:dialog)) == 1
 }
 
 test "the recording has the pitches of the pipes that were welded" {
