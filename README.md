@@ -6,7 +6,7 @@ A word game that you can hear. Each letter is a piece of exhaust, from A at 5 cm
 - One star is for a pipe on every note, two for all of them in tune, and three for all of them right to the centimeter. "In tune" is within 3% of the note's length in the first two tunes, and 2% after that.
 - There are nine tunes, of three to nine pipes, and each has as many heaps as you like. Pipes that you leave behind in one are kept under Other heaps. The mechanic gives hints, a letter at a time, and they cost nothing.
 - The birds on the wires are the score. They'll whistle the tune for you, and they keel over at a sour pipe.
-- After a performance, you can save it as a WAV file, or copy a link that plays your truck for a friend. Your pipes and stars are kept in the browser.
+- When a whole organ has played, its verdict lets you save a WAV file, or copy a link that plays your truck for a friend. There's no verdict if you used the bench meanwhile. Your pipes and stars are kept in the browser.
 
 It's written in Stet, whose pages are experimental, and it has only been tried in Chromium.
 

@@ -58,14 +58,14 @@ pub fn choose(stand: Size) {
 }
 
 pub fn pick_up(letter: Letter) {
+  turn_to_bench()
   if not @organ.pick_up(letter) { return refuse(wording.why_not_picked_up(@organ, letter)) }
-  @refusal = ""
   make_noise(:clank(piece_length(letter)))
 }
 
 pub fn put_back(at: Size) {
+  turn_to_bench()
   @organ.put_back(at)
-  @refusal = ""
 }
 
 pub fn put_back_last() {
@@ -73,8 +73,13 @@ pub fn put_back_last() {
 }
 
 pub fn clear_bench() {
+  turn_to_bench()
   @organ.clear_bench()
+}
+
+fn turn_to_bench() {
   @refusal = ""
+  show.skip_review()
 }
 
 pub fn weld(stand: Size) {

@@ -14,6 +14,8 @@ pub var is_sounding = false
 // The organ that has just played its tune to the end, while the verdict on it is showing.
 pub var reviewed: Organ? = none
 
+var is_review_wanted = false
+
 // A note looks as if it ends this much early, so that a repeated one is seen twice.
 const gap_ms = 80
 
@@ -33,6 +35,9 @@ pub fn stop() {
 }
 
 pub fn close_review() { @reviewed = none }
+
+// Lets this performance end without a verdict, which would take the keys from someone who's typing.
+pub fn skip_review() { @is_review_wanted = false }
 
 // The sound is stopped even at the tune's end, since it falls behind if a phone suspends it.
 fn finish() {
@@ -61,6 +66,7 @@ action perform(performer: Performer, organ: Organ) {
   })
 
   @performer = performer
+  @is_review_wanted = performer == :truck and organ.stars() > 0
 
   // Each wait is counted from the start, so that the picture can't drift from the sound.
   started = Clock.monotonic()
@@ -74,7 +80,7 @@ action perform(performer: Performer, organ: Organ) {
 
   await wait_until(started, music.duration_ms)
   finish()
-  if performer == :truck and organ.stars() > 0 { @reviewed = organ }
+  if @is_review_wanted { @reviewed = organ }
 }
 
 fn wait_until(started: MonotonicTime, ms: Int) {
