@@ -1,5 +1,5 @@
-import test_tabs { open_tab }
-import ./helpers { Listener, pipes, spell, weld }
+import test_tabs { open_tab, role }
+import ./helpers { Listener, bench, pipes, spell, weld }
 import ./speaker { Speaker }
 
 with test_tabs, Speaker = Listener {}
@@ -18,4 +18,31 @@ test "Enter welds after a click to hear the tune" {
   tab.click("Hear the tune")
   tab.press("enter")
   expect pipes(tab)[0] == "OCTAVE"
+}
+
+test "no button that's been clicked takes the Enter that should weld" {
+  tab = open_tab("/")
+  weld(tab, ["cow"])
+  spell(tab, "suns")
+  along_the_top = ["Hear the tune", "Start the truck", "Workshop noises"]
+  below = ["Cut up COW on G3", "Hint", "Put back the last piece", "Put back piece 4, S"]
+  tab.click(if each(true, false) { each(along_the_top) } else { each(below) })
+  tab.press("enter")
+  expect pipes(tab).any(word => word.starts_with("SUN"))
+}
+
+test "a letter reaches the bench from wherever Tab can go" {
+  set_time_limit(120s)
+  tab = open_tab("/")
+  weld(tab, ["cow"])
+  tab.click("New heap")
+  weld(tab, ["spur"])
+  spell(tab, "so")
+  for stop in 0..tab.count(role(:button)) {
+    tab.focus("Tune")
+    for _ in 0..stop { tab.press("tab") }
+    tab.press("n")
+    expect bench(tab) == "SON" and tab.count(role(:option)) + tab.count(role(:menuitem)) == 0
+    tab.press("backspace")
+  }
 }
