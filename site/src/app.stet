@@ -77,7 +77,10 @@ view QuietSwitch() {
     aria-label="Workshop noises"
     data-tip="Workshop noises"
     aria-pressed={not @is_quiet}
-    on.click={game.set_quiet(not @is_quiet)}
+    on.click={
+      game.set_quiet(not @is_quiet)
+      keys.release_focus(event)
+    }
   >
     <Icon name={if @is_quiet { icons.volume_x } else { icons.volume_2 }}/>
   </button>

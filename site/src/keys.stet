@@ -1,4 +1,5 @@
 // The keyboard. A letter picks up its piece, and the other keys are commands.
+import widgets/menus
 import widgets/shortcuts { Command }
 import ./game
 import ./pitch { Letter }
@@ -17,7 +18,10 @@ pub const commands: List<Command<Action>> = [
 var listener = shortcuts.Listener()
 
 // Enter welds only while the page itself has the focus, since otherwise it presses a button.
-pub fn focus_page() { Window.focus("yard") }
+pub fn focus_page() {
+  menus.close_menu()
+  Window.focus("yard")
+}
 
 // A button that's pressed by the keyboard keeps the focus, and one that's clicked doesn't.
 pub fn release_focus(click: PointerEvent) {
@@ -33,6 +37,13 @@ pub fn press(event: KeyEvent) {
 
   event.prevent_default()
   focus_page()
+}
+
+// For a control that would otherwise take a letter for itself.
+pub fn press_letter(event: KeyEvent) {
+  if typed_letter(event) is none { return }
+  event.stop_propagation()
+  press(event)
 }
 
 fn run(command: Action) {

@@ -85,6 +85,15 @@ test "the verdict never breaks in on work at the bench, and the next performance
   expect tab.count(role(:dialog)) == 1
 }
 
+test "a menu that the verdict covered isn't left open" {
+  tab = start_truck(["octave", "twice", "model"])
+  tab.click("Tune")
+  expect tab.count(role(:option)) == 9
+  wait(9s)
+  tab.press("escape")
+  expect tab.count(role(:dialog)) == 0 and tab.count(role(:option)) == 0
+}
+
 test "the recording has the pitches of the pipes that were welded" {
   tab = perform(["octave", "suits", "model"])
   tab.click("Save the recording")

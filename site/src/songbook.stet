@@ -14,7 +14,7 @@ fn pick(tune: Tune) {
 pub view Songbook() {
   live current = game.organ.puzzle.tune
 
-  <menus.Select class="songbook" aria-label="Tune">
+  <menus.Select class="songbook" aria-label="Tune" on.keydown={keys.press_letter(event)}>
     view label() {
       <span class="current">"{Int(@current) + 1}. {@current.title}"</span>
     }

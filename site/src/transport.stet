@@ -1,10 +1,11 @@
 // The buttons that start and stop a performance.
 import icons { Icon }
+import ./keys
 import ./organ { Organ }
 import ./show
 
 pub view Transport(organ: Organ) {
-  <div class="transport">
+  <div class="transport" role="presentation" on.click={keys.release_focus(event)}>
     <button class="birds" on.click={show.toggle(:birds, organ)}>
       if show.performer == :birds {
         <Icon name={icons.square}/>
