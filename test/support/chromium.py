@@ -30,8 +30,11 @@ def serving(folder):
 
 
 @contextlib.contextmanager
-def running():
-    """Starts Chromium, which is found as `stet test` finds it, and gives a Browser."""
+def running(profile=None):
+    """Starts Chromium, which is found as `stet test` finds it, and gives a Browser.
+
+    It keeps its storage in the folder `profile`, or else in one of its own.
+    """
     program = os.environ.get("CHROME") or os.environ.get("CHROME_PATH") or shutil.which("chromium")
     if not program:
         raise SystemExit("Chromium isn't on PATH, and CHROME_PATH isn't set.")
@@ -48,9 +51,9 @@ def running():
         os.dup2(moved[0], 3)
         os.dup2(moved[1], 4)
 
-    with tempfile.TemporaryDirectory(ignore_cleanup_errors=True) as profile:
+    with tempfile.TemporaryDirectory(ignore_cleanup_errors=True) as scratch:
         process = subprocess.Popen(
-            [program, *flags, f"--user-data-dir={profile}"],
+            [program, *flags, f"--user-data-dir={profile or scratch}"],
             preexec_fn=place_pipes,
             close_fds=False,
             stdout=subprocess.DEVNULL,
@@ -60,7 +63,7 @@ def running():
         os.close(its_output)
         try:
             with open(requests, "wb") as writer, open(replies, "rb") as reader:
-                yield Browser(writer, reader)
+                yield Browser(process, writer, reader)
         finally:
             # It quits once its pipe is closed.
             try:
@@ -70,8 +73,8 @@ def running():
 
 
 class Browser:
-    def __init__(self, writer, reader):
-        self.writer, self.reader = writer, reader
+    def __init__(self, process, writer, reader):
+        self.process, self.writer, self.reader = process, writer, reader
         self.unread = b""
         self.last_id = 0
 
@@ -99,10 +102,10 @@ class Browser:
 
 
 class Tab:
-    """A page with storage of its own. `first_script` runs before any of the page's."""
+    """A page, which has storage of its own if it's private. `first_script` runs before its own."""
 
-    def __init__(self, browser, url, first_script):
-        context = browser.call("Target.createBrowserContext")
+    def __init__(self, browser, url, first_script="", is_private=True):
+        context = browser.call("Target.createBrowserContext") if is_private else {}
         target = browser.call("Target.createTarget", url="about:blank", **context)
         session = browser.call("Target.attachToTarget", flatten=True, **target)["sessionId"]
         self.call = functools.partial(browser.call, session=session)
