@@ -11,7 +11,7 @@ A word game that you can hear. Each letter is a piece of exhaust, from A at 5 cm
 It's written in Stet, whose pages are experimental, and it has only been tried in Chromium.
 
     stet run --watch    # serves it at http://127.0.0.1:8080
-    stet test --scripts # the script needs Python 3.10 or later, and Chromium
+    stet test --scripts # the scripts need Python 3.10 or later, and Chromium
     stet prove
     stet release        # writes the site to site/dist
 
@@ -42,7 +42,7 @@ These are only tested.
 - What reaches the loudspeaker. test/loudspeaker.py plays the built page in Chromium, and records Web Audio's output in place of a sound card. It measures each note of Hot Cross Buns from the truck and the birds, a weld, and the silence after a stop.
 - That old saves and links still work. Tests pin the words that heaps are dealt from and about 200 heaps of each tune, and open an old save and an old link for each.
 - That each melody is the tune that it's named for, note by note, and keeps its tempo.
-- That the page saves every change to the pipes. Two `tested claim`s in game.stet check that after each step of every page test.
+- That the page saves every change to the pipes. Two `tested claim`s in game.stet check that after each step of every page test. test/crash.py kills Chromium a few seconds after a weld, and finds the pipes still there.
 - That following the hints tunes an organ, with at most one word for each note.
 - Everything on the screen: the figures, the drawings' scale, the keys, undo, and two tabs at once.
 

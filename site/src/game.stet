@@ -14,7 +14,12 @@ import ./tunes { Tune }
 import ./wording
 import ./words
 
-pub live saved = storage.slot("garage", Garage {}, on.outside_change: follow_other_tab())
+// Earlier versions saved here. It stands in until there's a save in the slot below.
+live old_save = storage.slot("garage", Garage {}, on.outside_change: follow_other_tab())
+
+// Only the area :unsent outlasts a browser that's killed.
+pub live saved =
+  storage.slot("garage", @old_save.value, area: :unsent, on.outside_change: follow_other_tab())
 
 pub var organ = @saved.value.organ(@saved.value.tune)
 

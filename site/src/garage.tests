@@ -74,7 +74,7 @@ test "undoing a new heap keeps what another tab has since welded in the old one"
   var garage = Garage {}
   garage.park(Organ.rebuilt(Puzzle(:buns, 1), ["OCTAVE", "TWICE"]))
   garage.park(Organ(Puzzle(:buns, 2)))
-  tab.store(:local, "garage", json.encode(garage))
+  tab.store(:unsent, "garage", json.encode(garage))
   tab.click("Undo")
   expect pipes(tab) == ["OCTAVE", "TWICE", "No pipe"] and tab.is_disabled("Undo")
 }
@@ -102,16 +102,20 @@ test "two tabs share a tune's pipes, and neither can undo the other's work" {
 }
 
 test "a saved game that was edited can't put a piece in two pipes" {
-  tab = open_blank_tab()
-  tab.store(:local, "garage", `{"jobs": [["buns", {"pipes": ["COW", "TWICE", "XYZZY", "SO"]}]]}`)
-  tab.visit("/")
+  tab = open_tab("/")
+  tab.store(
+    each(:local, :unsent),
+    "garage",
+    `{"jobs": [["buns", {"pipes": ["COW", "TWICE", "XYZZY", "SO"]}]]}`,
+  )
+  tab.reload()
   expect pipes(tab) == ["COW", "No pipe", "No pipe"]
 }
 
 test "the game goes on if its save is damaged, or there's no room for one" {
-  tab = open_blank_tab()
-  tab.store(:local, "garage", `{"tune": "polka"`)
-  tab.visit("/")
+  tab = open_tab("/")
+  tab.store(each(:local, :unsent), "garage", `{"tune": "polka"`)
+  tab.reload()
   tab.set_storage_full(true)
   weld(tab, ["octave", "twice"])
   expect pipes(tab) == ["OCTAVE", "TWICE", "No pipe"]
@@ -140,4 +144,16 @@ test "an old save of any tune still opens with its pipes and its stars" {
   expect pipes(tab).join(".") == words
   tab.click("Tune")
   expect tab.name_of(css("[aria-selected=true] .rating")) == "3 of 3 stars"
+}
+
+test "the first new save carries over the whole of an old one" {
+  tab = open_blank_tab()
+  tab.store(:local, "garage", `{"jobs": [["lamb", {"pipes": ["", "", "", "BROAD"]}]]}`)
+  tab.visit("/")
+  weld(tab, ["octave"])
+  tab.store(:local, "garage", `{}`)
+  tab.reload()
+  expect pipes(tab) == ["OCTAVE", "No pipe", "No pipe"]
+  open_tune(tab, "Little Lamb")
+  expect pipes(tab) == ["No pipe", "No pipe", "No pipe", "BROAD"]
 }

@@ -62,7 +62,7 @@ test "however a performance ends on the screen, the speaker is told to stop it" 
     2 => tab.click("New heap")
     3 => open_tune(tab, "Little Lamb")
     4 => weld(tab, ["so"])
-    else => tab.store(:local, "garage", `{"jobs": [["buns", {"pipes": ["COW"]}]]}`)
+    else => tab.store(each(:local, :unsent), "garage", `{"jobs": [["buns", {"pipes": ["COW"]}]]}`)
   }
 
   expect not tab.is_visible(stop) and Speaker.heard.get(1) == "stop"

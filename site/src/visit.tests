@@ -22,7 +22,7 @@ test "a friend who opens the copied link gets the same truck, and none of its st
   spell(friend, "sun")
   friend.click("Go to my own truck")
   expect pipes(friend) == ["No pipe", "No pipe", "No pipe"] and bench(friend) == ""
-  expect friend.count(role(:dialog)) == 0 and friend.stored(:local, "garage") is none
+  expect friend.count(role(:dialog)) == 0 and friend.stored(:unsent, "garage") is none
 }
 
 test "trying a friend's heap can be undone" {
