@@ -33,7 +33,7 @@ These are proved, for every heap and everything that a player can do. Unless a r
 
 These hold because the code checks its own answer.
 
-- The plan behind a hint is a whole organ that's in tune, so a hint's word is listed and in tune. The search isn't proved: its result is checked on every call, and the heap's own answer is used if that fails.
+- The plan behind a hint is a whole organ that's in tune, so a hint's word is listed, in tune and made of the heap's pieces. The search isn't proved: its result is checked on every call, and the heap's own answer is used if that fails.
 - The build checks the letters of every listed word, that every note has an everyday word, and its reading of each melody. The proofs above rest on those checks, and a release stops if one fails.
 
 These are only tested.

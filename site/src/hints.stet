@@ -15,6 +15,11 @@ pub fn for_stand(organ: Organ, stand: Size) -> Hint {
   claim result.stand == stand
   claim words.is_listed(result.word) and organ.tuning_of(result.word, stand).is_in_tune
 
+  // A hint never asks for a piece that the heap doesn't have.
+  claim every letter: u8 {
+    pieces_in(result.word, letter) <= pieces_in(organ.puzzle.heap, letter)
+  }
+
   is_exact = organ.is_in_tune(stand)
   good = organ.stands()
     .filter(other => if is_exact {

@@ -17,6 +17,9 @@ fn read_words(file: [u8]) -> List<Text> {
 }
 
 pub fn is_listed(word: Str) -> Bool {
+  // Every word in the two lists counts, and nothing else does.
+  claim result == any listed in everyday + further { listed == word }
+
   // Every listed word is made of pieces that exist, and fits on the bench.
   claim if result { is_well_formed(word) }
 
