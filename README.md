@@ -15,20 +15,27 @@ It's written in Stet, whose pages are experimental, and it has only been tried i
     stet prove
     stet release        # writes the site to site/dist
 
+## Questions for the owner
+
+- Should Beethoven's Fifth follow the score? Its first eight notes do, but the rest is a made-up ending on five pipes. The real bars need other notes, which would deal different heaps, and saves and links for that tune would lose their pipes.
+- Should an unfinished word be kept? The bench is emptied by a reload, a change of tune or heap, or another tab's work on the same tune. Undo puts back the bench as it was before the step.
+- Should Undo choose the note again? After undoing a weld, the word is back on the bench but the next note is still chosen, so Enter would weld a sour word there.
+- Should a damaged link say so? One with no such tune or heap opens the player's own truck, and a pipe that can't be welded is left out, both without a notice.
+
 ## The rules, and how they're kept
 
 These are proved, for every heap and everything that a player can do. Unless a row says that something can't crash, its proof is about the calls that return. The proofs assume that memory doesn't run out, and that the helpers which a claim calls return.
 
 | Rule | Where the proof stops | File |
 |-|-|-|
-| A is 5 cm and so on up to Z at 30, and a pipe's length is the sum of its letters. Anagrams have the same frequency, and of any two pipes the longer has the lower one. | At the frequency. The sound is only tested. | pitch, organ |
+| A is 5 cm and so on up to Z at 30, and a pipe's length is the sum of its letters. Anagrams have the same frequency, and of any two pipes the longer has the lower one. | At the order of the frequencies. Their values and the sound are only tested. | pitch, organ |
 | No piece is in two pipes, and none is lost: the loose pieces, the bench and the pipes always add up to the heap. That holds for a saved game or a link that was edited by hand, too. | At the organ. What's drawn is only tested. | organ |
 | Every pipe is a word from the list, and any listed word on the bench can be welded. Every listed word is two to nine letters, so it fits on the bench. | Reading the list from its files is only tested. | organ, words |
 | Every tune and number gets a heap, and dealing it can't crash or hang. It has the pieces for a listed word of exactly the right length for each note, all at once. Picking those up and welding them earns three stars. | That a later version deals the same pieces is only tested. | puzzle, organ |
 | The allowed error is 3% in the first two tunes and 2% after. A pipe counts as in tune just when it's within that, and the ± on its card and the stars follow. | At the figures. What's drawn is only tested. | tunes, pitch, organ |
-| The truck's score has the written melody's notes, each at the length of the pipe on its stand. Each starts on its step and lasts as long as it's held, which is at least 150 ms, and none overlaps the next or is cut off. The birds' score is the same, at the right lengths. | That the written melodies are the real tunes is only tested. | tunes, score |
+| The truck's score has the written melody's notes, each at the length of the pipe on its stand. Each starts on its step and lasts as long as it's held, which is at least 150 ms, and none overlaps the next or is cut off. The birds' score is the same, at the right lengths. | At the written melodies, which may differ from the real tunes. | tunes, score |
 | A performance never hands the speaker anything but that score. | That it's played at all, and for the organ on the screen, is only tested. Claims on a page's actions are experimental in Stet. | show |
-| A saved organ comes back with its tune, heap and pipes, though not the pieces on the bench. Saving keeps a tune's best stars and the words saved for its other heaps, and doesn't change another tune's work. | At the value that's saved. Its JSON, the browser's storage and when the page saves are only tested. | garage |
+| A saved organ comes back with its tune, heap and pipes, though not the pieces on the bench. Saving keeps a tune's best stars and the words saved for its other heaps, and doesn't change another tune's work. | At the value that's saved. Its JSON, the browser's storage, when the page saves and the way back to another heap are only tested. | garage |
 | An organ's link reads back with the same tune, heap and pipes. No link can crash or hang its reader. | At the text after `?truck=`. The clipboard and the address are only tested. | links |
 
 These hold because the code checks its own answer.
@@ -39,9 +46,9 @@ These hold because the code checks its own answer.
 These are only tested.
 
 - That the sound has the score's pitches and timing. Tests measure the samples for every length of word, and the saved recording, to within two cents. Timing is measured for Hot Cross Buns alone. No test or person has judged how pleasant it sounds.
-- What reaches the loudspeaker. test/loudspeaker.py plays the built page in Chromium, and records Web Audio's output in place of a sound card. It measures each note of Hot Cross Buns from the truck and the birds, a weld, and the silence after a stop.
+- What reaches the loudspeaker. test/loudspeaker.py plays the built page in Chromium, and records Web Audio's output in place of a sound card. It measures each note of Hot Cross Buns from the truck and the birds, a weld, and the silence after a stop, even if a phone call has interrupted the tune.
 - That old saves and links still work. Tests pin the words that heaps are dealt from and about 200 heaps of each tune, and open an old save and an old link for each.
-- That each melody is the tune that it's named for, note by note, and keeps its tempo.
+- That each melody matches a second copy in sol-fa, note by note, and keeps its tempo. Neither copy was checked against a printed score.
 - That the page saves every change to the pipes. Two `tested claim`s in game.stet check that after each step of every page test. test/crash.py kills Chromium a few seconds after a weld, and finds the pipes still there.
 - That following the hints tunes an organ, with at most one word for each note.
 - Everything on the screen: the figures, the drawings' scale, the keys, undo, and two tabs at once.
