@@ -1,5 +1,5 @@
-import test_tabs { css, open_tab }
-import ./helpers { Listener, bench, chosen_note, pipes, reading, weld }
+import test_tabs { BrowserTab, css, open_tab, role }
+import ./helpers { Listener, bench, chosen_note, pipes, reading, spell, weld }
 import ./speaker { Speaker }
 
 with test_tabs, Speaker = Listener {}
@@ -36,4 +36,78 @@ test "undoing a cut or a new heap chooses the note from before it" {
     expect tab.is_visible("Heap no. 1") and pipes(tab) == ["OCTAVE", "TWICE", "No pipe"]
     expect chosen_note(tab) == "B3"
   }
+}
+
+// The first two are dead on in heap no. 1, and the rest are sour and can be made from most heaps.
+type Word = twice | middle | so | on | us
+
+type Move =
+  | next_note
+  | hint
+  | lay_out(Word)
+  | weld(Word, is_insistent: Bool)
+  | cut
+  | new_heap
+  | old_heap
+  | undo
+
+// Every pipe, piece and figure that a player is working with, and the note that's chosen.
+fn work_in_hand(tab: BrowserTab) -> List<Text> {
+  [chosen_note(tab), bench(tab)] + tab.texts(css(".stand .note, .tools, .heap h2, .pile .tag"))
+}
+
+// Makes the move if it can be made. For one that Undo takes back, returns the work from just
+// before.
+fn make_move(tab: BrowserTab, move: Move) -> List<Text>? {
+  if move is :lay_out(word) | :weld(word, _) {
+    tab.press("escape")
+    spell(tab, word.name)
+  }
+
+  before = work_in_hand(tab)
+  match move {
+    :next_note => tab.press("right")
+    :hint if tab.is_enabled(css(".advice button")) => tab.click(css(".advice button"))
+    :weld(_, is_insistent) if tab.is_enabled(css(".tools .primary")) => {
+      anyway = css(".tools .ghost")
+      if is_insistent and tab.is_visible(anyway) { tab.click(anyway) } else { tab.press("enter") }
+      return before
+    }
+    :cut if pipes(tab).find_where(word => word != "No pipe") is some(stand) => {
+      tab.click(css(".stand:nth-child({stand + 1}) .cut"))
+      return before
+    }
+    :new_heap => {
+      tab.click("New heap")
+      return before
+    }
+    :old_heap if tab.is_visible("Other heaps") => {
+      tab.click("Other heaps")
+      tab.click(tab.texts(role(:menuitem))[0])
+      return before
+    }
+    else => {}
+  }
+
+  none
+}
+
+test "each Undo puts back the work as it was just before its step" (moves: [Move; 10]) {
+  set_time_limit(120s)
+  tab = open_tab("/")
+  var earlier = List<List<Text>>()
+  for move in moves {
+    if make_move(tab, move) is some(before) { earlier.push(before) }
+    if move == :undo and earlier.pop() is some(before) {
+      tab.click("Undo")
+      expect work_in_hand(tab) == before
+    }
+  }
+
+  for before in reverse earlier {
+    tab.press("ctrl+z")
+    expect work_in_hand(tab) == before
+  }
+
+  expect tab.is_disabled("Undo")
 }
