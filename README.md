@@ -3,6 +3,7 @@
 A word game that you can hear. Each letter is a piece of exhaust, from A at 5 cm to Z at 30 cm. Spell a word and its pieces weld into one pipe, and longer pipes sound lower. Weld a pipe for each note of a tune, all from one heap, and then start the truck. It plays just what you built, sour notes included.
 
 - Type a word or tap its pieces, and press Enter to weld it. Aim for the green mark on the ruler. Pieces that would reach it light up.
+- Undo takes back a weld, a cut or a change of heap. The pipes, the bench and the chosen note are then as they were just before that step, unless another tab has since changed that heap. It goes back up to 100 steps, until a reload or a change of tune.
 - One star is for a pipe on every note, two for all of them in tune, and three for all of them right to the centimeter. "In tune" is within 3% of the note's length in the first two tunes, and 2% after that.
 - There are nine tunes, of three to nine pipes, and each has as many heaps as you like. Pipes that you leave behind in one are kept under Other heaps. The mechanic gives hints, a letter at a time, and they cost nothing.
 - The birds on the wires are the score. They'll whistle the tune for you, and they keel over at a sour pipe.
@@ -19,7 +20,6 @@ It's written in Stet, whose pages are experimental, and it has only been tried i
 
 - Should Beethoven's Fifth follow the score? Its first eight notes do, but the rest is a made-up ending on five pipes. The real bars need other notes, which would deal different heaps, and saves and links for that tune would lose their pipes.
 - Should an unfinished word be kept? The bench is emptied by a reload, a change of tune or heap, or another tab's work on the same tune. Undo puts back the bench as it was before the step.
-- Should Undo choose the note again? After undoing a weld, the word is back on the bench but the next note is still chosen, so Enter would weld a sour word there.
 - Should a damaged link say so? One with no such tune or heap opens the player's own truck, and a pipe that can't be welded is left out, both without a notice.
 
 ## The rules, and how they're kept
@@ -51,7 +51,8 @@ These are only tested.
 - That each melody matches a second copy in sol-fa, note by note, and keeps its tempo. Neither copy was checked against a printed score.
 - That the page saves every change to the pipes. Two `tested claim`s in game.stet check that after each step of every page test. test/crash.py kills Chromium a few seconds after a weld, and finds the pipes still there.
 - That following the hints tunes an organ, with at most one word for each note.
-- Everything on the screen: the figures, the drawings' scale, the keys, undo, and two tabs at once.
+- That Undo puts back the pipes, the bench and the chosen note. A test draws runs of steps, and compares the page after each Undo with the page just before that step.
+- Everything on the screen: the figures, the drawings' scale, the keys, and two tabs at once.
 
 ## The code
 

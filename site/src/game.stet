@@ -36,7 +36,12 @@ pub var refusal = ""
 
 pub var hint: Hint? = none
 
-var history = undo.History<Organ>.new(max_steps: 100)
+// All that Undo puts back.
+type Work { organ: Organ, stand: Size }
+
+var history = undo.History<Work>.new(max_steps: 100)
+
+fn work_in_hand() -> Work { Work { organ: @organ, stand: @stand } }
 
 pub live job = @saved.value.job(@organ.puzzle.tune)
 pub live can_undo = @history.can_undo()
@@ -88,7 +93,7 @@ fn turn_to_bench() {
 }
 
 pub fn weld(stand: Size) {
-  before = copy @organ
+  before = work_in_hand()
   if not @organ.weld(stand) { return refuse(wording.why_not_welded(@organ.bench)) }
   @history.record(before)
   @stand = @organ.next_to_work_on(stand)
@@ -99,7 +104,7 @@ pub fn weld(stand: Size) {
 // A hint outlasts this, since it may have asked for it.
 pub fn cut_up(stand: Size) {
   kept_hint = copy @hint
-  @history.record(@organ)
+  @history.record(work_in_hand())
   @organ.cut_up(stand)
   after_change()
   @hint = kept_hint
@@ -108,7 +113,10 @@ pub fn cut_up(stand: Size) {
 }
 
 pub fn undo_last() {
-  if not @history.undo(edit @organ) { return }
+  var work = work_in_hand()
+  if not @history.undo(edit work) { return }
+  @organ = work.organ
+  @stand = work.stand
 
   // Going back to a heap mustn't erase what another tab has welded there since.
   kept = @saved.value.organ_from(@organ.puzzle.tune, @organ.puzzle.number)
@@ -135,7 +143,7 @@ pub fn take_heap(number: HeapNumber) {
     toasts.show("Your pipes from heap no. {@organ.puzzle.number} are kept under Other heaps.")
   }
 
-  @history.record(@organ)
+  @history.record(work_in_hand())
   @organ = @saved.value.organ_from(@organ.puzzle.tune, number)
   @stand = 0
   after_change()

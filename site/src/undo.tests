@@ -81,7 +81,7 @@ fn make_move(tab: BrowserTab, move: Move) -> List<Text>? {
       tab.click("New heap")
       return before
     }
-    :old_heap if tab.is_visible("Other heaps") => {
+    :old_heap if tab.is_visible(role(:button, "Other heaps")) => {
       tab.click("Other heaps")
       tab.click(tab.texts(role(:menuitem))[0])
       return before
