@@ -1,4 +1,4 @@
-import test_tabs { css, open_tab, role, wait }
+import test_tabs { BrowserTab, css, open_tab, role, wait }
 import ./helpers { Listener, bench, old_trucks, pipes, spell, weld }
 import ./speaker { Speaker }
 
@@ -56,7 +56,51 @@ test "trying the heap that one has already keeps one's pipes" {
   expect pipes(tab) == ["OCTAVE", "No pipe", "No pipe"]
 }
 
-test "a broken link opens one's own truck" { expect pipes(open_tab("/?truck=polka")).size == 3 }
+const own_truck_notice = "That link is damaged, so this is your own truck."
+
+fn says_damaged(tab: BrowserTab) -> Bool { tab.has_text(css("body"), "damaged") }
+
+test "a link with no such tune or heap opens one's own truck, and says why" {
+  tab = open_tab("/")
+  weld(tab, ["octave"])
+  tab.visit("/?truck{each("=bun", "=polka", "=buns.0.OCTAVE.TWICE.MIDDLE", "=", "", "=%FF%")}")
+  expect tab.is_visible(own_truck_notice) and pipes(tab) == ["OCTAVE", "No pipe", "No pipe"]
+  weld(tab, ["twice"])
+  tab.visit(each("/", "/?trucks=bun"))
+  expect not says_damaged(tab) and pipes(tab) == ["OCTAVE", "TWICE", "No pipe"]
+}
+
+test "a link that has lost pipes names their notes, and shows no stars" {
+  (link, words, notes) = each(
+    ("buns.1.OCTAVE.TWICE.MIDDL", "OCTAVE TWICE", "B3"),
+    ("buns.1.OCTAVE.OCTAVE.MIDDLE", "OCTAVE MIDDLE", "A3"),
+    ("buns.1.OCTAVE", "OCTAVE", "A3 and B3"),
+    ("buns.1", "", "G3, A3 and B3"),
+  )
+  tab = open_tab("/?truck={link}")
+  expect tab.is_visible("This link is damaged. It has no pipe for {notes}.")
+  expect tab.texts(css(".tuners b")).join(" ") == words and tab.count(css(".rating")) == 0
+  expect not tab.is_visible(own_truck_notice)
+}
+
+test "a damaged truck plays, its sentence stays, and both ways out work" {
+  tab = open_tab("/")
+  tab.set_frame_rate(4)
+  weld(tab, ["cow"])
+  tab.visit("/?truck=buns.1.OCTAVE.TWICE.MIDDL")
+  tab.click("Start the truck")
+  expect Speaker.heard.last() == "truck 0 80 90"
+  wait(1m)
+  expect tab.is_visible("This link is damaged. It has no pipe for B3.")
+  tab.click(each("Try the same heap", "Go to my own truck"))
+  expect not says_damaged(tab) and pipes(tab) == ["COW", "No pipe", "No pipe"]
+}
+
+test "a link with a pipe for every note has its stars, and no notice" {
+  (last, stars) = each(("MIDDLE", 3), ("MIDDLE.", 3), ("MIDDLE.SUN.7", 3), ("MID", 1))
+  tab = open_tab("/?truck=buns.1.OCTAVE.TWICE.{last}")
+  expect tab.name_of(css(".visit .rating")) == "{stars} of 3 stars" and not says_damaged(tab)
+}
 
 test "an old link to any tune still opens its truck, with every pipe dead on" {
   (name, title, words) = each(old_trucks)
