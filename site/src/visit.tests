@@ -1,6 +1,9 @@
+import sim
 import test_tabs { BrowserTab, css, open_tab, role, wait }
 import ./helpers { Listener, bench, old_trucks, pipes, spell, weld }
+import ./puzzle { HeapNumber, Puzzle }
 import ./speaker { Speaker }
+import ./tunes { Tune }
 
 with test_tabs, Speaker = Listener {}
 
@@ -108,4 +111,44 @@ test "an old link to any tune still opens its truck, with every pipe dead on" {
   expect tab.texts(css(".visit .title")) == [title]
   expect tab.texts(css(".tuners b")).join(".") == words
   expect tab.name_of(css(".visit .rating")) == "3 of 3 stars"
+}
+
+type Mishap = intact | cut_short | lost_byte | doubled_byte | new_byte(u8)
+
+fn after_mishap(link: Str, mishap: Mishap, at: Size) -> Text {
+  strays = "AEST.1e-"
+  match mishap {
+    :intact => link
+    :cut_short => link[..at]
+    :lost_byte => link[..at] + link[at + 1..]
+    :doubled_byte => link[..at + 1] + link[at..]
+    :new_byte(stray) => "{link[..at]}{Char(strays[stray % 8])}{link[at + 1..]}"
+  }
+}
+
+test "a link is called damaged just when it lacks a pipe, and never changes one's own" (
+  tune: Tune,
+  number: HeapNumber,
+  mishap: Mishap,
+) {
+  tab = open_tab("/")
+  weld(tab, ["so", "on", "us"])
+  own_save = tab.stored(:unsent, "garage")
+  puzzle = Puzzle(tune, number)
+  link = links.write(Organ.rebuilt(puzzle, puzzle.answer))
+  tab.visit("/?truck={after_mishap(link, mishap, Sim.below(link.size))}")
+
+  is_own_truck = tab.count(css(".visit")) == 0
+  piped = tab.texts(css(".tuners li > :first-child"))
+  bare = tab.texts(css(".mount .label")).filter(note => not piped.has(note))
+  expect tab.is_visible(own_truck_notice) == is_own_truck
+  expect says_damaged(tab) == (is_own_truck or not bare.is_empty())
+  if not is_own_truck {
+    (_, named) = tab.texts(css(".visit p")).join("").cut_text("It has no pipe for ")
+    expect (named else "").cut('.').0.replace(" and ", ", ") == bare.join(", ")
+    expect tab.count(css(".rating")) == if bare.is_empty() { 1 } else { 0 }
+  }
+
+  if mishap == :intact { expect not says_damaged(tab) }
+  expect own_save is not none and tab.stored(:unsent, "garage") == own_save
 }
