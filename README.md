@@ -8,6 +8,7 @@ A word game that you can hear. Each letter is a piece of exhaust, from A at 5 cm
 - There are nine tunes, of three to nine pipes, and each has as many heaps as you like. Pipes that you leave behind in one are kept under Other heaps. The mechanic gives hints, a letter at a time, and they cost nothing.
 - The birds on the wires are the score. They'll whistle the tune for you, and they keel over at a sour pipe.
 - When a whole organ has played, its verdict lets you save a WAV file, or copy a link that plays your truck for a friend. There's no verdict if you used the bench meanwhile. Your pipes and stars are kept in the browser.
+- A damaged link says so. If it names no tune and heap that exist, you get your own truck. If it leaves any note without a pipe, you get the pipes that could be welded, the missing notes' names and no stars. But a link that's cut down to another listed word, as MIDDLE to MID, can't be told from a true one. Anything after the last note's pipe and a further dot is ignored, and opening a link never changes your own pipes or stars.
 
 It's written in Stet, whose pages are experimental, and it has only been tried in Chromium.
 
@@ -20,7 +21,6 @@ It's written in Stet, whose pages are experimental, and it has only been tried i
 
 - Should Beethoven's Fifth follow the score? Its first eight notes do, but the rest is a made-up ending on five pipes. The real bars need other notes, which would deal different heaps, and saves and links for that tune would lose their pipes.
 - Should an unfinished word be kept? The bench is emptied by a reload, a change of tune or heap, or another tab's work on the same tune. Undo puts back the bench as it was before the step.
-- Should a damaged link say so? One with no such tune or heap opens the player's own truck, and a pipe that can't be welded is left out, both without a notice.
 
 ## The rules, and how they're kept
 

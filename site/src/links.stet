@@ -19,6 +19,10 @@ pub fn read(text: Str) -> Organ? {
   Organ.rebuilt(Puzzle(tune, number), parts[2..].map(word => "{word}"))
 }
 
+// The stands that a link has left without a pipe, from the lowest note to the highest. The page only
+// makes links for whole organs, so a link that leaves any is damaged.
+pub fn lost_stands(opened: Organ) -> List<Size> { opened.stands().filter(stand => opened.pipes[stand] == "") }
+
 // A friend who opens the link gets the same tune, the same heap and the same pipes.
 pub proof fn a_link_reads_back(organ: Organ) {
   claim read(write(organ)) is some(opened)

@@ -1,5 +1,6 @@
 // A friend's truck, which has come in a link. Hearing it doesn't touch the player's own work.
 import router
+import widgets/toasts
 import ./game
 import ./keys
 import ./links
@@ -7,16 +8,32 @@ import ./organ { Organ }
 import ./rating { Rating }
 import ./show
 import ./tuners { Tuners }
+import ./wording
 
-pub live visitor = links.read(router.query("truck") else "")
+live truck_query = router.query("truck")
+pub live visitor = links.read(@truck_query else "")
+
+task explain_missing_truck {
+  run while @truck_query is not none and @visitor is none
+
+  toasts.show("That link is damaged, so this is your own truck.", kind: :warning, duration: 10s)
+}
 
 pub view Visit(organ: Organ) {
+  live lost = links.lost_stands(organ)
+
   <section class="visit">
     <p class="muted">"A friend's truck has pulled in, to play"</p>
     <h2 class="title">{organ.puzzle.tune.title}</h2>
-    <div class="stars"><Rating stars={organ.stars()}/></div>
+    if @lost.is_empty() {
+      <div class="stars"><Rating stars={organ.stars()}/></div>
+    } else {
+      <p class="damage">
+        "This link is damaged. It has no pipe for {wording.note_list(organ, @lost)}."
+      </p>
+    }
     <p>"Each pipe is a word, welded from lettered scrap. Start the truck to hear it."</p>
-    <Tuners organ={organ}/>
+    if @lost.size < organ.pipes.size { <Tuners organ={organ}/> }
     <div class="choices">
       <button on.click={try_heap(organ)}>"Try the same heap"</button>
       <button class="ghost" on.click={leave()}>"Go to my own truck"</button>

@@ -68,9 +68,12 @@ fn advice_while_building(organ: Organ) -> Text {
 }
 
 pub fn sour_notes(organ: Organ) -> Text {
-  labels = organ.stands()
-    .filter(stand => not organ.is_in_tune(stand))
-    .map(stand => organ.note(stand).label)
+  note_list(organ, organ.stands().filter(stand => not organ.is_in_tune(stand)))
+}
+
+// The notes of some stands, such as "G3, A3 and B3".
+pub fn note_list(organ: Organ, stands: [Size]) -> Text {
+  labels = stands.map(stand => organ.note(stand).label)
   last = labels.last() else return ""
   if labels.size == 1 { last } else { "{labels[..labels.size - 1].join(", ")} and {last}" }
 }
