@@ -37,6 +37,7 @@ These are proved, for every heap and everything that a player can do. Unless a r
 | A performance never hands the speaker anything but that score. | That it's played at all, and for the organ on the screen, is only tested. Claims on a page's actions are experimental in Stet. | show |
 | A saved organ comes back with its tune, heap and pipes, though not the pieces on the bench. Saving keeps a tune's best stars and the words saved for its other heaps, and doesn't change another tune's work. | At the value that's saved. Its JSON, the browser's storage, when the page saves and the way back to another heap are only tested. | garage |
 | An organ's link reads back with the same tune, heap and pipes. No link can crash or hang its reader. | At the text after `?truck=`. The clipboard and the address are only tested. | links |
+| A whole organ's link is never found to be damaged. In any link that names a tune and heap, each note either gets the very word that's written for it or is found to have no pipe, and just those notes are listed, from low to high. | At that list. That the page says so and hides the stars, and that it only makes links for whole organs, are only tested. | links |
 
 These hold because the code checks its own answer.
 
@@ -50,6 +51,7 @@ These are only tested.
 - That old saves and links still work. Tests pin the words that heaps are dealt from and about 200 heaps of each tune, and open an old save and an old link for each.
 - That each melody matches a second copy in sol-fa, note by note, and keeps its tempo. Neither copy was checked against a printed score.
 - That the page saves every change to the pipes. Two `tested claim`s in game.stet check that after each step of every page test. test/crash.py kills Chromium a few seconds after a weld, and finds the pipes still there.
+- That a link with no such tune or heap gets its notice, and that opening a link leaves your save alone. A test damages links for every tune at random, and reads the page and the save back.
 - That following the hints tunes an organ, with at most one word for each note.
 - That Undo puts back the pipes, the bench and the chosen note. A test draws runs of steps, and compares the page after each Undo with the page just before that step.
 - Everything on the screen: the figures, the drawings' scale, the keys, and two tabs at once.

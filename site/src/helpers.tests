@@ -45,7 +45,9 @@ pub fn cards(tab: BrowserTab) -> List<Text> { tab.texts(css(".stand .note")) }
 
 pub fn pipes(tab: BrowserTab) -> List<Text> { tab.texts(css(".stand .word")) }
 
-pub fn chosen_note(tab: BrowserTab) -> Text { tab.texts(css(".note[aria-pressed=true] b")).join("") }
+pub fn chosen_note(tab: BrowserTab) -> Text {
+  tab.texts(css(".note[aria-pressed=true] b")).join("")
+}
 
 pub fn pile(letter: Str) -> Text { css(".pile[data-letter={letter}]") }
 

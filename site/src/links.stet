@@ -2,6 +2,7 @@
 import ./organ { Organ, could_be_pipes }
 import ./puzzle { HeapNumber, Puzzle, is_dealt_again }
 import ./tunes { Tune }
+import ./words
 
 // The value of the address's `truck` parameter, such as "buns.1.OCTAVE.TWICE.MODEL".
 pub fn write(organ: Organ) -> Text {
@@ -19,9 +20,14 @@ pub fn read(text: Str) -> Organ? {
   Organ.rebuilt(Puzzle(tune, number), parts[2..].map(word => "{word}"))
 }
 
-// The stands that a link has left without a pipe, from the lowest note to the highest. The page only
-// makes links for whole organs, so a link that leaves any is damaged.
-pub fn lost_stands(opened: Organ) -> List<Size> { opened.stands().filter(stand => opened.pipes[stand] == "") }
+// The stands that a link has left without a pipe, from the lowest note to the highest. The page
+// only makes links for whole organs, so a link that leaves any is damaged.
+pub fn lost_stands(opened: Organ) -> List<Size> {
+  claim every stand: Size { result.has(stand) == (opened.pipes.get(stand) == "") }
+  claim every i in 1..result.size { result[i - 1] < result[i] }
+
+  opened.stands().filter(stand => opened.pipes[stand] == "")
+}
 
 // A friend who opens the link gets the same tune, the same heap and the same pipes.
 pub proof fn a_link_reads_back(organ: Organ) {
@@ -44,4 +50,22 @@ pub proof fn a_link_reads_back(organ: Organ) {
   parts_join(number, '.', joined)
   parts_join(name, '.', number + ['.'] + joined)
   prove write(organ).bytes.parts('.') == [name, number] + joined.parts('.')
+}
+
+// Nobody is told that a whole organ's link is damaged.
+pub proof fn a_true_link_is_not_damaged(organ: Organ) {
+  require organ.stars() > 0
+  claim read(write(organ)) is some(opened) and lost_stands(opened).is_empty()
+
+  a_link_reads_back(organ)
+}
+
+// Whatever has happened to a link, each of its notes either has the very word that's written for
+// it, or is reported as lost.
+pub proof fn no_pipe_is_lost_in_silence(text: Str, stand: Size) {
+  claim if read(text) is some(opened) and stand < opened.puzzle.notes.size {
+    lost_stands(opened).has(stand)
+      or (words.is_listed(opened.pipes[stand])
+        and text.bytes.parts('.').get(stand + 2) == opened.pipes[stand].bytes)
+  }
 }
