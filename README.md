@@ -9,6 +9,7 @@ A word game that you can hear. Each letter is a piece of exhaust, from A at 5 cm
 - The birds on the wires are the score. They'll whistle the tune for you, and they keel over at a sour pipe.
 - When a whole organ has played, its verdict lets you save a WAV file, or copy a link that plays your truck for a friend. There's no verdict if you used the bench meanwhile. Your pipes and stars are kept in the browser.
 - A damaged link says so. If it names no tune and heap that exist, you get your own truck. If it leaves any note without a pipe, you get the pipes that could be welded, the missing notes' names and no stars. But a link that's cut down to another listed word, as MIDDLE to MID, can't be told from a true one. Anything after the last note's pipe and a further dot is ignored, and opening a link never changes your own pipes or stars.
+- On a phone of 390 by 800, all that you need to play is on one screen, for a heap of up to 21 different letters. With a smaller screen or more letters, the page may scroll down, but never sideways. An upright tablet has the same layout. In that layout the notes' cards are in a row that scrolls, and the chosen one comes into view.
 
 It's written in Stet, whose pages are experimental, and it has only been tried in Chromium.
 
@@ -54,6 +55,7 @@ These are only tested.
 - That a link with no such tune or heap gets its notice, and that opening a link leaves your save alone. A test damages links for every tune at random, and reads the page and the save back.
 - That following the hints tunes an organ, with at most one word for each note.
 - That Undo puts back the pipes, the bench and the chosen note. A test draws runs of steps, and compares the page after each Undo with the page just before that step.
+- That the game fits a phone. Tests play a crowded heap of each tune in Chromium at 390 by 800, with a touch screen, and measure every part after each step. They try widths down to 280 for sideways scrolling. No real phone has been tried.
 - Everything on the screen: the figures, the drawings' scale, the keys, and two tabs at once.
 
 ## The code

@@ -44,14 +44,26 @@ main { flex: 1; display: grid; grid-template-columns: minmax(0, 1fr) clamp(400px
 .truck-side, .workshop { display: flex; flex-direction: column; }
 .workshop { border-left: 1px solid var(--seam); background: #242027; }
 
+/* On a narrow screen the whole game is in one column. The truck gets whatever height the rest leaves,
+   so the piles stay under the player's finger when a sentence above them takes another line. */
 @media (max-width: 860px) {
   main { grid-template-columns: minmax(0, 1fr); grid-template-rows: auto 1fr; }
+  main.own { grid-template-rows: 1fr auto; }
   .workshop { border-left: 0; }
-  .masthead { gap: 6px; padding: 6px 10px 8px; }
+  .masthead { gap: 2px 6px; padding: 2px 8px 6px; }
+
+  .masthead > button, .transport > button, .advice > button, .tools > button {
+    height: 40px;
+    min-height: 0;
+    font-size: 0.875rem;
+  }
 
   /* The title shares a row with the two small buttons, and the tune has the next. */
-  h1 { order: -2; flex: 1 0 calc(100% - 90px); margin: 0; font-size: 1.1rem; }
-  .masthead > .icon { order: -1; }
+  h1 { order: -2; flex: 1 0 calc(100% - 104px); margin: 0; font-size: min(1.1rem, 5vw); line-height: 34px; }
+  .masthead > .icon { order: -1; height: 34px; }
+
+  /* A notice goes over the sky, to keep it off the piles and the buttons. */
+  .toasts { --toasts-inset: 88px 8px auto auto; }
 }
 
 .tuning-none { --tuning: #6b6066; }

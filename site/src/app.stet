@@ -40,7 +40,7 @@ view OwnTruck() {
     <QuietSwitch/>
     <Help/>
   </Masthead>
-  <main>
+  <main class="own">
     <div class="truck-side" role="presentation" on.click={keys.release_focus(event)}>
       <Stage organ={game.organ} chosen={game.best_stand} on.choose={game.choose(value)}/>
       <Stands/>

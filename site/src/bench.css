@@ -78,3 +78,21 @@ header { display: flex; align-items: center; justify-content: space-between; hei
 
 .tools { display: flex; gap: 6px; }
 .end { margin-left: auto; }
+
+/* A phone has no room for the heading, so whether it's a word is said beside the reading. */
+@media (max-width: 860px) {
+  .bench { grid-template-columns: minmax(0, 1fr) auto; gap: 4px 0; padding: 2px 8px 6px; }
+  .ruler, .tools { grid-column: 1 / -1; }
+  header { grid-area: 2 / 2; height: auto; }
+  h2 { position: absolute; width: 1px; height: 1px; overflow: hidden; clip-path: inset(50%); }
+  .spelling { margin-left: 8px; font-size: 0.78rem; line-height: 1; }
+  .bench:has(.refused) .spelling { display: none; }
+  .reading { grid-area: 2 / 1; font-size: 0.85rem; }
+
+  .laid-out { height: 38px; }
+  .piece { height: 32px; }
+  .scale { height: 20px; line-height: 1; }
+  .mark { bottom: 20px; }
+  .mark span { line-height: 1.2; }
+  .tools { flex-wrap: wrap; }
+}

@@ -64,3 +64,19 @@ header { display: flex; align-items: center; gap: 4px; white-space: nowrap; }
 }
 
 .spent .tag { opacity: 0.5; }
+
+/* Seven piles fit across a phone, so 21 take three rows. */
+@media (max-width: 860px) {
+  .heap { padding: 0 8px 4px; }
+  header { flex-wrap: wrap; gap: 0 4px; }
+  .heap-count { white-space: nowrap; }
+  header button { padding-inline: 6px; }
+  .piles { gap: 0; }
+  .pile { width: 53px; gap: 2px; padding: 6px 0 1px; }
+  .piece { width: calc(26px + var(--length) * 0.7px); height: 24px; font-size: 1rem; }
+
+  .behind {
+    translate: calc(var(--depth) * 1px) calc(var(--depth) * -2px);
+    rotate: calc(var(--depth) * 2deg - var(--tilt) - 3deg);
+  }
+}

@@ -47,15 +47,15 @@ const needed_for_play: List<Text> = [
   ".pile",
 ]
 
-fn is_on_screen(box: BoundingBox) -> Bool {
-  box.x >= 0.0 and box.y >= 0.0 and box.x + box.width <= 390.0 and box.y + box.height <= 800.0
+fn is_on_screen(box: BoundingBox, width: F64 = 390.0, height: F64 = 800.0) -> Bool {
+  box.x >= 0.0 and box.y >= 0.0 and box.x + box.width <= width and box.y + box.height <= height
 }
 
 // The parts that a player needs, and that are missing or not wholly on the screen.
-fn out_of_sight(tab: BrowserTab) -> List<Text> {
+fn out_of_sight(tab: BrowserTab, width: F64 = 390.0, height: F64 = 800.0) -> List<Text> {
   needed_for_play.filter(part => {
     boxes = tab.bounding_boxes(css(part))
-    boxes.is_empty() or not boxes.all(is_on_screen)
+    boxes.is_empty() or not boxes.all(box => is_on_screen(box, width: width, height: height))
   })
 }
 
@@ -79,16 +79,21 @@ test "the chosen note's card comes into view after a weld, or a tap on the truck
   expect chosen_note(tab) == "A4" and is_on_screen(tab.bounding_box(css(chosen_card)))
 }
 
-fn letter_count(puzzle: Puzzle) -> Int { Set.of(puzzle.heap.bytes).size }
+// For each tune, a heap with a long number, and how many piles it has. That's the most, up to 21,
+// of any among its last 12,000 heaps.
+const crowded_heaps: List<(Tune, HeapNumber, Int)> = [
+  (:buns, 995_157, 18),
+  (:lamb, 994_531, 19),
+  (:joy, 998_730, 20),
+  (:fifth, 993_419, 21),
+  (:star, 995_668, 21),
+  (:grace, 996_005, 21),
+  (:jacques, 999_897, 21),
+  (:birthday, 999_892, 21),
+  (:king, 999_984, 21),
+]
 
-// A heap with a long number, and with as many piles as can be found, up to a limit.
-fn crowded_heap(tune: Tune, most_letters: Int) -> Puzzle {
-  List
-      .filled_by(2200, i => Puzzle(tune, HeapNumber(999_999 - i)))
-      .filter(puzzle => letter_count(puzzle) <= most_letters)
-      .max_by(letter_count)
-    else panic("every heap has more letters")
-}
+expect crowded_heaps.map(heap => heap.0) == Tune.all
 
 // Goes through the wordiest and widest states of the page, and looks at each.
 fn play_badly(tab: BrowserTab, puzzle: Puzzle, look: fn()) {
@@ -121,9 +126,10 @@ fn play_badly(tab: BrowserTab, puzzle: Puzzle, look: fn()) {
 
 test "in every tune, all that's needed stays on a phone's screen" {
   set_time_limit(120s)
-  puzzle = crowded_heap(each(Tune.all), 21)
-  tab = open_on_phone(puzzle.tune, puzzle.number, has_other_heaps: true)
-  play_badly(tab, puzzle, () => {
+  (tune, heap, pile_count) = each(crowded_heaps)
+  tab = open_on_phone(tune, heap, has_other_heaps: true)
+  expect tab.count(css(".pile")) == pile_count
+  play_badly(tab, Puzzle(tune, heap), () => {
     expect out_of_sight(tab) == [] and not tab.overflows_horizontally(css("html"))
     expect tab.bounding_box(css(".stage")).height >= 180.0
   })
@@ -158,13 +164,37 @@ test "the chosen card comes into view in another tune, or when the screen gets n
 
 test "a smaller screen, or a heap of more letters, never scrolls sideways" {
   set_time_limit(120s)
-  puzzle = crowded_heap(:king, 26)
-  expect letter_count(puzzle) > 21
+  puzzle = Puzzle(:king, 997_868)
   tab = open_on_phone(:king, puzzle.number, has_other_heaps: true)
+  expect tab.count(css(".pile")) == 22
   tab.resize(each(280, 320, 390), 568)
   play_badly(tab, puzzle, () => { expect not tab.overflows_horizontally(css("html")) })
   for pipe_count in [1, 9] {
     tab.visit("/?truck=king.{puzzle.number}.{puzzle.answer[..pipe_count].join(".")}")
     expect not tab.overflows_horizontally(css("html"))
   }
+}
+
+test "a notice covers no pile or button" {
+  tab = open_on_phone(:king, 55)
+  tab.visit("/?truck=bun")
+  notice = tab.bounding_box(css(".toast"))
+  expect is_on_screen(notice) and out_of_sight(tab) == []
+  expect not tab.bounding_boxes(css(".masthead button, main button"))
+    .any(box => box.overlaps(notice))
+}
+
+test "coming home from the foot of a friend's page leaves nothing scrolled away" {
+  tab = open_on_phone(:king, 1)
+  weld(tab, ["hotel"])
+  tab.visit("/?truck=king.55.{Puzzle(:king, 55).answer.join(".")}")
+  tab.click("Try the same heap")
+  expect tab.is_visible(css(".toast")) and out_of_sight(tab) == []
+}
+
+test "an upright tablet has it all on one screen too" {
+  tab = open_on_phone(:king, 55)
+  tab.resize(768, 1024)
+  tab.press("left")
+  expect out_of_sight(tab, width: 768.0, height: 1024.0) == []
 }

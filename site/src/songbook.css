@@ -10,4 +10,5 @@ small { color: var(--faint); white-space: nowrap; }
 
 @media (max-width: 860px) {
   .songbook { flex: 1 1 8rem; }
+  .title { white-space: normal; }
 }

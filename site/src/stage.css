@@ -14,4 +14,5 @@ svg { position: absolute; inset: 0; width: 100%; height: 100%; }
 
 @media (max-width: 860px) {
   .stage { flex: none; height: min(78vw, 46dvh); min-height: 0; }
+  :global(.own) .stage { flex: 1; height: auto; min-height: 190px; }
 }

@@ -42,6 +42,8 @@ small { color: var(--faint); font-size: 0.78rem; }
 .cut { position: absolute; right: 1px; bottom: 1px; color: var(--faint); }
 
 @media (max-width: 860px) {
-  .stands { flex-wrap: nowrap; justify-content: safe center; gap: 6px; padding: 8px; overflow-x: auto; }
-  .stand { flex-basis: 120px; }
+  .stands { flex-wrap: nowrap; justify-content: safe center; gap: 6px; padding: 4px 8px; overflow-x: auto; scrollbar-width: thin; }
+  .stand { flex-basis: 120px; scroll-margin: 4px 32px; }
+  .note { height: 56px; padding: 3px 6px; font-size: 0.875rem; line-height: 1.2; }
+  .cut { inset: 0 0 auto auto; align-items: start; justify-content: end; padding: 4px; }
 }

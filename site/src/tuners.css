@@ -13,6 +13,6 @@ li { display: grid; grid-template-columns: 2.2rem 6.4rem 1fr 7rem; align-items: 
 .needle { position: absolute; width: 6px; height: 100%; translate: -50%; border-radius: 3px; background: var(--tuning); }
 
 @media (max-width: 480px) {
-  li { grid-template-columns: 2rem 5.6rem 1fr 6rem; font-size: 0.85rem; }
+  li { grid-template-columns: 2rem minmax(0, 5.6rem) 1fr 6rem; font-size: 0.85rem; }
   .cents { font-size: 0.78rem; }
 }
