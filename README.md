@@ -2,10 +2,10 @@
 
 A word game that you can hear. Each letter is a piece of exhaust, from A at 5 cm to Z at 30 cm. Spell a word and its pieces weld into one pipe, and longer pipes sound lower. Weld a pipe for each note of a tune, all from one heap, and then start the truck. It plays just what you built, sour notes included.
 
-- Type a word or tap its pieces, and press Enter to weld it. Aim for the green mark on the ruler. Pieces that would reach it light up.
+- Type a word or tap its pieces, and press Enter to weld it. Aim for the green mark on the ruler. Pieces that would reach it light up. An unfinished word isn't kept: the bench is emptied by a reload, a change of tune or heap, or another tab's work on the same tune.
 - Undo takes back a weld, a cut or a change of heap. The pipes, the bench and the chosen note are then as they were just before that step, unless another tab has since changed that heap. It goes back up to 100 steps, until a reload or a change of tune.
 - One star is for a pipe on every note, two for all of them in tune, and three for all of them right to the centimeter. "In tune" is within 3% of the note's length in the first two tunes, and 2% after that.
-- There are nine tunes, of three to nine pipes, and each has as many heaps as you like. Pipes that you leave behind in one are kept under Other heaps. The mechanic gives hints, a letter at a time, and they cost nothing.
+- There are nine tunes, of three to nine pipes, and each has as many heaps as you like. Beethoven's Fifth is an arrangement for five pipes, which follows the score for its first eight notes. Pipes that you leave behind in one are kept under Other heaps. The mechanic gives hints, a letter at a time, and they cost nothing.
 - The birds on the wires are the score. They'll whistle the tune for you, and they keel over at a sour pipe.
 - When a whole organ has played, its verdict lets you save a WAV file, or copy a link that plays your truck for a friend. There's no verdict if you used the bench meanwhile. Your pipes and stars are kept in the browser.
 - A damaged link says so. If it names no tune and heap that exist, you get your own truck. If it leaves any note without a pipe, you get the pipes that could be welded, the missing notes' names and no stars. But a link that's cut down to another listed word, as MIDDLE to MID, can't be told from a true one. Anything after the last note's pipe and a further dot is ignored, and opening a link never changes your own pipes or stars.
@@ -17,11 +17,6 @@ It's written in Stet, whose pages are experimental, and it has only been tried i
     stet test --scripts # the scripts need Python 3.10 or later, and Chromium
     stet prove
     stet release        # writes the site to site/dist
-
-## Questions for the owner
-
-- Should Beethoven's Fifth follow the score? Its first eight notes do, but the rest is a made-up ending on five pipes. The real bars need other notes, which would deal different heaps, and saves and links for that tune would lose their pipes.
-- Should an unfinished word be kept? The bench is emptied by a reload, a change of tune or heap, or another tab's work on the same tune. Undo puts back the bench as it was before the step.
 
 ## The rules, and how they're kept
 
