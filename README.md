@@ -11,6 +11,19 @@ A word game that you can hear. Each letter is a piece of exhaust, from A at 5 cm
 - A damaged link says so. If it names no tune and heap that exist, you get your own truck. If it leaves any note without a pipe, you get the pipes that could be welded, the missing notes' names and no stars. But a link that's cut down to another listed word, as MIDDLE to MID, can't be told from a true one. Anything after the last note's pipe and a further dot is ignored, and opening a link never changes your own pipes or stars.
 - On a phone of 390 by 800, all that you need to play is on one screen, for a heap of up to 21 different letters. With a smaller screen or more letters, the page may scroll down, but never sideways. An upright tablet has the same layout. In that layout the notes' cards are in a row that scrolls, and the chosen one comes into view.
 
+## Your own tunes
+
+The menu of tunes ends with "Write a tune", which asks for a title, a speed and a melody.
+
+- A title has 1 to 30 characters of any kind, once the spaces at its ends are trimmed, and titles may repeat. A character is what a reader would count as one, such as a flag, or a letter with its accent.
+- A step lasts 400 ms at Slow, 300 at Medium and 200 at Fast. It's one of the twenty notes from D3 to A4, a dash that holds the note before, or a dot for a rest. A tune has up to 64 steps, and 3 to 9 different notes. Save refuses any other, says why, and keeps what you wrote.
+- Tap the steps in on the keys, or type them with spaces between, in either case: `G3 - d3 . F#3`. A black key takes either name, as F#3, F♯3, Gb3 or G♭3. Choose a step to change it, insert before it or remove it. The birds show the melody as you go, and whistle it when asked. Cancel changes nothing, and a draft doesn't outlast a reload.
+- Your tunes follow the nine in the menu, oldest first, and are kept in the browser. They play like the nine, within 2%, but their verdicts offer no next tune. Their heaps depend only on the set of different notes and the heap's number.
+- The pencil beside the menu edits or deletes the open tune, if it's yours. An edit with the same set of notes keeps all pipes and stars. One with another set starts again at heap no. 1, and asks first if that would lose any. Deleting always asks, and then opens Hot Cross Buns. Saving or deleting ends Undo's history, and other open tabs follow.
+- The verdict's link carries the whole tune, so it outlasts any change of yours. Opening it adds nothing to a friend's menu. "Try the same heap" adds the tune, or uses their oldest with the same title, speed and melody. A link that's cut short, or whose tune couldn't be saved, is damaged.
+
+## Running it
+
 It's written in Stet, whose pages are experimental, and it has only been tried in Chromium.
 
     stet run --watch    # serves it at http://127.0.0.1:8080
