@@ -1,4 +1,6 @@
 import test_tabs { BrowserTab, css }
+import ./melody { Note }
+import ./pitch
 import ./score { Score }
 import ./speaker { Speaker }
 import ./synth { Sound }
@@ -50,6 +52,11 @@ pub fn chosen_note(tab: BrowserTab) -> Text {
 }
 
 pub fn pile(letter: Str) -> Text { css(".pile[data-letter={letter}]") }
+
+// A note's place on a piano, going only by its pipe's frequency. Middle C is 60.
+pub fn piano_key(note: Note) -> Int {
+  (69.0 + 12.0 * (pitch.frequency(note.length) / 440.0).log2()).round().to_int_clamped(0, 127)
+}
 
 // Measures the pitch of 0.3 s of sound, by finding the shortest delay at which it repeats itself
 // and then timing twenty such periods. It knows nothing of how the sound was made.

@@ -1,8 +1,9 @@
 // The organ as it's being built. Each note of the tune has a stand on the truck, and every piece of
 // the heap is either loose, on the bench, or in the pipe on one of those stands.
+import ./melody { Note }
 import ./pitch { Tuning, word_length }
 import ./puzzle { HeapNumber, Puzzle, pieces_in, pieces_in_all }
-import ./tunes { Note, Tune }
+import ./tunes { Tune }
 import ./words
 
 pub type Organ {

@@ -1,7 +1,8 @@
 // A heap of scrap for a tune. It's made from an answer, so it can always be solved.
 import random
+import ./melody { Note }
 import ./pitch { word_length }
-import ./tunes { Note, Tune }
+import ./tunes { Tune }
 import ./words
 
 // A tune and a heap's number always give the same pieces.

@@ -54,11 +54,16 @@ test "so do 200 more heaps of every tune, from all over the range" {
   expect fingerprint(heaps) == "78fe5acdee7ae7fb"
 }
 
-// Sample heaps could miss a word that was changed, and this can't.
-test "the words that heaps are dealt from haven't changed, and nor has their order" {
+fn words_dealt_for(notes: [Note]) -> (Size, Text) {
   dealt = words.everyday.filter(word => {
-    word.size <= longest_answer and Note.all.any(note => note.length == word_length(word))
+    word.size <= longest_answer and notes.any(note => note.length == word_length(word))
   })
 
-  expect (dealt.size, fingerprint(dealt)) == (509, "fd29af765d1c6362")
+  (dealt.size, fingerprint(dealt))
+}
+
+// Sample heaps could miss a word that was changed, and this can't.
+test "the words that heaps are dealt from haven't changed, and nor has their order" {
+  expect words_dealt_for(Tune.all.flat_map(tune => tune.notes())) == (509, "fd29af765d1c6362")
+  expect words_dealt_for(Note.all) == (742, "7fc8a3584c5883d8")
 }

@@ -1,7 +1,7 @@
 // What the truck plays: the tune's rhythm, on whatever pipes have been welded.
+import ./melody { Beat }
 import ./organ { Organ }
 import ./pitch { word_length }
-import ./tunes { Beat }
 
 // The engine turns over for this long before the first note.
 const lead_in_ms = 700

@@ -1,22 +1,6 @@
-// The notes, and the tunes that the truck can be built to play.
+// The tunes that the truck can be built to play.
+import ./melody { Beat, Note, Step }
 import ./pitch { Tolerance }
-
-// The notes from low to high, each with the whole number of centimeters that's nearest its pitch.
-pub table Note | label: Str | length: Size {
-  d3           | "D3"       | 120
-  e3           | "E3"       | 107
-  g3           | "G3"       | 90
-  a3           | "A3"       | 80
-  b_flat3      | "B♭3"      | 76
-  b3           | "B3"       | 71
-  c4           | "C4"       | 67
-  d4           | "D4"       | 60
-  e_flat4      | "E♭4"      | 57
-  e4           | "E4"       | 54
-  f4           | "F4"       | 51
-  g4           | "G4"       | 45
-  a4           | "A4"       | 40
-}
 
 // In a melody, each word lasts one step. A dash holds the note before it, and a dot is a rest.
 const hot_cross_buns =
@@ -81,69 +65,40 @@ claim every tune: Tune {
   tune.tolerance == if Int(tune) < 2 { 3 } else { 2 }
 }
 
-// One sounding of a note, which begins at a step and lasts for some steps.
-pub data Beat { note: Note, start: Int, steps: Int }
-
-pub fn Tune.beats(self) -> List<Beat> {
+pub fn Tune.steps(self) -> List<Step> {
   claim never panics
-  claim @is_played_by(result)
+  claim @is_written_as(result)
 
   sheet_music.by_tune[Int(self)]
 }
 
-// Whether the beats are just the melody's notes, in order, and each is held for all of its dashes.
-fn Tune.is_played_by(self, beats: [Beat]) -> Bool {
-  written = @melody.words().list()
-  beats.size == written.count(word => word != "-" and word != ".")
-    and (beats.all(beat => is_written_in(beat, written) and @notes().has(beat.note)))
-    and every i in 1..beats.size { beats[i - 1].start + beats[i - 1].steps <= beats[i].start }
+// Whether the steps are just the melody's words, in order.
+fn Tune.is_written_as(self, steps: [Step]) -> Bool {
+  steps.map(step => step.label()) == @melody.words().list()
 }
 
-fn is_written_in(beat: Beat, written: [Str]) -> Bool {
-  if not (0 <= beat.start and 1 <= beat.steps <= written.size - beat.start) { return false }
-  end = beat.start + beat.steps
-  written[beat.start] == beat.note.label
-    and written[beat.start + 1..end].all(word => word == "-")
-    and written.get(end) != "-"
-}
-
-type SheetMusic { by_tune: List<List<Beat>> }
+type SheetMusic { by_tune: List<List<Step>> }
   claim @by_tune.size == Tune.all.size
-  claim every i, beats in @by_tune { Tune.all[i].is_played_by(beats) }
+  claim every i, steps in @by_tune { Tune.all[i].is_written_as(steps) }
 
 // The build reads the melodies and checks each reading, so a bad one never reaches a player.
 const sheet_music: SheetMusic = read_melodies()
 
 fn read_melodies() -> SheetMusic {
   by_tune = Tune.all.map(tune => {
-    beats = tune.read_melody()
-    if not tune.is_played_by(beats) { panic("a melody was misread") }
-    beats
+    steps = tune.melody.words().list().filter_map(word => melody.step_named(word))
+    if not tune.is_written_as(steps) { panic("a melody was misread") }
+    steps
   })
 
   SheetMusic { by_tune }
 }
 
-fn Tune.read_melody(self) -> List<Beat> {
-  var beats = List<Beat>()
-  for step, word in @melody.words().list() {
-    match word {
-      "." => {}
-      "-" => beats[beats.size - 1].steps += 1
-      else => beats.push(Beat { note: note_named(word), start: step, steps: 1 })
-    }
-  }
+pub fn Tune.beats(self) -> List<Beat> { melody.beats_in(@steps()) }
 
-  beats
-}
-
-fn note_named(label: Str) -> Note {
-  Note.all.first_where(note => note.label == label) else panic("a melody has an unknown note")
-}
-
-pub fn Tune.step_count(self) -> Int { @melody.words().list().size }
+pub fn Tune.step_count(self) -> Int { @steps().size }
 
 // The different notes in the tune, from low to high. Each of them needs a pipe.
-pub fn Tune.notes(self) -> List<Note> { Note.all.filter(note => @melody.contains(note.label)) }
+pub fn Tune.notes(self) -> List<Note> { melody.notes_in(@steps()) }
 
 pub fn Tune.next(self) -> Tune? { Tune.all.get(Int(self) + 1) }

@@ -1,3 +1,4 @@
+import ./helpers { piano_key }
 import ./pitch
 
 test "Hot Cross Buns begins with three long notes and a rest" {
@@ -13,14 +14,6 @@ test "the tunes never get easier" {
   expect Tune.buns.next() == :lamb and Tune.king.next() is none
 }
 
-test "each note's length is the nearest to its pitch on a piano" {
-  semitones_above_g3 = [-5, -3, 0, 2, 3, 4, 5, 7, 8, 9, 10, 12, 14]
-  for i, note in Note.all {
-    ideal = 90.0 / 2.0.pow(F64(semitones_above_g3[i]) / 12.0)
-    expect (F64(note.length) - ideal).abs() <= 0.5
-  }
-}
-
 test "no pipe is in tune for two notes of a tune" {
   tune = each(Tune.all)
   for length in 1..200 {
@@ -32,18 +25,6 @@ test "no pipe is in tune for two notes of a tune" {
 test "a tune's notes are just those that it plays" {
   tune = each(Tune.all)
   expect tune.notes() == Note.all.filter(note => tune.beats().any(beat => beat.note == note))
-}
-
-// A note's place on a piano, going only by its pipe's frequency. Middle C is 60.
-fn piano_key(note: Note) -> Int {
-  (69.0 + 12.0 * (pitch.frequency(note.length) / 440.0).log2()).round().to_int_clamped(0, 127)
-}
-
-test "each note is labeled with the pitch that it sounds" {
-  names = ["C", "D♭", "D", "E♭", "E", "F", "G♭", "G", "A♭", "A", "B♭", "B"]
-  for note in Note.all {
-    expect note.label == "{names[piano_key(note) % 12]}{piano_key(note) / 12 - 1}"
-  }
 }
 
 // The tune in sol-fa, as a singer would learn it, so that a slip in a melody isn't easily made here
