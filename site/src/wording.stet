@@ -1,4 +1,5 @@
 // The sentences that the page builds from the organ's state.
+import ./composition { Refusal, fewest_notes, longest_title, most_notes, most_steps }
 import ./organ { Organ }
 import ./pitch { Letter, word_length }
 import ./words
@@ -46,6 +47,17 @@ pub fn why_not_picked_up(organ: Organ, letter: Letter) -> Text {
 
 pub fn why_not_welded(bench: Str) -> Text {
   if bench.is_empty() { "Lay out a word first." } else { "{bench} isn't in the word list." }
+}
+
+pub fn why_not_saved(refusal: Refusal) -> Text {
+  match refusal {
+    :bad_title => "Give it a title of up to {longest_title} characters."
+    :unknown_step(word) => "\"{word}\" isn't a note from D3 to A4."
+    :stray_dash => "A dash must hold a note."
+    :too_many_steps(count) => "A tune has at most {most_steps} steps, and this has {count}."
+    :wrong_note_count(count) =>
+      "A tune needs {fewest_notes} to {most_notes} different notes, and this has {count}."
+  }
 }
 
 // What the mechanic says about the job as it stands.
