@@ -2,6 +2,7 @@
 import storage
 import extra/undo
 import widgets/toasts
+import ./classics { Classic }
 import ./garage { Garage }
 import ./hints { Hint }
 import ./organ { Organ }
@@ -10,7 +11,6 @@ import ./puzzle { HeapNumber }
 import ./show
 import ./speaker { Speaker }
 import ./synth { Sound }
-import ./tunes { Tune }
 import ./wording
 import ./words
 
@@ -21,12 +21,15 @@ live old_save = storage.slot("garage", Garage {}, on.outside_change: follow_othe
 pub live saved =
   storage.slot("garage", @old_save.value, area: :unsent, on.outside_change: follow_other_tab())
 
-pub var organ = @saved.value.organ(@saved.value.tune)
+// The entry in the menu of tunes that's open.
+pub var entry = @saved.value.tune
+
+pub var organ = @saved.value.organ(@entry)
 
 // Whatever a handler does to the pipes or the heap, it saves. Every page test checks this after
 // each of its steps.
-tested claim @saved.value.organ(@organ.puzzle.tune).pipes == @organ.pipes
-tested claim @saved.value.job(@organ.puzzle.tune).heap == @organ.puzzle.number
+tested claim @saved.value.organ(@entry).pipes == @organ.pipes
+tested claim @saved.value.job(@entry).heap == @organ.puzzle.number
 
 // The stand that the player has chosen to work on.
 pub var stand = @organ.next_to_work_on(0)
@@ -43,7 +46,7 @@ var history = undo.History<Work>.new(max_steps: 100)
 
 fn work_in_hand() -> Work { Work { organ: @organ, stand: @stand } }
 
-pub live job = @saved.value.job(@organ.puzzle.tune)
+pub live job = @saved.value.job(@entry)
 pub live can_undo = @history.can_undo()
 pub live is_word = words.is_listed(@organ.bench)
 pub live best_stand = @organ.best_stand(@stand)
@@ -119,7 +122,7 @@ pub fn undo_last() {
   @stand = work.stand
 
   // Going back to a heap mustn't erase what another tab has welded there since.
-  kept = @saved.value.organ_from(@organ.puzzle.tune, @organ.puzzle.number)
+  kept = @job.organ_from(@organ.puzzle.tune, @organ.puzzle.number)
   if kept.puzzle.number != @job.heap and kept.pipes != @organ.pipes { load(kept) }
   after_change()
 }
@@ -144,21 +147,23 @@ pub fn take_heap(number: HeapNumber) {
   }
 
   @history.record(work_in_hand())
-  @organ = @saved.value.organ_from(@organ.puzzle.tune, number)
+  @organ = @job.organ_from(@organ.puzzle.tune, number)
   @stand = 0
   after_change()
 }
 
-pub fn open_tune(tune: Tune) {
-  if tune == @organ.puzzle.tune { return }
-  load(@saved.value.organ(tune))
-  @saved.change(it => it.tune = tune)
+pub fn open_tune(entry: Classic) {
+  if entry == @entry { return }
+  @entry = entry
+  load(@saved.value.organ(entry))
+  @saved.change(it => it.tune = entry)
 }
 
 pub fn set_quiet(is_quiet: Bool) { @saved.change(it => it.is_quiet = is_quiet) }
 
 fn follow_other_tab() {
-  if not @saved.value.holds(@organ) { load(@saved.value.organ(@organ.puzzle.tune)) }
+  kept = @saved.value.organ(@entry)
+  if kept.puzzle != @organ.puzzle or kept.pipes != @organ.pipes { load(kept) }
 }
 
 fn load(organ: Organ) {
@@ -169,8 +174,8 @@ fn load(organ: Organ) {
 }
 
 fn after_change() {
-  changed = copy @organ
-  @saved.change(it => it.park(changed))
+  (tune, changed) = (copy @entry, copy @organ)
+  @saved.change(it => it.park(tune, changed))
   settle()
 }
 

@@ -1,5 +1,6 @@
-// What the browser keeps between visits: the work so far on each tune.
+// What the browser keeps between visits: the work so far on each of the nine tunes.
 import json { Json }
+import ./classics { Classic }
 import ./organ { Organ, Stars, could_be_pipes }
 import ./puzzle { HeapNumber, Puzzle, is_dealt_again }
 import ./tunes { Tune }
@@ -12,10 +13,6 @@ pub data Job is Json {
   // The pipes that were left behind in the tune's other heaps.
   shelf: Map<HeapNumber, List<Text>> = Map(),
 }
-
-pub data Garage is Json { tune: Tune = :buns, jobs: Map<Tune, Job> = Map(), is_quiet: Bool = false }
-
-pub fn Garage.job(self, tune: Tune) -> Job { @jobs.get(tune) else Job {} }
 
 // The words that are saved for one of the tune's heaps.
 fn Job.pipes_from(self, heap: HeapNumber) -> List<Text> {
@@ -37,57 +34,78 @@ pub fn Job.fresh_heap(self) -> HeapNumber {
 }
 
 // The organ on the heap that the tune was last left at.
-pub fn Garage.organ(self, tune: Tune) -> Organ {
+pub fn Job.organ(self, tune: Tune) -> Organ {
   claim never panics
   claim terminates
-  claim result.puzzle == Puzzle(tune, @job(tune).heap)
-  claim if could_be_pipes(result.puzzle, @job(tune).pipes) { result.pipes == @job(tune).pipes }
+  claim result.puzzle == Puzzle(tune, @heap)
+  claim if could_be_pipes(result.puzzle, @pipes) { result.pipes == @pipes }
 
-  @organ_from(tune, @job(tune).heap)
+  @organ_from(tune, @heap)
 }
 
-pub fn Garage.organ_from(self, tune: Tune, heap: HeapNumber) -> Organ {
-  spec kept = @job(tune).pipes_from(heap)
+pub fn Job.organ_from(self, tune: Tune, heap: HeapNumber) -> Organ {
+  spec kept = @pipes_from(heap)
   claim result.puzzle == Puzzle(tune, heap)
   claim if could_be_pipes(result.puzzle, kept) { result.pipes == kept }
 
-  Organ.rebuilt(Puzzle(tune, heap), @job(tune).pipes_from(heap))
+  Organ.rebuilt(Puzzle(tune, heap), @pipes_from(heap))
 }
 
-pub fn Garage.holds(self, organ: Organ) -> Bool {
-  kept = @organ(organ.puzzle.tune)
-  kept.puzzle == organ.puzzle and kept.pipes == organ.pipes
-}
+pub fn Job.park(edit self, organ: Organ) {
+  spec tune = organ.puzzle.tune
 
-pub fn Garage.park(edit self, organ: Organ) {
-  // The next visit opens this tune, with the same heap and the same pipes.
-  claim @tune == organ.puzzle.tune
-  claim @organ(@tune).puzzle == organ.puzzle and @organ(@tune).pipes == organ.pipes
-  claim @job(@tune).best == max((old self).job(@tune).best, organ.stars())
-  claim @is_quiet == old @is_quiet
-
-  // Stars are never lost, and work on one tune leaves the others alone.
-  claim every tune: Tune { @job(tune).best >= (old self).job(tune).best }
-  claim every tune: Tune {
-    tune == organ.puzzle.tune or @job(tune) == (old self).job(tune)
-  }
+  // The next visit has the same heap and the same pipes, and stars are never lost.
+  claim @organ(tune).puzzle == organ.puzzle and @organ(tune).pipes == organ.pipes
+  claim @best == max(old @best, organ.stars())
 
   // Work on one heap never costs a player the pipes from another.
   claim every heap: HeapNumber {
-    if heap != organ.puzzle.number and (old self).job(@tune).has_pipes_from(heap) {
-      @job(@tune).pipes_from(heap) == (old self).job(@tune).pipes_from(heap)
+    if heap != organ.puzzle.number and (old self).has_pipes_from(heap) {
+      @pipes_from(heap) == (old self).pipes_from(heap)
     }
   }
 
-  @tune = organ.puzzle.tune
-  job = @job(@tune)
-  var shelf = job.shelf
-  if job.has_pipes_from(job.heap) { shelf[job.heap] = job.pipes }
-  _ = shelf.swap_remove(organ.puzzle.number)
-  best = max(job.best, organ.stars())
-  @jobs[@tune] = Job { heap: organ.puzzle.number, pipes: organ.pipes, best, shelf }
+  if @has_pipes_from(@heap) { @shelf[@heap] = @pipes }
+  _ = @shelf.swap_remove(organ.puzzle.number)
+  @heap = organ.puzzle.number
+  @pipes = organ.pipes
+  @best = max(@best, organ.stars())
 
   // The saved number deals the same heap again, and that has the pieces for these pipes.
   proof is_dealt_again(organ.puzzle)
   prove could_be_pipes(organ.puzzle, organ.pipes)
+}
+
+pub data Garage is Json {
+  tune: Classic = :buns,
+  jobs: Map<Classic, Job> = Map(),
+  is_quiet: Bool = false,
+}
+
+pub fn Garage.job(self, tune: Classic) -> Job { @jobs.get(tune) else Job {} }
+
+pub fn Garage.organ(self, tune: Classic) -> Organ { @job(tune).organ(:classic(tune)) }
+
+pub fn Garage.park(edit self, tune: Classic, organ: Organ) {
+  require organ.puzzle.tune == :classic(tune)
+
+  // The next visit opens this tune, with the same heap and the same pipes.
+  claim @tune == tune
+  claim @organ(tune).puzzle == organ.puzzle and @organ(tune).pipes == organ.pipes
+  claim @job(tune).best == max((old self).job(tune).best, organ.stars())
+  claim @is_quiet == old @is_quiet
+
+  // Stars are never lost, and work on one tune leaves the others alone.
+  claim every other: Classic { @job(other).best >= (old self).job(other).best }
+  claim every other: Classic { other == tune or @job(other) == (old self).job(other) }
+
+  // Work on one heap never costs a player the pipes from another.
+  claim every heap: HeapNumber {
+    if heap != organ.puzzle.number and (old self).job(tune).has_pipes_from(heap) {
+      @job(tune).pipes_from(heap) == (old self).job(tune).pipes_from(heap)
+    }
+  }
+
+  @tune = tune
+  @jobs.get_or_insert(tune, Job {}).park(organ)
 }

@@ -72,8 +72,8 @@ test "undoing a new heap keeps what another tab has since welded in the old one"
 
   // A tab that was asleep hears only the last save, by when the other was back at heap 2.
   var garage = Garage {}
-  garage.park(Organ.rebuilt(Puzzle(:buns, 1), ["OCTAVE", "TWICE"]))
-  garage.park(Organ(Puzzle(:buns, 2)))
+  garage.park(:buns, Organ.rebuilt(Puzzle(:classic(:buns), 1), ["OCTAVE", "TWICE"]))
+  garage.park(:buns, Organ(Puzzle(:classic(:buns), 2)))
   tab.store(:unsent, "garage", json.encode(garage))
   tab.click("Undo")
   expect pipes(tab) == ["OCTAVE", "TWICE", "No pipe"] and tab.is_disabled("Undo")

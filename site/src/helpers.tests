@@ -1,9 +1,11 @@
 import test_tabs { BrowserTab, css }
-import ./melody { Note }
+import ./composition { Composition, Speed }
+import ./melody { Note, Step }
 import ./pitch
 import ./score { Score }
 import ./speaker { Speaker }
 import ./synth { Sound }
+import ./tunes { Tune }
 
 // Stands in for the loudspeaker, and writes down what it was asked to play.
 pub data Listener { heard: List<Text> = [] }
@@ -101,3 +103,35 @@ pub const old_trucks: List<(Text, Text, Text)> = [
   ("birthday", "Happy Birthday", "RURAL.ATTACK.SONG.YANK.SIT.KIND.FOAM.CLAM"),
   ("king", "In the Hall of the Mountain King", "SWIM.KNOT.TUCK.GRAPE.GENIE.PIT.GOLD.HIP.ELK"),
 ]
+
+pub const haircut = "G3 - D3 D3 E3 - D3 - . . F#3 - G3 - - -"
+
+pub fn composed(typed: Str, title: Str = "Haircut", speed: Speed = :medium) -> Composition {
+  composition.from_typing(title, speed, typed) catch _ { panic("that tune can't be saved") }
+}
+
+pub fn own_tune(typed: Str) -> Tune { :own(composed(typed)) }
+
+// Random values, from which comes a tune that can be saved. Few random melodies could be.
+pub data Sketch { title: Text, speed: Speed, notes: [Note; 9], steps: List<Step> }
+
+pub fn Sketch.composition(self) -> Composition {
+  var notes = List<Note>(), steps = List<Step>()
+  for note in @notes.map(note => note) + Note.all {
+    if not notes.has(note) and notes.size < 3 + @steps.size % 7 { notes.push(note) }
+  }
+
+  for step in @steps[..min(@steps.size, 64 - notes.size)] {
+    steps.push(match step {
+      :note(note) => :note(notes[Int(note) % notes.size])
+      :hold if (steps.last() else :rest) == :rest => :rest
+      else => step
+    })
+  }
+
+  for note in notes { steps.push(:note(note)) }
+  typed = steps.map(step => step.label()).join(" ")
+  composed(typed, title: "<{@title.first_bytes(28)}>", speed: @speed)
+}
+
+pub fn Sketch.tune(self) -> Tune { :own(@composition()) }

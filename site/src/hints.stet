@@ -41,7 +41,7 @@ fn plan(organ: Organ, good: [Size], is_exact: Bool) -> List<Text> {
   claim every i, word in result {
     target = puzzle.notes[i].length
     words.is_listed(word)
-      and (pitch.word_length(word) - target).abs() * 100 <= target * puzzle.tune.tolerance
+      and (pitch.word_length(word) - target).abs() * 100 <= target * puzzle.tune.tolerance()
   }
 
   claim every letter: u8 {

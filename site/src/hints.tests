@@ -1,8 +1,8 @@
 import random
+import ./classics { Classic }
 import ./puzzle { HeapNumber, Puzzle }
-import ./tunes { Tune }
 
-fn buns(pipes: [Text]) -> Organ { Organ.rebuilt(Puzzle(:buns, 1), pipes) }
+fn buns(pipes: [Text]) -> Organ { Organ.rebuilt(Puzzle(:classic(:buns), 1), pipes) }
 
 test "a clue has blanks for the letters that are still secret" {
   hint = for_stand(buns([]), 1)
@@ -55,13 +55,13 @@ fn follow_hint(edit organ: Organ, stand: Size) {
 }
 
 test "following the hints tunes any organ, with at most one for each note" (
-  tune: Tune,
+  tune: Classic,
   number: HeapNumber,
   seed: u16,
 ) {
   set_time_limit(120s)
-  var organ = muddle_through(Puzzle(tune, number), seed)
-  for _ in tune.notes() {
+  var organ = muddle_through(Puzzle(:classic(tune), number), seed)
+  for _ in organ.stands() {
     follow_hint(
       edit organ,
       organ.stands().first_where(stand => not organ.is_in_tune(stand)) else break,
@@ -78,12 +78,12 @@ test "a pipe that's nearly right gets a hint that's dead on" {
 }
 
 test "a pipe that's in tune has to go if the rest can't be finished around it" {
-  organ = Organ.rebuilt(Puzzle(:lamb, 1), ["BRUSH", "TRIO", "SOAR", "CAT"])
+  organ = Organ.rebuilt(Puzzle(:classic(:lamb), 1), ["BRUSH", "TRIO", "SOAR", "CAT"])
   expect organ.is_in_tune(2) and for_stand(organ, 3).obstacle(organ) == "SOAR"
 }
 
 test "a hint settles for a word that's only in tune, if that saves the player's pipes" {
-  organ = Organ.rebuilt(Puzzle(:lamb, 1), ["", "STICK", "SOAR", "HUT"])
+  organ = Organ.rebuilt(Puzzle(:classic(:lamb), 1), ["", "STICK", "SOAR", "HUT"])
   hint = for_stand(organ, 0)
   expect organ.tuning_of(hint.word, 0) == :close and hint.obstacle(organ) is none
 }

@@ -1,4 +1,5 @@
 // An organ written into an address, so that it can be sent to a friend.
+import ./classics { Classic }
 import ./organ { Organ, could_be_pipes }
 import ./puzzle { HeapNumber, Puzzle, is_dealt_again }
 import ./tunes { Tune }
@@ -6,7 +7,14 @@ import ./words
 
 // The value of the address's `truck` parameter, such as "buns.1.OCTAVE.TWICE.MODEL".
 pub fn write(organ: Organ) -> Text {
-  "{organ.puzzle.tune.name}.{organ.puzzle.number}.{organ.pipes.join(".")}"
+  "{name_of(organ.puzzle.tune)}.{organ.puzzle.number}.{organ.pipes.join(".")}"
+}
+
+fn name_of(tune: Tune) -> Text {
+  match tune {
+    :classic(classic) => classic.name
+    :own(_) => "own"
+  }
 }
 
 pub fn read(text: Str) -> Organ? {
@@ -15,7 +23,7 @@ pub fn read(text: Str) -> Organ? {
   claim terminates
 
   parts = text.split('.').list()
-  tune = try Tune.from_name(try parts.get(0))
+  tune = Tune.classic(try Classic.from_name(try parts.get(0)))
   number = try HeapNumber.of(try (try parts.get(1)).to_int())
   Organ.rebuilt(Puzzle(tune, number), parts[2..].map(word => "{word}"))
 }
@@ -35,7 +43,7 @@ pub proof fn a_link_reads_back(organ: Organ) {
     and opened.puzzle == organ.puzzle
     and opened.pipes == organ.pipes
 
-  spec name = organ.puzzle.tune.name.bytes
+  spec name = name_of(organ.puzzle.tune).bytes
   spec number = signed_decimal(organ.puzzle.number)
   spec joined = organ.pipes.join(".")
 

@@ -1,5 +1,9 @@
-test "an organ reads back from its link" (tune: Tune, number: HeapNumber, is_left_out: [Bool; 9]) {
-  puzzle = Puzzle(tune, number)
+test "an organ reads back from its link" (
+  tune: Classic,
+  number: HeapNumber,
+  is_left_out: [Bool; 9],
+) {
+  puzzle = Puzzle(:classic(tune), number)
   pipes: List<Text> =
     List.filled_by(puzzle.answer.size, i => if is_left_out[i] { "" } else { puzzle.answer[i] })
   organ = Organ.rebuilt(puzzle, pipes)

@@ -105,12 +105,12 @@ pub fn Organ.cut_up(edit self, stand: Size) {
 pub fn Organ.note(self, stand: Size) -> Note { @puzzle.notes[stand] }
 
 pub fn Organ.slack(self, stand: Size) -> Int {
-  pitch.slack(@note(stand).length, @puzzle.tune.tolerance)
+  pitch.slack(@note(stand).length, @puzzle.tune.tolerance())
 }
 
 // How a word would sound on a stand.
 pub fn Organ.tuning_of(self, word: Str, stand: Size) -> Tuning {
-  pitch.tuning(word_length(word), @note(stand).length, @puzzle.tune.tolerance)
+  pitch.tuning(word_length(word), @note(stand).length, @puzzle.tune.tolerance())
 }
 
 // How the pipe on a stand sounds, or none if there isn't one.
@@ -139,7 +139,7 @@ pub fn Organ.stars(self) -> Stars {
   claim (result >= 1) == is_built
   claim (result >= 2)
     == (is_built and every i in 0..@pipes.size {
-      errors[i].abs() * 100 <= @puzzle.notes[i].length * @puzzle.tune.tolerance
+      errors[i].abs() * 100 <= @puzzle.notes[i].length * @puzzle.tune.tolerance()
     })
 
   claim (result == 3) == (is_built and every i in 0..@pipes.size { errors[i] == 0 })

@@ -1,9 +1,10 @@
+import ./classics { Classic }
+import ./helpers { Sketch }
 import ./puzzle { HeapNumber }
-import ./tunes { Tune }
 
 // This heap has the pieces of OCTAVE, TWICE and MIDDLE, and A, N, O, O, S, S, U and U. Its notes
 // are 90, 80 and 71 cm long.
-fn buns(pipes: [Text]) -> Organ { Organ.rebuilt(Puzzle(:buns, 1), pipes) }
+fn buns(pipes: [Text]) -> Organ { Organ.rebuilt(Puzzle(:classic(:buns), 1), pipes) }
 
 test "a piece can't be picked up once it's in a pipe, until that's cut up" {
   var organ = buns(["", "TWICE"])
@@ -48,8 +49,12 @@ test "a rebuilt organ leaves out words that a player couldn't have welded" {
   expect buns(["octave", "TWIC", "É"]).pipes == ["", "", ""]
 }
 
-test "any heap's answer can be welded, and earns three stars" (tune: Tune, number: HeapNumber) {
-  puzzle = Puzzle(tune, number)
+test "any heap's answer can be welded, and earns three stars" (
+  tune: Classic,
+  sketch: Sketch,
+  number: HeapNumber,
+) {
+  puzzle = Puzzle(each<Tune>(:classic(tune), sketch.tune()), number)
   organ = Organ.rebuilt(puzzle, puzzle.answer)
   expect organ.pipes == puzzle.answer and organ.stars() == 3
 }

@@ -1,28 +1,28 @@
 // The page on a phone. These tests need a layout, so they run in Chromium.
 import json
 import test_tabs { BoundingBox, BrowserTab, css, open_blank_tab }
+import ./classics { Classic }
 import ./garage { Garage }
 import ./helpers { Listener, bench, chosen_note, open_tune, spell, weld }
 import ./organ { Organ }
 import ./puzzle { HeapNumber, Puzzle }
 import ./speaker { Speaker }
-import ./tunes { Tune }
 
 with test_tabs, Speaker = Listener {}
 
 // `has_other_heaps` leaves pipes in the tune's first heap, which adds a menu to the page.
 fn open_on_phone(
-  tune: Tune,
+  tune: Classic,
   heap: HeapNumber,
   has_other_heaps: Bool = false,
   is_touched: Bool = true,
 ) -> BrowserTab {
   var garage = Garage {}
   if has_other_heaps {
-    garage.park(Organ.rebuilt(Puzzle(tune, 1), Puzzle(tune, 1).answer))
+    garage.park(tune, Organ.rebuilt(Puzzle(:classic(tune), 1), Puzzle(:classic(tune), 1).answer))
   }
 
-  garage.park(Organ(Puzzle(tune, heap)))
+  garage.park(tune, Organ(Puzzle(:classic(tune), heap)))
 
   tab = open_blank_tab()
   if is_touched { tab.add_touch_screen() }
@@ -81,7 +81,7 @@ test "the chosen note's card comes into view after a weld, or a tap on the truck
 
 // For each tune, a heap with a long number, and how many piles it has. That's the most, up to 21,
 // of any among its last 12,000 heaps.
-const crowded_heaps: List<(Tune, HeapNumber, Int)> = [
+const crowded_heaps: List<(Classic, HeapNumber, Int)> = [
   (:buns, 995_157, 18),
   (:lamb, 994_531, 19),
   (:joy, 998_730, 20),
@@ -93,7 +93,7 @@ const crowded_heaps: List<(Tune, HeapNumber, Int)> = [
   (:king, 999_984, 21),
 ]
 
-expect crowded_heaps.map(heap => heap.0) == Tune.all
+expect crowded_heaps.map(heap => heap.0) == Classic.all
 
 // Goes through the wordiest and widest states of the page, and looks at each.
 fn play_badly(tab: BrowserTab, puzzle: Puzzle, look: fn()) {
@@ -129,7 +129,7 @@ test "in every tune, all that's needed stays on a phone's screen" {
   (tune, heap, pile_count) = each(crowded_heaps)
   tab = open_on_phone(tune, heap, has_other_heaps: true)
   expect tab.count(css(".pile")) == pile_count
-  play_badly(tab, Puzzle(tune, heap), () => {
+  play_badly(tab, Puzzle(:classic(tune), heap), () => {
     expect out_of_sight(tab) == [] and not tab.overflows_horizontally(css("html"))
     expect tab.bounding_box(css(".stage")).height >= 180.0
   })
@@ -164,7 +164,7 @@ test "the chosen card comes into view in another tune, or when the screen gets n
 
 test "a smaller screen, or a heap of more letters, never scrolls sideways" {
   set_time_limit(120s)
-  puzzle = Puzzle(:king, 997_868)
+  puzzle = Puzzle(:classic(:king), 997_868)
   tab = open_on_phone(:king, puzzle.number, has_other_heaps: true)
   expect tab.count(css(".pile")) == 22
   tab.resize(each(280, 320, 390), 568)
@@ -187,7 +187,7 @@ test "a notice covers no pile or button" {
 test "coming home from the foot of a friend's page leaves nothing scrolled away" {
   tab = open_on_phone(:king, 1)
   weld(tab, ["hotel"])
-  tab.visit("/?truck=king.55.{Puzzle(:king, 55).answer.join(".")}")
+  tab.visit("/?truck=king.55.{Puzzle(:classic(:king), 55).answer.join(".")}")
   tab.click("Try the same heap")
   expect tab.is_visible(css(".toast")) and out_of_sight(tab) == []
 }

@@ -50,12 +50,19 @@ pub fn Puzzle.new(tune: Tune, number: HeapNumber) -> Puzzle {
 
 pub proof fn is_dealt_again(puzzle: Puzzle) { claim Puzzle(puzzle.tune, puzzle.number) == puzzle }
 
+// So no edit that keeps the set of notes can change a heap.
+pub proof fn own_heaps_depend_only_on_the_notes(one: Tune, other: Tune, number: HeapNumber) {
+  require one is :own(_) and other is :own(_) and one.notes() == other.notes()
+  claim Puzzle(one, number).heap == Puzzle(other, number).heap
+  claim Puzzle(one, number).answer == Puzzle(other, number).answer
+}
+
 // Chooses an answer, and makes a heap of its pieces and some spares.
 fn deal(tune: Tune, number: HeapNumber) -> (List<Text>, Text) {
   claim never panics
   claim terminates
 
-  var rng = random.stream(Int(tune), number)
+  var rng = random.stream(seed(tune), number)
   var answer = List<Text>(), heap = ""
   for note in tune.notes() {
     invariant every letter: u8 { pieces_in_all(answer, letter) == pieces_in(heap, letter) }
@@ -67,6 +74,14 @@ fn deal(tune: Tune, number: HeapNumber) -> (List<Text>, Text) {
 
   heap.add(choose_spares(edit rng))
   (answer, heap)
+}
+
+// A player's own tune is dealt by its set of notes, which has a bit for each.
+fn seed(tune: Tune) -> Int {
+  match tune {
+    :classic(classic) => Int(classic)
+    :own(_) => tune.notes().sum(note => 1 << Int(note))
+  }
 }
 
 fn choose_word(note: Note, edit rng: random.Rng) -> Text {

@@ -3,6 +3,7 @@ import browser
 import icons { Icon }
 import widgets/dialog
 import widgets/toasts
+import ./classics { Classic }
 import ./game
 import ./keys
 import ./links
@@ -13,7 +14,6 @@ import ./show
 import ./synth
 import ./tape
 import ./tuners { Tuners }
-import ./tunes { Tune }
 import ./wording
 
 pub view Review(organ: Organ) {
@@ -48,7 +48,7 @@ fn close() {
   keys.focus_page()
 }
 
-fn go_on_to(tune: Tune) {
+fn go_on_to(tune: Classic) {
   close()
   game.open_tune(tune)
 }
@@ -58,7 +58,7 @@ fn save_recording(organ: Organ) {
   Files.download(
     File(
       [Uint8Array(recording)],
-      "{organ.puzzle.tune.title} on exhaust pipes.wav",
+      "{organ.puzzle.tune.title()} on exhaust pipes.wav",
       type: "audio/wav",
     )
   )

@@ -14,7 +14,7 @@ pub data Score { toots: List<Toot>, step_ms: Int, duration_ms: Int }
 
 pub fn of(organ: Organ) -> Score {
   spec beats = organ.puzzle.tune.beats()
-  spec step_ms = organ.puzzle.tune.step_ms
+  spec step_ms = organ.puzzle.tune.step_ms()
   claim never panics
 
   // Each note of the tune is played on its own stand, at the length of the pipe that's there.
@@ -46,15 +46,15 @@ pub fn of(organ: Organ) -> Score {
   tune = organ.puzzle.tune
   Score {
     toots: tune.beats().map(beat => toot_for(organ, beat)),
-    step_ms: tune.step_ms,
-    duration_ms: lead_in_ms + tune.step_count() * tune.step_ms + lead_out_ms,
+    step_ms: tune.step_ms(),
+    duration_ms: lead_in_ms + tune.step_count() * tune.step_ms() + lead_out_ms,
   }
 }
 
 fn toot_for(organ: Organ, beat: Beat) -> Toot {
   stand = organ.puzzle.notes.find(beat.note) else panic("every note of a tune has a stand")
   word = organ.pipes[stand]
-  step_ms = organ.puzzle.tune.step_ms
+  step_ms = organ.puzzle.tune.step_ms()
   Toot {
     stand,
     length: if word == "" { none } else { word_length(word) },

@@ -1,13 +1,13 @@
+import ./classics { Classic }
 import ./helpers { pitch_at }
 import ./organ { Organ }
 import ./puzzle { Puzzle }
-import ./tunes { Tune }
 
 // A tenth of a percent is under two cents.
 fn is_near(measured: F64, hertz: F64) -> Bool { (measured / hertz - 1.0).abs() < 0.001 }
 
 test "the truck sounds each pipe at its own pitch, sour or not, and an empty stand at none" {
-  organ = Organ.rebuilt(Puzzle(:buns, 1), ["COW", "", "MODEL"])
+  organ = Organ.rebuilt(Puzzle(:classic(:buns), 1), ["COW", "", "MODEL"])
   samples = render(:truck(score.of(organ)))
   expect is_near(pitch_at(samples, 800), 17_640.0 / 69.0)
   expect pitch_at(samples, 1330) == 0.0
@@ -28,7 +28,9 @@ test "so does every length from the shortest word, AD, to the longest, TRUSTIEST
 }
 
 test "a note sounds for as long as it's held, and not in a rest" {
-  samples = render(:truck(score.of(Organ.rebuilt(Puzzle(:buns, 1), ["OCTAVE", "TWICE", "MIDDLE"]))))
+  samples = render(:truck(score.of(Organ.rebuilt(Puzzle(:classic(:buns), 1), [
+    "OCTAVE", "TWICE", "MIDDLE",
+  ]))))
 
   // The first G is held from 1660 to 2140 ms, and then there's a rest until 2620. The engine
   // strikes on each step and echoes 115 ms later, so quiet is measured between those.
@@ -51,7 +53,7 @@ fn is_audible_and_unclipped(sound: Sound) -> Bool {
 }
 
 test "every tune is audible, and never clips" {
-  puzzle = Puzzle(each(Tune.all), 1)
+  puzzle = Puzzle(:classic(each(Classic.all)), 1)
   organ = Organ.rebuilt(puzzle, puzzle.answer)
   expect is_audible_and_unclipped(:truck(score.of(organ)))
   expect is_audible_and_unclipped(:birds(score.ideal(organ)))

@@ -24,7 +24,7 @@ pub view Visit(organ: Organ) {
 
   <section class="visit">
     <p class="muted">"A friend's truck has pulled in, to play"</p>
-    <h2 class="title">{organ.puzzle.tune.title}</h2>
+    <h2 class="title">{organ.puzzle.tune.title()}</h2>
     if @lost.is_empty() {
       <div class="stars"><Rating stars={organ.stars()}/></div>
     } else {
@@ -42,7 +42,8 @@ pub view Visit(organ: Organ) {
 }
 
 fn try_heap(organ: Organ) {
-  game.open_tune(organ.puzzle.tune)
+  :classic(tune) = organ.puzzle.tune else return
+  game.open_tune(tune)
   game.take_heap(organ.puzzle.number)
   leave()
 }

@@ -1,9 +1,9 @@
 import sim
 import test_tabs { BrowserTab, css, open_tab, role, wait }
+import ./classics { Classic }
 import ./helpers { Listener, bench, old_trucks, pipes, spell, weld }
 import ./puzzle { HeapNumber, Puzzle }
 import ./speaker { Speaker }
-import ./tunes { Tune }
 
 with test_tabs, Speaker = Listener {}
 
@@ -127,14 +127,14 @@ fn after_mishap(link: Str, mishap: Mishap, at: Size) -> Text {
 }
 
 test "a link is called damaged just when it lacks a pipe, and never changes one's own" (
-  tune: Tune,
+  tune: Classic,
   number: HeapNumber,
   mishap: Mishap,
 ) {
   tab = open_tab("/")
   weld(tab, ["so", "on", "us"])
   own_save = tab.stored(:unsent, "garage")
-  puzzle = Puzzle(tune, number)
+  puzzle = Puzzle(:classic(tune), number)
   link = links.write(Organ.rebuilt(puzzle, puzzle.answer))
   tab.visit("/?truck={after_mishap(link, mishap, Sim.below(link.size))}")
 

@@ -1,36 +1,42 @@
 import ./helpers { piano_key }
+import ./melody { Note }
 import ./pitch
+import ./tunes { Tune }
+
+const nine: List<Tune> = Classic.all.map(classic => Tune.classic(classic))
 
 test "Hot Cross Buns begins with three long notes and a rest" {
-  beats = Tune.buns.beats()
+  beats = Tune.classic(:buns).beats()
   expect beats[..4].map(beat => (beat.note, beat.start, beat.steps))
     == [(:b3, 0, 2), (:a3, 2, 2), (:g3, 4, 2), (:b3, 8, 2)]
-  expect Tune.buns.notes() == [:g3, :a3, :b3]
-  expect Tune.buns.step_count() == 32
+  expect Tune.classic(:buns).notes() == [:g3, :a3, :b3]
+  expect Tune.classic(:buns).step_count() == 32
 }
 
 test "the tunes never get easier" {
-  expect Tune.all.map(tune => tune.notes().size) == [3, 4, 5, 5, 6, 6, 7, 8, 9]
-  expect Tune.buns.next() == :lamb and Tune.king.next() is none
+  expect nine.map(tune => tune.notes().size) == [3, 4, 5, 5, 6, 6, 7, 8, 9]
+  expect Tune.classic(:buns).next() == :lamb and Tune.classic(:king).next() is none
 }
 
 test "no pipe is in tune for two notes of a tune" {
-  tune = each(Tune.all)
+  tune = each(nine)
   for length in 1..200 {
-    expect tune.notes().count(note => pitch.tuning(length, note.length, tune.tolerance).is_in_tune)
+    expect tune.notes()
+        .count(note => pitch.tuning(length, note.length, tune.tolerance()).is_in_tune)
       <= 1
   }
 }
 
 test "a tune's notes are just those that it plays" {
-  tune = each(Tune.all)
+  tune = each(nine)
   expect tune.notes() == Note.all.filter(note => tune.beats().any(beat => beat.note == note))
 }
 
 // The tune in sol-fa, as a singer would learn it, so that a slip in a melody isn't easily made here
 // too. A comma marks the octave below and an apostrophe the one above. A number is the steps that a
 // note is held, and each _ is a step of silence.
-fn sung(tune: Tune, keynote: Note) -> Text {
+fn sung(classic: Classic, keynote: Note) -> Text {
+  tune = Tune.classic(classic)
   syllables = ["do", "ra", "re", "me", "mi", "fa", "fi", "so", "le", "la", "te", "ti"]
   var sounds = List<Text>(), step = 0
   for beat in tune.beats() {
@@ -98,6 +104,6 @@ test "the Mountain King goes as it should" {
 }
 
 test "each tune keeps its tempo" {
-  expect Tune.all.map(tune => tune.step_count() * tune.step_ms)
+  expect nine.map(tune => tune.step_count() * tune.step_ms())
     == [7680, 10_560, 12_800, 9520, 14_400, 13_340, 12_800, 12_480, 8000]
 }
