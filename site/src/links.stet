@@ -1,5 +1,8 @@
 // An organ written into an address, so that it can be sent to a friend.
+import codec
 import ./classics { Classic }
+import ./composition { Composition, Speed }
+import ./melody { Note, Step }
 import ./organ { Organ, could_be_pipes }
 import ./puzzle { HeapNumber, Puzzle, is_dealt_again }
 import ./tunes { Tune }
@@ -10,22 +13,55 @@ pub fn write(organ: Organ) -> Text {
   "{name_of(organ.puzzle.tune)}.{organ.puzzle.number}.{organ.pipes.join(".")}"
 }
 
-fn name_of(tune: Tune) -> Text {
-  match tune {
-    :classic(classic) => classic.name
-    :own(_) => "own"
-  }
-}
-
 pub fn read(text: Str) -> Organ? {
   // Anyone can write a link.
   claim never panics
   claim terminates
 
   parts = text.split('.').list()
-  tune = Tune.classic(try Classic.from_name(try parts.get(0)))
+  tune = try tune_named(try parts.get(0))
   number = try HeapNumber.of(try (try parts.get(1)).to_int())
   Organ.rebuilt(Puzzle(tune, number), parts[2..].map(word => "{word}"))
+}
+
+// A player's own tune is named by the whole of it, with its steps and its title in hex, as in
+// "own-fast-05140709-4869". The heap's number comes after that, so a link that's cut short in the
+// name has no heap, and can't be taken for another tune.
+fn name_of(tune: Tune) -> Text {
+  match tune {
+    :classic(classic) => classic.name
+    :own(own) => "own-{own.speed.name}-{codec.hex(own.steps.map(code_of))}-{codec.hex(own.title)}"
+  }
+}
+
+fn tune_named(name: Str) -> Tune? {
+  if Classic.from_name(name) is some(classic) { return :classic(classic) }
+  ["own", speed_name, steps_hex, title_hex] = name.split('-').list() else return none
+  speed = try Speed.from_name(speed_name)
+  codes = try codec.from_hex(steps_hex)
+  title = try codec.from_hex(title_hex)
+  if codes.any(code => code > rest_code) { return none }
+  :own(Composition(try title.utf8(), speed, codes.map(step_with_code)) catch _ { return none })
+}
+
+// The codes below these are the notes, from low to high.
+const hold_code = 20
+const rest_code = 21
+
+fn code_of(step: Step) -> u8 {
+  match step {
+    :note(note) => u8(Int(note))
+    :hold => hold_code
+    :rest => rest_code
+  }
+}
+
+fn step_with_code(code: u8) -> Step {
+  match code {
+    links.hold_code => :hold
+    links.rest_code => :rest
+    else => :note(Note.all[code])
+  }
 }
 
 // The stands that a link has left without a pipe, from the lowest note to the highest. The page

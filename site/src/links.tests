@@ -1,9 +1,12 @@
+import ./helpers { Sketch, composed }
+
 test "an organ reads back from its link" (
   tune: Classic,
+  sketch: Sketch,
   number: HeapNumber,
   is_left_out: [Bool; 9],
 ) {
-  puzzle = Puzzle(:classic(tune), number)
+  puzzle = Puzzle(each<Tune>(:classic(tune), sketch.tune()), number)
   pipes: List<Text> =
     List.filled_by(puzzle.answer.size, i => if is_left_out[i] { "" } else { puzzle.answer[i] })
   organ = Organ.rebuilt(puzzle, pipes)
@@ -15,3 +18,44 @@ test "a link with no such tune or heap is refused" {
 }
 
 expect read("buns.1.COW.TWICE.XYZZY")?.pipes == ["COW", "", ""]
+
+// Links that have been sent rely on this.
+test "an own tune is written as its speed, its steps and its title" {
+  tune = Tune.own(composed("D3 - G3 . A4", title: "Hi 🎺", speed: :fast))
+  expect write(Organ(Puzzle(tune, 7))) == "own-fast-0014051513-486920f09f8eba.7..."
+}
+
+test "a link whose tune couldn't be saved is refused" {
+  expect read("own-fast-050709{"14".repeat(61)}-{"48".repeat(30)}.1") is not none
+  name = each<Text>(
+    "own-brisk-050709-48",
+    "own-fast-050709",
+    "own-fast-050709-48-48",
+    "own-fast-050709-",
+    "own-fast-050709-20",
+    "own-fast-050709-ff",
+    "own-fast-050709-{"48".repeat(31)}",
+    "own-fast-05070916-48",
+    "own-fast-14050709-48",
+    "own-fast-0515140709-48",
+    "own-fast-050709{"14".repeat(62)}-48",
+    "own-fast-050705-48",
+    "own-fast-00010203040506070809-48",
+  )
+  expect read("{name}.1") is none
+}
+
+test "a link that's cut short is damaged, unless its last pipe is still a word" (
+  sketch: Sketch,
+  number: HeapNumber,
+) {
+  puzzle = Puzzle(sketch.tune(), number)
+  link = write(Organ.rebuilt(puzzle, puzzle.answer))
+  last_word_at = (link.bytes.find_last('.') else 0) + 1
+  for size in 0..link.size {
+    is_still_whole = size > last_word_at and words.is_listed(link[last_word_at..size])
+    opened = read(link[..size])
+    expect is_still_whole == (opened is some(organ) and lost_stands(organ).is_empty())
+    if opened is some(organ) { expect organ.puzzle.tune == puzzle.tune }
+  }
+}
