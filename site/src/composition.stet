@@ -1,4 +1,5 @@
 // A tune that a player has written, and the rules that it has to meet before it's saved.
+import json { Json }
 import unicode
 import ./melody { Step, notes_in, step_named }
 
@@ -23,6 +24,8 @@ pub type Composition {
   claim dashes_hold_notes(@steps)
   claim @steps.size <= most_steps
   claim fewest_notes <= notes_in(@steps).size <= most_notes
+
+pub Composition is Json
 
 // A flag, or a letter with its accent, is one character.
 fn is_title(text: Str) -> Bool {

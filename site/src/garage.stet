@@ -21,6 +21,13 @@ fn Job.pipes_from(self, heap: HeapNumber) -> List<Text> {
 
 fn Job.has_pipes_from(self, heap: HeapNumber) -> Bool { @pipes_from(heap).any(word => word != "") }
 
+// Whether the tune has any star, or a pipe in any heap.
+pub fn Job.has_work(self) -> Bool {
+  claim result == (@best > 0 or any heap: HeapNumber { @has_pipes_from(heap) })
+
+  @best > 0 or @has_pipes_from(@heap) or @shelf.any((heap, _) => @has_pipes_from(heap))
+}
+
 // The tune's other heaps that have pipes, in order.
 pub fn Job.shelved_heaps(self) -> List<HeapNumber> { @shelf.keys().sorted() }
 

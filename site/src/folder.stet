@@ -1,0 +1,96 @@
+// The tunes that a player has written or been sent, with the work so far on each.
+import json { Json }
+import ./composition { Composition }
+import ./garage { Job }
+import ./melody { notes_in }
+import ./organ { Organ }
+
+// Titles may repeat, so a tune is known by a random id, which no other tab will have chosen.
+pub type TuneId = Text
+
+pub data OwnTune is Json { composition: Composition, job: Job = Job {} }
+
+pub fn OwnTune.organ(self) -> Organ { @job.organ(:own(@composition)) }
+
+fn OwnTune.has_notes_of(self, composition: Composition) -> Bool {
+  notes_in(@composition.steps) == notes_in(composition.steps)
+}
+
+// The tunes are in order, from the oldest.
+pub data Folder is Json { tunes: Map<TuneId, OwnTune> = Map() }
+
+spec fn Folder.differs_only_in(self, before: Folder, id: TuneId) -> Bool {
+  every other: TuneId {
+    other == id or identical(@tunes.get(other), before.tunes.get(other))
+  }
+}
+
+// Adds a tune after the others, or edits the one that has this id.
+pub fn Folder.save(edit self, id: TuneId, composition: Composition) {
+  claim @differs_only_in(old self, id)
+  claim @tunes.keys()
+    == if old @tunes.has(id) { old @tunes.keys() } else { old @tunes.keys() + [id] }
+  claim @tunes.get(id) is some(saved) and saved.composition == composition
+
+  // With the same set of notes it keeps all of its pipes and stars, and otherwise it has none.
+  claim @tunes[id].job == match old @tunes.get(id) {
+    some(was) if notes_in(was.composition.steps) == notes_in(composition.steps) => was.job
+    else => Job {}
+  }
+
+  job = match @tunes.get(id) {
+    some(was) if was.has_notes_of(composition) => copy was.job
+    else => Job {}
+  }
+
+  @tunes[id] = OwnTune { composition, job }
+}
+
+// Whether saving this would cost any pipe or star.
+pub fn Folder.would_lose_work(self, id: TuneId, composition: Composition) -> Bool {
+  was = @tunes.get(id) else return false
+  was.job.has_work() and not was.has_notes_of(composition)
+}
+
+pub fn Folder.delete(edit self, id: TuneId) {
+  claim @differs_only_in(old self, id)
+  claim @tunes.keys() == old @tunes.keys().filter(other => other != id)
+
+  @tunes.retain((other, _) => other != id)
+}
+
+// Takes in a friend's tune, and returns its id. That's `new_id` unless the folder has it already.
+pub fn Folder.accept(edit self, new_id: TuneId, composition: Composition) -> TuneId {
+  require not @tunes.has(new_id)
+  spec oldest = old @tunes.keys().first_where(id => old @tunes[id].composition == composition)
+  claim result == (oldest else new_id)
+  claim @tunes.get(result) is some(saved) and saved.composition == composition
+  claim if oldest is not none { identical(self, old self) }
+  claim @differs_only_in(old self, new_id)
+
+  for id, own in @tunes {
+    if own.composition == composition { return id }
+  }
+
+  @save(new_id, composition)
+  new_id
+}
+
+// Keeps the work on a tune. A tab may not have heard yet that it's been deleted or has other notes,
+// and then the work is for no heap that's here.
+pub fn Folder.park(edit self, id: TuneId, organ: Organ) {
+  claim @differs_only_in(old self, id)
+
+  // Welding never brings a tune back, or takes back an edit.
+  claim @tunes.keys() == old @tunes.keys()
+  claim @tunes.get(id)?.composition == old @tunes.get(id)?.composition
+
+  // The next visit has the same heap and the same pipes.
+  claim if @tunes.get(id) is some(own) and organ.puzzle.tune == :own(own.composition) {
+    own.organ().puzzle == organ.puzzle and own.organ().pipes == organ.pipes
+  }
+
+  if edit @tunes.get(id) is some(own) and notes_in(own.composition.steps) == organ.puzzle.notes {
+    own.job.park(organ)
+  }
+}

@@ -1,0 +1,82 @@
+import ./helpers { Sketch, composed, haircut }
+import ./puzzle { HeapNumber, Puzzle }
+
+fn tuned(composition: Composition, heap: HeapNumber) -> Organ {
+  puzzle = Puzzle(:own(composition), heap)
+  Organ.rebuilt(puzzle, puzzle.answer)
+}
+
+fn with_haircut() -> Folder {
+  var folder = Folder {}
+  folder.save("a", composed(haircut))
+  folder
+}
+
+test "an edit keeps the pipes and stars just if it keeps the set of notes" {
+  var folder = with_haircut()
+  for heap in 1..=2 { folder.park("a", tuned(composed(haircut), heap)) }
+  job = copy folder.tunes["a"].job
+  expect job.heap == 2 and job.best == 3 and job.shelved_heaps() == [1]
+
+  two_bits = composed("G3 F#3 E3 D3", title: "Two Bits", speed: :fast)
+  expect not folder.would_lose_work("a", two_bits)
+  folder.save("a", two_bits)
+  expect folder.tunes["a"].job == job and folder.tunes["a"].organ() == tuned(two_bits, 2)
+
+  other = composed(each("G3 A3 B3", "G3 F#3 E3", "G3 F#3 E3 D3 A4"))
+  expect folder.would_lose_work("a", other)
+  folder.save("a", other)
+  expect folder.tunes["a"] == OwnTune { composition: other }
+}
+
+test "a pipe in any heap is work that could be lost, and so is a star, but a heap's number isn't" {
+  (job, is_work) = each(
+    (Job {}, false),
+    (Job { heap: 5, pipes: ["", "", "", ""] }, false),
+    (Job { pipes: ["", "SO", "", ""] }, true),
+    (Job { shelf: Map.of([1], _ => (HeapNumber(2), ["SO"])) }, true),
+    (Job { best: 1 }, true),
+  )
+  var folder = with_haircut()
+  folder.tunes["a"].job = job
+  expect folder.would_lose_work("a", composed("G3 A3 B3")) == is_work
+}
+
+test "the oldest tune stays first, whatever is edited or deleted" {
+  var folder = Folder {}
+  for id in ["d", "c", "b", "a"] { folder.save(id, composed(haircut)) }
+  folder.save("c", composed("G3 A3 B3"))
+  folder.delete("d")
+  expect json.decode<Folder>(json.encode(folder)).tunes.keys() == ["c", "b", "a"]
+}
+
+test "a friend's tune is the oldest with its title, speed and melody, or else it's added" {
+  var folder = Folder {}
+  folder.save("title", composed(haircut, title: "haircut"))
+  folder.save("speed", composed(haircut, speed: :slow))
+  folder.save("melody", composed("{haircut} ."))
+  expect folder.accept("first", composed(haircut)) == "first"
+  folder.save("second", composed(haircut))
+  expect folder.accept("third", composed(haircut)) == "first" and folder.tunes.size == 5
+}
+
+test "work on a tune that's been deleted, or has other notes now, is left out" {
+  var folder = with_haircut()
+  if each(true, false) { folder.delete("a") } else { folder.save("a", composed("G3 A3 B3")) }
+  before = copy folder
+  folder.park("a", tuned(composed(haircut), 2))
+  expect folder == before
+}
+
+test "a folder reads back from the JSON that it's saved as" (sketch: Sketch, job: Job) {
+  var folder = with_haircut()
+  folder.tunes["b"] = OwnTune { composition: sketch.composition(), job }
+  expect json.try_decode<Folder>(json.encode(folder)) == folder
+}
+
+test "a save that was edited by hand can't hold a tune that Save would refuse" {
+  saved = json.encode(with_haircut())
+  expect json.try_decode<Folder>(saved.replace("Haircut", "Shave")) is not none
+  expect json.try_decode<Folder>(saved.replace("Haircut", " ")) is none
+  expect json.try_decode<Folder>(saved.replace("d3", "g3").replace("e3", "g3")) is none
+}
