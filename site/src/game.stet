@@ -1,9 +1,11 @@
 // The organ that's being worked on, and all that a player can do to it.
+import page
 import storage
 import extra/undo
 import widgets/toasts
 import ./classics { Classic }
-import ./garage { Garage }
+import ./folder { Folder }
+import ./garage { Entry, Garage, Job }
 import ./hints { Hint }
 import ./organ { Organ }
 import ./pitch { Letter, piece_length, word_length }
@@ -11,6 +13,7 @@ import ./puzzle { HeapNumber }
 import ./show
 import ./speaker { Speaker }
 import ./synth { Sound }
+import ./tunes { Tune }
 import ./wording
 import ./words
 
@@ -21,15 +24,47 @@ live old_save = storage.slot("garage", Garage {}, on.outside_change: follow_othe
 pub live saved =
   storage.slot("garage", @old_save.value, area: :unsent, on.outside_change: follow_other_tab())
 
-// The entry in the menu of tunes that's open.
-pub var entry = @saved.value.tune
+// These have a slot of their own, since a tab that's still running a version from before there were
+// any would drop them from the garage.
+live own = storage.slot("tunes", Folder {}, area: :unsent, on.outside_change: follow_other_tab())
 
-pub var organ = @saved.value.organ(@entry)
+// The menu of tunes, which has the nine and then the player's own.
+pub live entries = Classic.all.map(tune => Entry.classic(tune)) + @own.value.tunes.keys().map(id => Entry.own(id))
+
+// The entry that's open.
+pub var entry = unless_deleted(@saved.value.last_opened())
+
+pub var organ = saved_organ(@entry)
 
 // Whatever a handler does to the pipes or the heap, it saves. Every page test checks this after
 // each of its steps.
-tested claim @saved.value.organ(@entry).pipes == @organ.pipes
-tested claim @saved.value.job(@entry).heap == @organ.puzzle.number
+tested claim saved_organ(@entry).pipes == @organ.pipes
+tested claim saved_organ(@entry).puzzle == @organ.puzzle
+
+fn unless_deleted(entry: Entry) -> Entry {
+  if entry is :own(id) and not @own.value.tunes.has(id) { :classic(:buns) } else { entry }
+}
+
+pub fn tune_at(entry: Entry) -> Tune {
+  match entry {
+    :classic(tune) => :classic(tune)
+    :own(id) => :own(@own.value.tunes[id].composition)
+  }
+}
+
+pub fn job_at(entry: Entry) -> Job {
+  match entry {
+    :classic(tune) => @saved.value.job(tune)
+    :own(id) => @own.value.tunes[id].job
+  }
+}
+
+fn saved_organ(entry: Entry) -> Organ {
+  match entry {
+    :classic(tune) => @saved.value.organ(tune)
+    :own(id) => @own.value.tunes[id].organ()
+  }
+}
 
 // The stand that the player has chosen to work on.
 pub var stand = @organ.next_to_work_on(0)
@@ -46,7 +81,7 @@ var history = undo.History<Work>.new(max_steps: 100)
 
 fn work_in_hand() -> Work { Work { organ: @organ, stand: @stand } }
 
-pub live job = @saved.value.job(@entry)
+pub live job = job_at(@entry)
 pub live can_undo = @history.can_undo()
 pub live is_word = words.is_listed(@organ.bench)
 pub live best_stand = @organ.best_stand(@stand)
@@ -152,17 +187,32 @@ pub fn take_heap(number: HeapNumber) {
   after_change()
 }
 
-pub fn open_tune(entry: Classic) {
-  if entry == @entry { return }
+pub fn open_tune(entry: Entry) {
+  if entry != @entry { open_afresh(entry) }
+}
+
+fn open_afresh(entry: Entry) {
   @entry = entry
-  load(@saved.value.organ(entry))
-  @saved.change(it => it.tune = entry)
+  load(saved_organ(entry))
+  @saved.change(it => it.open(entry))
+}
+
+// Opens the tune in a friend's link, and adds it to the menu if it isn't there.
+pub fn accept_tune(tune: Tune) {
+  match tune {
+    :classic(classic) => open_tune(:classic(classic))
+    :own(composition) => {
+      new_id = page.uuid()
+      open_tune(:own(@own.change(it => it.accept(new_id, composition))))
+    }
+  }
 }
 
 pub fn set_quiet(is_quiet: Bool) { @saved.change(it => it.is_quiet = is_quiet) }
 
 fn follow_other_tab() {
-  kept = @saved.value.organ(@entry)
+  @entry = unless_deleted(@entry)
+  kept = saved_organ(@entry)
   if kept.puzzle != @organ.puzzle or kept.pipes != @organ.pipes { load(kept) }
 }
 
@@ -174,8 +224,15 @@ fn load(organ: Organ) {
 }
 
 fn after_change() {
-  (tune, changed) = (copy @entry, copy @organ)
-  @saved.change(it => it.park(tune, changed))
+  changed = copy @organ
+  match copy @entry {
+    :classic(tune) => @saved.change(it => it.park(tune, changed))
+    :own(id) => {
+      @saved.change(it => it.open(:own(id)))
+      @own.change(it => it.park(id, changed))
+    }
+  }
+
   settle()
 }
 

@@ -1,6 +1,7 @@
 // What the browser keeps between visits: the work so far on each of the nine tunes.
 import json { Json }
 import ./classics { Classic }
+import ./folder { TuneId }
 import ./organ { Organ, Stars, could_be_pipes }
 import ./puzzle { HeapNumber, Puzzle, is_dealt_again }
 import ./tunes { Tune }
@@ -83,10 +84,32 @@ pub fn Job.park(edit self, organ: Organ) {
   prove could_be_pipes(organ.puzzle, organ.pipes)
 }
 
+// A line in the menu of tunes.
+pub type Entry = classic(Classic) | own(TuneId)
+
 pub data Garage is Json {
   tune: Classic = :buns,
+  // If this is set, it's the tune that was open last, in place of `tune`.
+  own_tune: TuneId? = none,
   jobs: Map<Classic, Job> = Map(),
   is_quiet: Bool = false,
+}
+
+pub fn Garage.last_opened(self) -> Entry {
+  if @own_tune is some(id) { :own(id) } else { :classic(@tune) }
+}
+
+pub fn Garage.open(edit self, entry: Entry) {
+  claim @last_opened() == entry
+  claim identical(@jobs, old @jobs) and @is_quiet == old @is_quiet
+
+  match entry {
+    :classic(tune) => {
+      @tune = tune
+      @own_tune = none
+    }
+    :own(id) => @own_tune = id
+  }
 }
 
 pub fn Garage.job(self, tune: Classic) -> Job { @jobs.get(tune) else Job {} }
@@ -97,7 +120,7 @@ pub fn Garage.park(edit self, tune: Classic, organ: Organ) {
   require organ.puzzle.tune == :classic(tune)
 
   // The next visit opens this tune, with the same heap and the same pipes.
-  claim @tune == tune
+  claim @last_opened() == :classic(tune)
   claim @organ(tune).puzzle == organ.puzzle and @organ(tune).pipes == organ.pipes
   claim @job(tune).best == max((old self).job(tune).best, organ.stars())
   claim @is_quiet == old @is_quiet
@@ -113,6 +136,6 @@ pub fn Garage.park(edit self, tune: Classic, organ: Organ) {
     }
   }
 
-  @tune = tune
+  @open(:classic(tune))
   @jobs.get_or_insert(tune, Job {}).park(organ)
 }

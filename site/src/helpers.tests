@@ -104,11 +104,27 @@ pub const old_trucks: List<(Text, Text, Text)> = [
   ("king", "In the Hall of the Mountain King", "SWIM.KNOT.TUCK.GRAPE.GENIE.PIT.GOLD.HIP.ELK"),
 ]
 
+// The tunes in the menu after the nine.
+pub fn own_titles(tab: BrowserTab) -> List<Text> {
+  tab.click("Tune")
+  titles = tab.texts(css(".tune .title"))
+  tab.press("escape")
+  titles[9..]
+}
+
+pub fn open_title(tab: BrowserTab) -> Text { tab.texts(css(".current")).join("") }
+
+pub fn piles(tab: BrowserTab) -> List<Text> { tab.texts(css(".pile")) }
+
 pub const haircut = "G3 - D3 D3 E3 - D3 - . . F#3 - G3 - - -"
+pub const odd_title = "Mr. & Mrs. #1 <b>100%</b> 🎺"
 
 pub fn composed(typed: Str, title: Str = "Haircut", speed: Speed = :medium) -> Composition {
   composition.from_typing(title, speed, typed) catch _ { panic("that tune can't be saved") }
 }
+
+// The answer to Haircut's first heap.
+pub const haircut_pipes: List<Text> = ["TURTLE", "UPWARD", "EVERY", "POUND"]
 
 pub fn own_tune(typed: Str) -> Tune { :own(composed(typed)) }
 

@@ -1,4 +1,4 @@
-import ./helpers { Sketch, composed }
+import ./helpers { Sketch, composed, haircut, odd_title }
 
 test "an organ reads back from its link" (
   tune: Classic,
@@ -45,11 +45,7 @@ test "a link whose tune couldn't be saved is refused" {
   expect read("{name}.1") is none
 }
 
-test "a link that's cut short is damaged, unless its last pipe is still a word" (
-  sketch: Sketch,
-  number: HeapNumber,
-) {
-  puzzle = Puzzle(sketch.tune(), number)
+fn cut_at_every_place(puzzle: Puzzle) {
   link = write(Organ.rebuilt(puzzle, puzzle.answer))
   last_word_at = (link.bytes.find_last('.') else 0) + 1
   for size in 0..link.size {
@@ -58,4 +54,12 @@ test "a link that's cut short is damaged, unless its last pipe is still a word" 
     expect is_still_whole == (opened is some(organ) and lost_stands(organ).is_empty())
     if opened is some(organ) { expect organ.puzzle.tune == puzzle.tune }
   }
+}
+
+test "a link that's cut short is damaged, unless its last pipe is still a word" {
+  cut_at_every_place(Puzzle(:own(composed(haircut, title: odd_title)), each(1, 2, 12)))
+}
+
+test "so is the link of any own tune" (sketch: Sketch, number: HeapNumber) {
+  cut_at_every_place(Puzzle(sketch.tune(), number))
 }

@@ -50,7 +50,7 @@ fn close() {
 
 fn go_on_to(tune: Classic) {
   close()
-  game.open_tune(tune)
+  game.open_tune(:classic(tune))
 }
 
 fn save_recording(organ: Organ) {

@@ -1,31 +1,30 @@
 // The menu of tunes, with the stars that each has earned.
 import widgets/menus
-import ./classics { Classic }
 import ./game
+import ./garage { Entry }
 import ./keys
-import ./melody
 import ./rating { Rating }
 
 // The menu's button would keep the focus, and take the next word that's typed for a search.
-fn pick(tune: Classic) {
-  game.open_tune(tune)
+fn pick(entry: Entry) {
+  game.open_tune(entry)
   keys.focus_page()
 }
 
 pub view Songbook() {
-  live current = game.entry
-
   <menus.Select class="songbook" aria-label="Tune" on.keydown={keys.press_letter(event)}>
     view label() {
-      <span class="current">"{Int(@current) + 1}. {@current.title}"</span>
+      at = game.entries.find(game.entry) else return
+      <span class="current">"{at + 1}. {game.organ.puzzle.tune.title()}"</span>
     }
-    for tune in Classic.all {
-      <menus.Option class="tune" selected={tune == @current} on.click={pick(tune)}>
+    for at, entry in game.entries key entry {
+      tune = game.tune_at(entry)
+      <menus.Option class="tune" selected={entry == game.entry} on.click={pick(entry)}>
         <span class="entry">
-          <span class="title">"{Int(tune) + 1}. {tune.title}"</span>
+          <span class="title">"{at + 1}. {tune.title()}"</span>
           " "
-          <small>"{melody.notes_in(tune.steps()).size} pipes"</small>
-          <Rating stars={game.saved.value.job(tune).best}/>
+          <small>"{tune.notes().size} pipes"</small>
+          <Rating stars={game.job_at(entry).best}/>
         </span>
       </menus.Option>
     }

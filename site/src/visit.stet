@@ -42,8 +42,7 @@ pub view Visit(organ: Organ) {
 }
 
 fn try_heap(organ: Organ) {
-  :classic(tune) = organ.puzzle.tune else return
-  game.open_tune(tune)
+  game.accept_tune(organ.puzzle.tune)
   game.take_heap(organ.puzzle.number)
   leave()
 }

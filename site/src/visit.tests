@@ -1,7 +1,10 @@
 import sim
 import test_tabs { BrowserTab, css, open_tab, role, wait }
 import ./classics { Classic }
-import ./helpers { Listener, bench, old_trucks, pipes, spell, weld }
+import ./helpers {
+  Listener, bench, composed, haircut, haircut_pipes, odd_title, old_trucks, open_title, own_titles,
+  piles, pipes, spell, weld,
+}
 import ./puzzle { HeapNumber, Puzzle }
 import ./speaker { Speaker }
 
@@ -59,6 +62,36 @@ test "trying the heap that one has already keeps one's pipes" {
   expect pipes(tab) == ["OCTAVE", "No pipe", "No pipe"]
 }
 
+fn odd_link(heap: HeapNumber = 1) -> Text {
+  puzzle = Puzzle(:own(composed(haircut, title: odd_title)), heap)
+  "/?truck={links.write(Organ.rebuilt(puzzle, puzzle.answer))}"
+}
+
+test "a link to an own tune shows it, and adds nothing to the menu" {
+  tab = open_tab(odd_link())
+  expect tab.texts(css(".visit .title")) == [odd_title]
+  expect tab.texts(css(".tuners b")) == haircut_pipes
+  expect tab.name_of(css(".visit .rating")) == "3 of 3 stars"
+  tab.click("Go to my own truck")
+  expect own_titles(tab) == [] and tab.stored(:unsent, "tunes") is none
+}
+
+test "trying an own tune's heap adds the tune once, and keeps the work that's done on it" {
+  tab = open_tab(odd_link())
+  tab.click("Try the same heap")
+  expect open_title(tab) == "10. {odd_title}" and pipes(tab).all(word => word == "No pipe")
+  weld(tab, ["turtle"])
+  tab.reload()
+  expect open_title(tab) == "10. {odd_title}" and pipes(tab)[0] == "TURTLE"
+
+  tab.visit(odd_link(heap: 7))
+  tab.click("Try the same heap")
+  expect tab.is_visible("Heap no. 7") and own_titles(tab) == ["10. {odd_title}"]
+  tab.visit(odd_link())
+  tab.click("Try the same heap")
+  expect pipes(tab) == ["TURTLE", "No pipe", "No pipe", "No pipe"]
+}
+
 const own_truck_notice = "That link is damaged, so this is your own truck."
 
 fn says_damaged(tab: BrowserTab) -> Bool { tab.has_text(css("body"), "damaged") }
@@ -103,6 +136,15 @@ test "a link with a pipe for every note has its stars, and no notice" {
   (last, stars) = each(("MIDDLE", 3), ("MIDDLE.", 3), ("MIDDLE.SUN.7", 3), ("MID", 1))
   tab = open_tab("/?truck=buns.1.OCTAVE.TWICE.{last}")
   expect tab.name_of(css(".visit .rating")) == "{stars} of 3 stars" and not says_damaged(tab)
+}
+
+// links.tests cuts it at every place, which would be slow here.
+test "an own tune's link that's cut short says so, and never shows another title" {
+  link = odd_link()
+  (name, _) = link.cut('.')
+  tab = open_tab(link[..each(11, 30, name.size - 8, name.size + 1, name.size + 2, link.size - 1)])
+  expect says_damaged(tab)
+  expect tab.is_visible(own_truck_notice) or tab.texts(css(".visit .title")) == [odd_title]
 }
 
 test "an old link to any tune still opens its truck, with every pipe dead on" {
