@@ -17,6 +17,8 @@ import ./stage { Stage }
 import ./stands { Stands }
 import ./transport { Transport }
 import ./visit
+import ./writer { Writer }
+import ./writing
 
 with Speaker = WebAudio {}
 
@@ -25,9 +27,16 @@ view Page() {
     id="yard"
     class="yard dark"
     tabindex="-1"
-    on.keydown={if visit.visitor is none { keys.press(event) }}
+    on.keydown={if visit.visitor is none and not writing.is_open { keys.press(event) }}
   >
-    if visit.visitor is some(organ) { <FriendsTruck organ={organ}/> } else { <OwnTruck/> }
+    if visit.visitor is some(organ) {
+      <FriendsTruck organ={organ}/>
+    } else if writing.is_open {
+      <Masthead></Masthead>
+      <Writer/>
+    } else {
+      <OwnTruck/>
+    }
     <toasts.ToastList/>
     <tooltips.Tooltips/>
   </div>

@@ -4,7 +4,8 @@ import storage
 import extra/undo
 import widgets/toasts
 import ./classics { Classic }
-import ./folder { Folder }
+import ./composition { Composition }
+import ./folder { Folder, TuneId }
 import ./garage { Entry, Garage, Job }
 import ./hints { Hint }
 import ./organ { Organ }
@@ -195,6 +196,12 @@ fn open_afresh(entry: Entry) {
   @entry = entry
   load(saved_organ(entry))
   @saved.change(it => it.open(entry))
+}
+
+// Saves a new tune or an edit, and opens it.
+pub fn save_tune(id: TuneId, composition: Composition) {
+  @own.change(it => it.save(id, composition))
+  open_afresh(:own(id))
 }
 
 // Opens the tune in a friend's link, and adds it to the menu if it isn't there.

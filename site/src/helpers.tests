@@ -104,6 +104,15 @@ pub const old_trucks: List<(Text, Text, Text)> = [
   ("king", "In the Hall of the Mountain King", "SWIM.KNOT.TUCK.GRAPE.GENIE.PIT.GOLD.HIP.ELK"),
 ]
 
+pub fn start_writing(tab: BrowserTab) { open_tune(tab, "Write a tune") }
+
+pub fn write_tune(tab: BrowserTab, title: Str, typed: Str) {
+  start_writing(tab)
+  tab.type("Title", title)
+  tab.type("Melody", typed)
+  tab.click("Save")
+}
+
 // The tunes in the menu after the nine.
 pub fn own_titles(tab: BrowserTab) -> List<Text> {
   tab.click("Tune")

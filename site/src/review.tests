@@ -88,7 +88,7 @@ test "the verdict never breaks in on work at the bench, and the next performance
 test "a menu that the verdict covered isn't left open" {
   tab = start_truck(["octave", "twice", "model"])
   tab.click("Tune")
-  expect tab.count(role(:option)) == 9
+  expect tab.count(role(:option)) == 10
   wait(9s)
   tab.press("escape")
   expect tab.count(role(:dialog)) == 0 and tab.count(role(:option)) == 0

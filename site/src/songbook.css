@@ -8,6 +8,8 @@ small { color: var(--faint); white-space: nowrap; }
 .tune::after { display: none; }
 .tune[aria-selected="true"] { color: var(--amber); }
 
+.write { min-height: 40px; font-weight: 600; }
+
 @media (max-width: 860px) {
   .songbook { flex: 1 1 8rem; }
   .title { white-space: normal; }

@@ -1,9 +1,11 @@
 // The menu of tunes, with the stars that each has earned.
+import icons { Icon }
 import widgets/menus
 import ./game
 import ./garage { Entry }
 import ./keys
 import ./rating { Rating }
+import ./writing
 
 // The menu's button would keep the focus, and take the next word that's typed for a search.
 fn pick(entry: Entry) {
@@ -28,5 +30,9 @@ pub view Songbook() {
         </span>
       </menus.Option>
     }
+    <menus.Option class="write" selected={false} on.click={writing.start_new()}>
+      <Icon name={icons.plus}/>
+      "Write a tune"
+    </menus.Option>
   </menus.Select>
 }

@@ -1,0 +1,64 @@
+// The screen where a tune is written.
+import ./composition { Speed }
+import ./writing
+
+pub view Writer() {
+  <main class="writer">
+    <form aria-label="Your tune" novalidate on.submit={writing.save()}>
+      <Fields/>
+      <Choices/>
+    </form>
+  </main>
+}
+
+view Fields() {
+  <div class="fields">
+    <h2>"Write a tune"</h2>
+    <label>
+      "Title"
+      <input
+        autofocus
+        autocomplete="off"
+        value={writing.draft.title}
+        on.input={writing.set_title(value)}
+      />
+    </label>
+    <div class="segmented" role="group" aria-label="Speed">
+      for speed in Speed.all {
+        <button
+          type="button"
+          aria-pressed={speed == writing.draft.speed}
+          on.click={writing.set_speed(speed)}
+        >
+          {speed.label}
+        </button>
+      }
+    </div>
+    <label>
+      "Melody"
+      <textarea
+        aria-label="Melody"
+        aria-describedby="notation"
+        placeholder="G3 - A3 B3 . F#3"
+        autocapitalize="off"
+        autocomplete="off"
+        autocorrect="off"
+        spellcheck="false"
+        value={writing.draft.typed}
+        on.input={writing.set_typed(value)}
+        on.keydown.enter.prevent={writing.save()}
+      ></textarea>
+      <small id="notation">
+        "Notes go from D3 to A4. A dash holds a note, and a dot is a rest."
+      </small>
+    </label>
+  </div>
+}
+
+view Choices() {
+  <div class="choices">
+    <p id="refusal" class="refusal" role="alert">{writing.refusal}</p>
+    <button type="button" class="cancel" on.click={writing.close()}>"Cancel"</button>
+    <button class="primary">"Save"</button>
+  </div>
+}

@@ -1,0 +1,128 @@
+import test_tabs { BrowserTab, css, open_tab, role, wait }
+import ./helpers {
+  Listener, bench, haircut, haircut_pipes, open_title, open_tune, own_titles, piles, pipes, spell,
+  start_writing, weld, write_tune,
+}
+import ./puzzle { Puzzle }
+import ./speaker { Speaker }
+
+with test_tabs, Speaker = Listener {}
+
+fn refusal(tab: BrowserTab) -> Text { tab.texts(css(".refusal")).join("") }
+
+fn follow_hints(tab: BrowserTab) {
+  for _ in pipes(tab) {
+    while tab.is_enabled(css(".advice button")) { tab.click(css(".advice button")) }
+    weld(tab, [tab.texts(css(".clue"))[0]])
+  }
+}
+
+test "a tune that's typed and saved is tenth in the menu, and plays like the nine" {
+  set_time_limit(120s)
+  tab = open_tab("/")
+  tab.set_frame_rate(4)
+  weld(tab, ["octave"])
+  write_tune(tab, "Haircut", haircut)
+  expect open_title(tab) == "10. Haircut" and tab.is_visible("Heap no. 1")
+  expect tab.texts(css(".stand .wanted"))
+    == ["D3 120 ±2 cm", "E3 107 ±2 cm", "F♯3 95 ±1 cm", "G3 90 ±1 cm"]
+  expect tab.count(css(".bird")) == 7 and tab.is_disabled("Undo")
+
+  follow_hints(tab)
+  tab.click("Start the truck")
+  wait(7s)
+  expect tab.name_of(css(".review .rating")) == "3 of 3 stars"
+  expect tab.texts(css(".review footer button")) == ["Back to the yard"]
+
+  tab.reload()
+  expect open_title(tab) == "10. Haircut" and pipes(tab) == haircut_pipes
+  tab.click("Tune")
+  expect tab.texts(role(:option))[9..] == ["10. Haircut 4 pipes", "Write a tune"]
+  expect tab.name_of(css("[aria-selected=true] .rating")) == "3 of 3 stars"
+  tab.press("escape")
+  open_tune(tab, "Hot Cross Buns")
+  tab.reload()
+  expect pipes(tab) == ["OCTAVE", "No pipe", "No pipe"]
+}
+
+test "the Mountain King doesn't lead on to an own tune" {
+  tab = open_tab("/")
+  tab.set_frame_rate(4)
+  write_tune(tab, "Haircut", haircut)
+  open_tune(tab, "Mountain King")
+  for word in Puzzle(:classic(:king), 1).answer { weld(tab, [word]) }
+  tab.click("Start the truck")
+  wait(10s)
+  expect tab.texts(css(".review footer button")) == ["Back to the yard"]
+}
+
+test "typing picks up no pieces, and Cancel changes nothing" {
+  tab = open_tab("/")
+  weld(tab, ["octave"])
+  spell(tab, "tw")
+  saved = tab.stored(:unsent, "garage")
+  start_writing(tab)
+  expect tab.is_focused("Title")
+  spell(tab, "ice")
+  tab.press_in("Slow", "i")
+  tab.press("ctrl+z")
+  tab.type("Melody", haircut)
+  tab.click("Cancel")
+  expect bench(tab) == "TW" and own_titles(tab) == []
+  expect tab.stored(:unsent, "garage") == saved and tab.stored(:unsent, "tunes") is none
+  tab.click("Undo")
+  expect bench(tab) == "OCTAVE"
+
+  start_writing(tab)
+  expect tab.value("Title") == "" and tab.value("Melody") == ""
+  expect tab.texts(css(".segmented [aria-pressed=true]")) == ["Medium"]
+}
+
+test "Save says why it refuses a tune, and keeps what was written" {
+  tab = open_tab("/")
+  write_tune(tab, "   ", "- G3  h3 C5")
+  expect refusal(tab) == "Give it a title of up to 30 characters."
+  tab.type("Title", " Haircut ")
+  expect refusal(tab) == ""
+  tab.click("Fast")
+  tab.press_in("Title", "enter")
+  expect refusal(tab) == `"h3" isn't a note from D3 to A4.`
+  expect tab.value("Title") == " Haircut " and tab.value("Melody") == "- G3  h3 C5"
+  expect tab.texts(css(".segmented [aria-pressed=true]")) == ["Fast"]
+  expect tab.stored(:unsent, "tunes") is none
+
+  tab.type("Melody", haircut)
+  tab.press("enter")
+  weld(tab, ["turtle"])
+  expect open_title(tab) == "10. Haircut" and pipes(tab)[0] == "TURTLE"
+}
+
+test "two tunes that are alike have the same pieces, and pipes of their own" {
+  tab = open_tab("/")
+  write_tune(tab, "Haircut", haircut)
+  first_piles = piles(tab)
+  weld(tab, ["turtle"])
+  write_tune(tab, "Haircut", "g3 - d3 D3  e3 - d3 - . . Gb3 - G3 - - -")
+  expect own_titles(tab) == ["10. Haircut", "11. Haircut"] and open_title(tab) == "11. Haircut"
+  expect piles(tab) == first_piles and pipes(tab)[0] == "No pipe"
+  weld(tab, ["pound"])
+  open_tune(tab, "10. Haircut")
+  expect pipes(tab) == ["TURTLE", "No pipe", "No pipe", "No pipe"]
+}
+
+test "the notes' cards have the lengths that the ticket gives" {
+  (typed, wanted) = each(
+    (
+      "D3 Eb3 E3 F3 F#3 G3 Ab3 A3 Bb3",
+      "D3 120, E♭3 113, E3 107, F3 101, F♯3 95, G3 90, A♭3 85, A3 80, B♭3 76",
+    ),
+    (
+      "A4 G#4 G4 F#4 F4 E4 D#4 D4 Db4",
+      "C♯4 64, D4 60, E♭4 57, E4 54, F4 51, F♯4 48, G4 45, A♭4 42, A4 40",
+    ),
+  )
+  tab = open_tab("/")
+  write_tune(tab, "Nine", typed)
+  cards = tab.texts(css(".stand .wanted"))
+  expect cards.map(card => card.words().list()[..2].join(" ")).join(", ") == wanted
+}
