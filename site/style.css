@@ -10,6 +10,7 @@
   --dead-on: #ffd75e;
   --close: #7fdc9a;
   --sour: #ff8a75;
+  --dusk: linear-gradient(#262050, #57356f 30%, #c25a6c 58%, #f5a05a 76%);
   --font-heading: Rockwell, "Roboto Slab", "DejaVu Serif", Georgia, serif;
   color-scheme: dark;
 }

@@ -27,7 +27,7 @@ pub Listener is Speaker {
 }
 
 fn opening(music: Score) -> Text {
-  music.toots[..3].map(toot => "{toot.length else 0}").join(" ")
+  music.toots[..min(3, music.toots.size)].map(toot => "{toot.length else 0}").join(" ")
 }
 
 pub fn spell(tab: BrowserTab, word: Str) {

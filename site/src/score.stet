@@ -1,5 +1,5 @@
 // What the truck plays: the tune's rhythm, on whatever pipes have been welded.
-import ./melody { Beat }
+import ./melody { Beat, Step }
 import ./organ { Organ }
 import ./pitch { word_length }
 
@@ -75,4 +75,17 @@ pub fn ideal(organ: Organ) -> Score {
   var score = of(organ)
   for edit toot in score.toots { toot.length = organ.note(toot.stand).length }
   score
+}
+
+// How some steps ought to sound, though they may not make a tune yet.
+pub fn of_steps(steps: [Step], step_ms: Size) -> Score {
+  notes = melody.notes_in(steps)
+  toots = melody.beats_in(steps).map(beat => Toot {
+    stand: notes.find(beat.note) else panic("a beat's note is in its melody"),
+    length: beat.note.length,
+    start_ms: lead_in_ms + beat.start * step_ms,
+    duration_ms: beat.steps * step_ms,
+  })
+
+  Score { toots, step_ms, duration_ms: lead_in_ms + steps.size * step_ms + lead_out_ms }
 }

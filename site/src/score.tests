@@ -1,5 +1,5 @@
 import ./composition { Speed }
-import ./helpers { composed, haircut }
+import ./helpers { Sketch, composed, haircut }
 import ./puzzle { Puzzle }
 
 test "the score has the pipes as they are, and the ideal has them as they should be" {
@@ -18,4 +18,9 @@ test "an own tune is played as it was written, at its speed" {
   expect music.toots.map(toot => toot.start_ms - 700)
     == [0, 2, 3, 4, 6, 10, 12].map(n => n * step_ms)
   expect music.toots.map(toot => toot.duration_ms) == [2, 1, 1, 2, 2, 2, 4].map(n => n * step_ms)
+}
+
+test "the birds whistle a draft just as they will once it's saved" (sketch: Sketch) {
+  tune = sketch.tune()
+  expect of_steps(tune.steps(), tune.step_ms()) == ideal(Organ(Puzzle(tune, 1)))
 }

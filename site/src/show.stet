@@ -1,6 +1,6 @@
 // A performance of the tune, either by the truck or by the birds, who know how it should go.
 import ./organ { Organ }
-import ./score
+import ./score { Score }
 import ./speaker { Speaker }
 
 pub type Performer = truck | birds
@@ -28,9 +28,15 @@ pub fn toggle(performer: Performer, organ: Organ) {
   if not was_playing { perform(performer, organ) }
 }
 
+// The same for the birds, with a tune that's still being written.
+pub fn toggle_whistling(music: Score) {
+  if @performer is none { whistle(music) } else { stop() }
+}
+
 pub fn stop() {
   if @performer is none { return }
   perform.stop()
+  whistle.stop()
   finish()
 }
 
@@ -67,8 +73,20 @@ action perform(performer: Performer, organ: Organ) {
 
   @performer = performer
   @is_review_wanted = performer == :truck and organ.stars() > 0
+  await keep_time(music)
+  if @is_review_wanted { @reviewed = organ }
+}
 
-  // Each wait is counted from the start, so that the picture can't drift from the sound.
+action whistle(music: Score) {
+  restart if running
+
+  Speaker.play(:birds(music))
+  @performer = :birds
+  await keep_time(music)
+}
+
+// Each wait is counted from the start, so that the picture can't drift from the sound.
+fn keep_time(music: Score) {
   started = Clock.monotonic()
   for toot in music.toots {
     await wait_until(started, toot.start_ms)
@@ -80,7 +98,6 @@ action perform(performer: Performer, organ: Organ) {
 
   await wait_until(started, music.duration_ms)
   finish()
-  if @is_review_wanted { @reviewed = organ }
 }
 
 fn wait_until(started: MonotonicTime, ms: Int) {

@@ -2,7 +2,7 @@
   position: relative;
   flex: 1;
   min-height: 340px;
-  background: linear-gradient(#262050, #57356f 30%, #c25a6c 58%, #f5a05a 76%);
+  background: var(--dusk);
   user-select: none;
 }
 

@@ -1,39 +1,41 @@
 // The tune, written out as birds on telephone wires. There's a wire for each note.
-import ./organ { Organ }
+import ./melody { Note }
+import ./pitch { Tuning }
 import ./score { Score }
 import ./show
 
 const left = 84.0
 const right = 770.0
-const middle = 84.0
+const top = 26.0
 
-fn wire_height(stand: Int, stand_count: Int) -> F64 {
-  gap = min(32.0, 116.0 / F64(stand_count - 1))
-  middle + (F64(stand_count - 1) / 2.0 - F64(stand)) * gap
+fn wire_height(stand: Int, stand_count: Int, room: F64) -> F64 {
+  gap = min(32.0, room / F64(max(1, stand_count - 1)))
+  top + room / 2.0 + (F64(stand_count - 1) / 2.0 - F64(stand)) * gap
 }
 
 // A wire is a parabola, which hangs lowest halfway between the poles at 50 and 790.
 fn sag(x: F64) -> F64 { 10.0 * (1.0 - ((x - 420.0) / 370.0).pow(2.0)) }
 
-pub view Wires(organ: Organ, music: Score) {
-  live count = organ.pipes.size
+// `tunings` says how each note's pipe sounds, and `room` is the height that the wires may take.
+pub view Wires(notes: [Note], tunings: [Tuning?], music: Score, room: F64 = 116.0) {
+  live count = notes.size
 
   <path class="poles" d="M50 8 V575 M790 8 V575 M-690 8 V575 M1530 8 V575"/>
-  for stand in organ.stands() {
-    y = wire_height(stand, @count)
+  for stand, note in notes key stand {
+    y = wire_height(stand, @count, room)
     <path
       class="wire"
       d="M-1430 {y} q370 20 740 0 q370 20 740 0 q370 20 740 0 q370 20 740 0 q370 20 740 0"
     />
-    <text class="name" x="41" y={y - 2.5}>{organ.note(stand).label}</text>
+    <text class="name" x="41" y={y - 2.5}>{note.label}</text>
   }
   for beat, toot in music.toots key beat {
     x = perch(music, toot.start_ms)
     <g
-      class="bird tuning-{organ.tuning(toot.stand)?.name else "none"}"
+      class="bird tuning-{tunings[toot.stand]?.name else "none"}"
       class.singing={show.is_playing(beat)}
-      data-note={organ.note(toot.stand).label}
-      transform="translate({x} {wire_height(toot.stand, @count) + sag(x)}) scale({if music.toots.size > 30 { 0.9 } else { 1.2 }})"
+      data-note={notes[toot.stand].label}
+      transform="translate({x} {wire_height(toot.stand, @count, room) + sag(x)}) scale({if music.toots.size > 30 { 0.9 } else { 1.2 }})"
     >
       <Bird/>
     </g>
@@ -44,6 +46,7 @@ pub view Wires(organ: Organ, music: Score) {
 fn perch(music: Score, start_ms: Int) -> F64 {
   first = music.toots.first()?.start_ms else 0
   last = music.toots.last()?.start_ms else 0
+  if first == last { return left }
   left + (right - left) * F64(start_ms - first) / F64(last - first)
 }
 

@@ -1,11 +1,17 @@
 // The screen where a tune is written.
+import icons { Icon }
 import ./composition { Speed }
+import ./melody
+import ./scenery { Mechanic, Scenery }
+import ./show
+import ./wires { Wires }
 import ./writing
 
 pub view Writer() {
   <main class="writer">
     <form aria-label="Your tune" novalidate on.submit={writing.save()}>
       <Fields/>
+      <Sky/>
       <Choices/>
     </form>
   </main>
@@ -52,6 +58,32 @@ view Fields() {
         "Notes go from D3 to A4. A dash holds a note, and a dot is a rest."
       </small>
     </label>
+  </div>
+}
+
+view Sky() {
+  live notes = melody.notes_in(writing.draft.steps())
+
+  <div class="sky">
+    <svg
+      viewBox="0 0 800 620"
+      preserveAspectRatio="xMidYMax meet"
+      role="img"
+      aria-label="The melody, as birds on wires"
+    >
+      <Scenery/>
+      <Wires notes={@notes} tunings={@notes.map(_ => none)} music={writing.music} room={230.0}/>
+      <Mechanic/>
+    </svg>
+    if @notes.is_empty() { <p>"Write a note, and a bird will land here."</p> }
+    <button
+      type="button"
+      disabled={@notes.is_empty()}
+      on.click={show.toggle_whistling(writing.music)}
+    >
+      <Icon name={if show.performer is none { icons.bird } else { icons.square }}/>
+      if show.performer is none { "Hear the tune" } else { "Hush the birds" }
+    </button>
   </div>
 }
 

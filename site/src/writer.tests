@@ -3,6 +3,7 @@ import ./helpers {
   Listener, bench, haircut, haircut_pipes, open_title, open_tune, own_titles, piles, pipes, spell,
   start_writing, weld, write_tune,
 }
+import ./melody { Note }
 import ./puzzle { Puzzle }
 import ./speaker { Speaker }
 
@@ -125,4 +126,63 @@ test "the notes' cards have the lengths that the ticket gives" {
   write_tune(tab, "Nine", typed)
   cards = tab.texts(css(".stand .wanted"))
   expect cards.map(card => card.words().list()[..2].join(" ")).join(", ") == wanted
+}
+
+test "birds show the melody as it's written, whatever is wrong with it" {
+  tab = open_tab("/")
+  start_writing(tab)
+  expect tab.count(css(".bird")) == 0 and tab.is_disabled("Hear the tune")
+  tab.type("Melody", "g3")
+  expect tab.count(css(".bird")) == 1 and tab.texts(css(".name")) == ["G3"]
+  tab.type("Melody", "- A4 H3 - gb3 - . A4")
+  expect tab.texts(css(".name")) == ["F♯3", "A4"]
+  expect tab.count(css(".bird")) == 3 and tab.count(css(".bird[data-note=A4]")) == 2
+  tab.type("Melody", Note.all.map(note => "{note.label} ").join("").repeat(4))
+  expect tab.count(css(".bird")) == 80 and tab.count(css(".wire")) == 20
+}
+
+test "they whistle it in time when asked, even with too few notes" {
+  tab = open_tab("/")
+  start_writing(tab)
+  tab.type("Melody", "A4 - . D3")
+  tab.click("Slow")
+  tab.click("Hear the tune")
+  expect Speaker.heard == ["birds 40 120"]
+  for singer in ["", "A4", "A4", "", "D3"] {
+    wait(400ms)
+    expect tab.count(css(".singing")) == tab.count(css(".singing[data-note='{singer}']"))
+    expect tab.count(css(".singing")) == if singer == "" { 0 } else { 1 }
+  }
+
+  wait(1s)
+  expect tab.is_visible("Hear the tune") and Speaker.heard.last() == "stop"
+}
+
+test "the whistling stops if it's hushed, or the draft changes or is left" {
+  tab = open_tab("/")
+  start_writing(tab)
+  tab.type("Title", "Haircut")
+  tab.type("Melody", haircut)
+  tab.click("Hear the tune")
+  wait(1s)
+  if each(true, false) {
+    tab.click(each("Hush the birds", "Fast", "Cancel", "Save"))
+  } else {
+    tab.type("Melody", "G3")
+  }
+
+  wait(400ms)
+  expect Speaker.heard == ["birds 90 120 120", "stop"] and tab.count(css(".singing")) == 0
+}
+
+test "a truck that's playing stops for the writing, and gives no verdict" {
+  tab = open_tab("/")
+  tab.set_frame_rate(4)
+  weld(tab, ["octave", "twice", "model"])
+  tab.click("Start the truck")
+  start_writing(tab)
+  expect Speaker.heard.last() == "stop"
+  wait(9s)
+  tab.click("Cancel")
+  expect tab.count(role(:dialog)) == 0
 }

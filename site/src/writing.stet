@@ -5,6 +5,7 @@ import ./draft { Draft }
 import ./folder { TuneId }
 import ./game
 import ./keys
+import ./score
 import ./show
 import ./wording
 
@@ -13,6 +14,8 @@ pub var draft = Draft {}
 
 // Why the draft wasn't saved, or "" if it has changed since.
 pub var refusal = ""
+
+pub live music = score.of_steps(@draft.steps(), @draft.speed.step_ms)
 
 // The tune that the draft will be saved as.
 var id: TuneId = ""
@@ -28,6 +31,7 @@ fn open(id: TuneId, draft: Draft) {
 }
 
 pub fn close() {
+  show.stop()
   @is_open = false
   keys.focus_page()
 }
@@ -37,11 +41,20 @@ pub fn set_title(title: Str) {
   @refusal = ""
 }
 
-pub fn set_speed(speed: Speed) { @draft.speed = speed }
+pub fn set_speed(speed: Speed) {
+  @draft.speed = speed
+  show.stop()
+}
 
 pub fn set_typed(typed: Str) {
   @draft.typed = typed
+  after_change()
+}
+
+// The birds shouldn't go on with a melody that's no longer on the wires.
+fn after_change() {
   @refusal = ""
+  show.stop()
 }
 
 pub fn save() {
