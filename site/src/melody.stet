@@ -25,6 +25,8 @@ pub table Note | label: Str | other_label: Str | length: Size {
   a4           | "A4"       | "A4"             | 40
 }
 
+pub fn Note.is_black(self) -> Bool { @label != @other_label }
+
 pub type Step = note(Note) | hold | rest
 
 pub fn Step.label(self) -> Str {

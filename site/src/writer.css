@@ -4,7 +4,7 @@
 form {
   flex: 1;
   display: grid;
-  grid-template: "sky fields" 1fr "pad choices" auto / minmax(0, 1fr) clamp(400px, 36vw, 560px);
+  grid-template: "sky fields" 1fr "pad fields" auto "pad choices" min-content / minmax(0, 1fr) clamp(400px, 36vw, 560px);
   gap: 0;
   min-width: 0;
   max-width: none;
@@ -19,11 +19,14 @@ h2 { color: var(--amber); font: 800 1.4rem var(--font-heading); }
 small { color: var(--faint); }
 .segmented { display: flex; }
 .segmented button { flex: 1; }
+.segmented [aria-pressed="true"] { color: var(--amber); }
 
 /* If this grew with the melody, it would move the keys from under a finger. */
 textarea { height: 9rem; min-height: 0; field-sizing: fixed; font-weight: 600; word-spacing: 0.2em; }
 
-.sky { grid-area: sky; position: relative; min-height: 320px; overflow: hidden; background: var(--dusk); user-select: none; }
+::placeholder { font-weight: 400; word-spacing: normal; }
+
+.sky { grid-area: sky; position: relative; min-height: 240px; overflow: hidden; background: var(--dusk); user-select: none; }
 .sky > svg { position: absolute; inset: 0; width: 100%; height: 100%; }
 .sky p { position: absolute; inset: 22% 15% auto; text-align: center; }
 .sky button { position: absolute; right: 12px; bottom: 12px; min-width: 9.6rem; }
@@ -42,7 +45,8 @@ textarea { height: 9rem; min-height: 0; field-sizing: fixed; font-weight: 600; w
   textarea { height: 4.2rem; }
 
   /* There's room for only the top of the picture, where the wires are. */
-  .sky { height: calc(34vw + 50px); min-height: 0; }
+  .sky { height: calc(30vw + 50px); min-height: 0; background-size: 100% 77.5vw; }
   .sky > svg { height: 77.5vw; }
+  .sky :global(.sun) { display: none; }
   .sky button { right: 8px; bottom: 6px; }
 }

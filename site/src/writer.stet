@@ -1,6 +1,7 @@
 // The screen where a tune is written.
 import icons { Icon }
 import ./composition { Speed }
+import ./keypad { Keypad }
 import ./melody
 import ./scenery { Mechanic, Scenery }
 import ./show
@@ -12,6 +13,7 @@ pub view Writer() {
     <form aria-label="Your tune" novalidate on.submit={writing.save()}>
       <Fields/>
       <Sky/>
+      <Keypad/>
       <Choices/>
     </form>
   </main>
@@ -45,7 +47,7 @@ view Fields() {
       <textarea
         aria-label="Melody"
         aria-describedby="notation"
-        placeholder="G3 - A3 B3 . F#3"
+        placeholder="Tap the keys, or type as in G3 - A3 B3 . F#3"
         autocapitalize="off"
         autocomplete="off"
         autocorrect="off"
@@ -72,7 +74,7 @@ view Sky() {
       aria-label="The melody, as birds on wires"
     >
       <Scenery/>
-      <Wires notes={@notes} tunings={@notes.map(_ => none)} music={writing.music} room={230.0}/>
+      <Wires notes={@notes} tunings={@notes.map(_ => none)} music={writing.music} room={200.0}/>
       <Mechanic/>
     </svg>
     if @notes.is_empty() { <p>"Write a note, and a bird will land here."</p> }

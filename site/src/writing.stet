@@ -5,12 +5,14 @@ import ./draft { Draft }
 import ./folder { TuneId }
 import ./game
 import ./keys
+import ./melody { Step }
 import ./score
 import ./show
+import ./speaker { Speaker }
 import ./wording
 
 pub var is_open = false
-pub var draft = Draft {}
+pub var draft = blank_draft()
 
 // Why the draft wasn't saved, or "" if it has changed since.
 pub var refusal = ""
@@ -20,7 +22,9 @@ pub live music = score.of_steps(@draft.steps(), @draft.speed.step_ms)
 // The tune that the draft will be saved as.
 var id: TuneId = ""
 
-pub fn start_new() { open(page.uuid(), Draft {}) }
+fn blank_draft() -> Draft { Draft("", :medium, []) }
+
+pub fn start_new() { open(page.uuid(), blank_draft()) }
 
 fn open(id: TuneId, draft: Draft) {
   show.stop()
@@ -47,7 +51,23 @@ pub fn set_speed(speed: Speed) {
 }
 
 pub fn set_typed(typed: Str) {
-  @draft.typed = typed
+  @draft.set_typed(typed)
+  after_change()
+}
+
+pub fn choose(at: Size) { @draft.choose(at) }
+
+pub fn set_inserting(is_inserting: Bool) { @draft.is_inserting = is_inserting }
+
+// A note is part of the tune, so it sounds even if the workshop's noises are off.
+pub fn tap(step: Step) {
+  @draft.tap(step)
+  after_change()
+  if step is :note(note) { Speaker.play(:toot(note.length)) }
+}
+
+pub fn remove_step() {
+  @draft.remove()
   after_change()
 }
 
