@@ -67,6 +67,9 @@ main { flex: 1; display: grid; grid-template-columns: minmax(0, 1fr) clamp(400px
   .toasts { --toasts-inset: 88px 8px auto auto; }
 }
 
+dialog.confirm { border: 1px solid var(--seam); background: #242027; color: var(--cream); overflow-wrap: anywhere; }
+.confirm-buttons button { min-height: 44px; }
+
 .tuning-none { --tuning: #6b6066; }
 .tuning-dead_on { --tuning: var(--dead-on); }
 .tuning-close { --tuning: var(--close); }

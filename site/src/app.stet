@@ -1,5 +1,6 @@
 // The page's layout.
 import icons { Icon }
+import widgets/dialog
 import widgets/toasts
 import widgets/tooltips
 import ./advice { Advice }
@@ -37,6 +38,7 @@ view Page() {
     } else {
       <OwnTruck/>
     }
+    <dialog.ConfirmDialog/>
     <toasts.ToastList/>
     <tooltips.Tooltips/>
   </div>

@@ -204,6 +204,15 @@ pub fn save_tune(id: TuneId, composition: Composition) {
   open_afresh(:own(id))
 }
 
+pub fn would_lose_work(id: TuneId, composition: Composition) -> Bool {
+  @own.value.would_lose_work(id, composition)
+}
+
+pub fn delete_tune(id: TuneId) {
+  @own.change(it => it.delete(id))
+  open_afresh(:classic(:buns))
+}
+
 // Opens the tune in a friend's link, and adds it to the menu if it isn't there.
 pub fn accept_tune(tune: Tune) {
   match tune {

@@ -113,6 +113,19 @@ pub fn write_tune(tab: BrowserTab, title: Str, typed: Str) {
   tab.click("Save")
 }
 
+pub fn open_editor(tab: BrowserTab) { tab.click("Edit or delete this tune") }
+
+pub fn edit_melody(tab: BrowserTab, typed: Str) {
+  open_editor(tab)
+  tab.type("Melody", typed)
+  tab.click("Save")
+}
+
+pub fn delete_tune(tab: BrowserTab) {
+  open_editor(tab)
+  for button in ["Delete", "Delete it"] { tab.click(button) }
+}
+
 // The tunes in the menu after the nine.
 pub fn own_titles(tab: BrowserTab) -> List<Text> {
   tab.click("Tune")

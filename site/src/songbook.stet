@@ -35,4 +35,14 @@ pub view Songbook() {
       "Write a tune"
     </menus.Option>
   </menus.Select>
+  if game.entry is :own(_) {
+    <button
+      class="ghost icon edit"
+      aria-label="Edit or delete this tune"
+      data-tip="Edit or delete this tune"
+      on.click={writing.start_editing()}
+    >
+      <Icon name={icons.pencil}/>
+    </button>
+  }
 }

@@ -33,6 +33,7 @@ textarea { height: 9rem; min-height: 0; field-sizing: fixed; font-weight: 600; w
 
 .choices { grid-area: choices; display: flex; flex-wrap: wrap; align-content: end; gap: 8px; }
 .choices button { min-width: 5rem; }
+.delete { color: var(--sour); }
 .cancel { margin-left: auto; }
 .refusal { flex-basis: 100%; min-width: 0; color: var(--sour); font-weight: 600; overflow-wrap: anywhere; scroll-margin: 70px; }
 

@@ -21,7 +21,7 @@ pub view Writer() {
 
 view Fields() {
   <div class="fields">
-    <h2>"Write a tune"</h2>
+    <h2>if writing.saved_title is none { "Write a tune" } else { "Edit your tune" }</h2>
     <label>
       "Title"
       <input
@@ -92,6 +92,11 @@ view Sky() {
 view Choices() {
   <div class="choices">
     <p id="refusal" class="refusal" role="alert">{writing.refusal}</p>
+    if writing.saved_title is not none {
+      <button type="button" class="ghost delete" on.click={writing.delete()}>
+        <Icon name={icons.trash_2}/>"Delete"
+      </button>
+    }
     <button type="button" class="cancel" on.click={writing.close()}>"Cancel"</button>
     <button class="primary">"Save"</button>
   </div>

@@ -1,5 +1,6 @@
 // The tune that's being written. Nothing else changes until it's saved.
 import page
+import widgets/dialog
 import ./composition { Speed }
 import ./draft { Draft }
 import ./folder { TuneId }
@@ -12,6 +13,10 @@ import ./speaker { Speaker }
 import ./wording
 
 pub var is_open = false
+
+// The title of the saved tune that's being edited, or none for a new one.
+pub var saved_title: Text? = none
+
 pub var draft = blank_draft()
 
 // Why the draft wasn't saved, or "" if it has changed since.
@@ -24,7 +29,16 @@ var id: TuneId = ""
 
 fn blank_draft() -> Draft { Draft("", :medium, []) }
 
-pub fn start_new() { open(page.uuid(), blank_draft()) }
+pub fn start_new() {
+  @saved_title = none
+  open(page.uuid(), blank_draft())
+}
+
+pub fn start_editing() {
+  (:own(open_id), :own(tune)) = (game.entry, game.organ.puzzle.tune) else return
+  @saved_title = tune.title
+  open(open_id, Draft(tune.title, tune.speed, tune.steps))
+}
 
 fn open(id: TuneId, draft: Draft) {
   show.stop()
@@ -77,12 +91,50 @@ fn after_change() {
   show.stop()
 }
 
-pub fn save() {
+// If another tab has deleted the tune meanwhile, this adds it again, so that no writing is lost.
+pub action save() {
+  skip if running
+
+  // No pipe or star is lost without a yes.
+  claim before game.save_tune(id, tune) {
+    game.would_lose_work(id, tune) returned false or dialog.confirm returned true
+  }
+
   written = composition.from_typing(@draft.title, @draft.speed, @draft.typed) catch reason {
     @refusal = wording.why_not_saved(reason)
     return Window.scroll_into_view("refusal")
   }
 
-  game.save_tune(@id, written)
+  tune_id = copy @id
+  if game.would_lose_work(tune_id, written) {
+    is_sure = await dialog.confirm(
+      "Start this tune again?",
+      detail: "Other notes need other heaps, so all of its pipes and stars will be lost.",
+      accept: "Start again",
+      decline: "Keep writing",
+      is_destructive: true,
+    )
+    if not is_sure { return }
+  }
+
+  game.save_tune(tune_id, written)
+  close()
+}
+
+pub action delete() {
+  skip if running
+
+  claim before game.delete_tune(_) { dialog.confirm returned true }
+
+  title = @saved_title else return
+  is_sure = await dialog.confirm(
+    "Delete “{title}”?",
+    detail: "Its pipes and stars go with it. Links that you've sent will still play.",
+    accept: "Delete it",
+    decline: "Keep it",
+    is_destructive: true,
+  )
+  if not is_sure { return }
+  game.delete_tune(@id)
   close()
 }

@@ -1,0 +1,199 @@
+// Editing and deleting a tune, in one tab or two.
+import test_tabs { BrowserTab, css, open_tab, role, wait }
+import ./helpers {
+  Listener, delete_tune, edit_melody, haircut, haircut_pipes, odd_title, open_title, open_tune,
+  own_titles, piles, pipes, open_editor, weld, write_tune,
+}
+import ./speaker { Speaker }
+
+with test_tabs, Speaker = Listener {}
+
+fn best_stars(tab: BrowserTab) -> Int {
+  tab.click("Tune")
+  stars = tab.count(css("[aria-selected=true] .earned"))
+  tab.press("escape")
+  stars
+}
+
+fn is_asking(tab: BrowserTab) -> Bool { tab.count(css("dialog.confirm")) == 1 }
+
+// Haircut is open at heap no. 2, which has one pipe, and heap no. 1 is dead on.
+fn well_into_haircut() -> BrowserTab {
+  tab = open_tab("/")
+  write_tune(tab, "Haircut", haircut)
+  weld(tab, haircut_pipes.map(word => word[..]))
+  tab.click("New heap")
+  weld(tab, ["far"])
+  tab
+}
+
+test "only one's own tune can be edited" {
+  tab = open_tab("/")
+  expect not tab.is_visible("Edit or delete this tune")
+  write_tune(tab, "Haircut", haircut)
+  open_editor(tab)
+  expect tab.value("Title") == "Haircut" and tab.value("Melody") == haircut.replace("#", "♯")
+  expect tab.is_visible("Delete")
+  tab.click("Cancel")
+  open_tune(tab, "Write a tune")
+  expect not tab.is_visible("Delete")
+}
+
+test "an edit with the same set of notes keeps the heaps, pipes and stars, and asks nothing" {
+  tab = well_into_haircut()
+  before = piles(tab)
+  open_editor(tab)
+  tab.type("Title", "Two Bits")
+  tab.click("Fast")
+  tab.type("Melody", "G3 F#3 E3 D3")
+  tab.click("Save")
+  expect not is_asking(tab) and open_title(tab) == "10. Two Bits" and tab.count(css(".bird")) == 4
+  expect tab.is_visible("Heap no. 2") and piles(tab) == before and pipes(tab)[0] == "FAR"
+  expect best_stars(tab) == 3 and tab.is_disabled("Undo")
+  for button in ["Other heaps", "Back to heap no. 1"] { tab.click(button) }
+  expect pipes(tab) == haircut_pipes
+  open_editor(tab)
+  expect tab.texts(css(".fields [aria-pressed=true]")) == ["Fast"]
+}
+
+test "an edit with other notes asks first, and a no keeps the saved tune and the draft" {
+  tab = well_into_haircut()
+  saved = tab.stored(:unsent, "tunes")
+  edit_melody(tab, "G3 A3 B3")
+  expect is_asking(tab)
+  if each(true, false) { tab.click("Keep writing") } else { tab.press("escape") }
+  expect tab.value("Melody") == "G3 A3 B3" and tab.stored(:unsent, "tunes") == saved
+  tab.click("Cancel")
+  expect pipes(tab) == ["FAR", "No pipe", "No pipe", "No pipe"] and tab.is_enabled("Undo")
+}
+
+test "a yes starts again at heap no. 1 with nothing, and then there's nothing to ask about" {
+  tab = well_into_haircut()
+  edit_melody(tab, "G3 A3 B3")
+  tab.click("Start again")
+  expect tab.is_visible("Heap no. 1") and pipes(tab) == ["No pipe", "No pipe", "No pipe"]
+  expect not tab.is_visible(role(:button, "Other heaps"))
+    and tab.is_disabled("Undo")
+    and tab.is_focused(css("#yard"))
+  expect best_stars(tab) == 0
+  tab.click("New heap")
+  edit_melody(tab, haircut)
+  expect not is_asking(tab) and tab.is_visible("Heap no. 1") and pipes(tab)[0] == "No pipe"
+}
+
+test "deleting always asks, and then opens Hot Cross Buns" {
+  tab = open_tab("/")
+  weld(tab, ["octave"])
+  open_tune(tab, "Little Lamb")
+  for title in ["One", "Two"] { write_tune(tab, title, haircut) }
+  open_tune(tab, "10. One")
+  tab.click("New heap")
+  open_editor(tab)
+  for button in ["Delete", "Keep it", "Cancel"] { tab.click(button) }
+  expect own_titles(tab) == ["10. One", "11. Two"]
+  delete_tune(tab)
+  expect open_title(tab) == "1. Hot Cross Buns" and tab.is_disabled("Undo")
+  tab.reload()
+  expect pipes(tab) == ["OCTAVE", "No pipe", "No pipe"] and own_titles(tab) == ["10. Two"]
+}
+
+test "a copied link outlasts its tune, and brings it back" {
+  set_time_limit(120s)
+  tab = open_tab("/")
+  tab.set_frame_rate(4)
+  write_tune(tab, odd_title, haircut)
+  before = piles(tab)
+  weld(tab, haircut_pipes.map(word => word[..]))
+  tab.click("Start the truck")
+  wait(7s)
+  for button in ["Copy a link for a friend", "Save the recording", "Back to the yard"] {
+    tab.click(button)
+  }
+
+  expect tab.downloads()[0].body.size == 44 + 2 * 24 * (700 + 16 * 300 + 500)
+  link = "/?{(tab.copied() else "").cut('?').1 else ""}"
+  delete_tune(tab)
+
+  tab.visit(link)
+  expect tab.texts(css(".visit .title")) == [odd_title]
+    and tab.texts(css(".tuners b")) == haircut_pipes
+  tab.click("Start the truck")
+  wait(500ms)
+  for note in [
+    "G3", "G3", "D3", "D3", "E3", "E3", "D3", "D3", "", "", "F♯3", "F♯3", "G3", "G3", "G3", "G3",
+    "",
+  ] {
+    wait(300ms)
+    expect tab.texts(css(".blowing .label")).join("") == note
+  }
+
+  tab.click("Go to my own truck")
+  expect own_titles(tab) == []
+  for _ in 0..2 {
+    tab.visit(link)
+    tab.click("Try the same heap")
+    expect own_titles(tab) == ["10. {odd_title}"] and piles(tab) == before
+  }
+}
+
+test "two tabs have each other's tunes, and one that's deleted stays so" {
+  (first, second) = (open_tab("/"), open_tab("/"))
+  write_tune(first, "Haircut", haircut)
+  write_tune(second, "Scale", "G3 A3 B3 C4")
+  for tab in [first, second] { expect own_titles(tab) == ["10. Haircut", "11. Scale"] }
+  open_tune(first, "Scale")
+  weld(first, ["so"])
+  expect pipes(second)[0] == "SO"
+  delete_tune(second)
+  expect open_title(first) == "1. Hot Cross Buns" and first.is_disabled("Undo")
+  weld(first, ["octave"])
+  first.reload()
+  expect own_titles(first) == ["10. Haircut"] and pipes(first)[0] == "OCTAVE"
+}
+
+test "a tab follows another's edit, and can't undo its way back" {
+  (first, second) = (well_into_haircut(), open_tab("/"))
+  edit_melody(second, "G3 F#3 E3 D3")
+  expect first.count(css(".bird")) == 4 and pipes(first)[0] == "FAR" and first.is_disabled("Undo")
+  first.press("left")
+  edit_melody(second, "G3 A3 B3")
+  second.click("Start again")
+  expect first.is_visible("Heap no. 1") and pipes(first) == ["No pipe", "No pipe", "No pipe"]
+}
+
+test "an edit asks about a pipe that another tab has welded meanwhile" {
+  first = open_tab("/")
+  write_tune(first, "Haircut", haircut)
+  open_editor(first)
+  first.type("Melody", "G3 A3 B3")
+  weld(open_tab("/"), ["turtle"])
+  first.click("Save")
+  expect is_asking(first)
+}
+
+test "a draft outlasts another tab's deleting its tune, and Save adds it again" {
+  (first, second) = (well_into_haircut(), open_tab("/"))
+  open_editor(first)
+  first.type("Title", "Two Bits")
+  delete_tune(second)
+  first.click("Save")
+  expect own_titles(second) == ["10. Two Bits"] and pipes(first)[0] == "No pipe"
+}
+
+test "a tab that's still running the version before can't drop a tune" {
+  tab = well_into_haircut()
+  tab.store(:unsent, "garage", `{"tune": "buns", "jobs": [["buns", {"pipes": ["COW"]}]]}`)
+  tab.reload()
+  expect pipes(tab)[0] == "COW"
+  open_tune(tab, "Haircut")
+  expect pipes(tab)[0] == "FAR" and best_stars(tab) == 3
+}
+
+test "with no room for a save, a new tune still lasts until the tab is closed" {
+  tab = open_tab("/")
+  tab.set_storage_full(true)
+  write_tune(tab, "Haircut", haircut)
+  weld(tab, ["turtle"])
+  for title in ["Hot Cross Buns", "Haircut"] { open_tune(tab, title) }
+  expect pipes(tab)[0] == "TURTLE"
+}
