@@ -65,7 +65,7 @@ header { display: flex; align-items: center; gap: 4px; white-space: nowrap; }
 
 .spent .tag { opacity: 0.5; }
 
-/* Seven piles fit across a phone, so 21 take three rows. */
+/* Seven piles fit across a phone, so 21 take three rows. With more than that, nine go across. */
 @media (max-width: 860px) {
   .heap { padding: 0 8px 4px; }
   header { flex-wrap: wrap; gap: 0 4px; }
@@ -74,6 +74,10 @@ header { display: flex; align-items: center; gap: 4px; white-space: nowrap; }
   .piles { gap: 0; }
   .pile { width: 53px; gap: 2px; padding: 6px 0 1px; }
   .piece { width: calc(26px + var(--length) * 0.7px); height: 24px; font-size: 1rem; }
+
+  .piles:has(> :nth-child(22)) .pile { width: 41px; }
+  .piles:has(> :nth-child(22)) .piece { width: calc(20px + var(--length) * 0.55px); }
+  .piles:has(> :nth-child(22)) .tag { font-size: 0.68rem; line-height: 1.26; }
 
   .behind {
     translate: calc(var(--depth) * 1px) calc(var(--depth) * -2px);

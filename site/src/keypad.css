@@ -47,7 +47,7 @@ button { min-height: 44px; touch-action: manipulation; }
 .step span { max-width: 38px; overflow: hidden; text-overflow: ellipsis; white-space: nowrap; }
 .note { background: #4a3d62; }
 .wrong { background: #55272a; color: var(--sour); }
-.last { border: 1px dashed #6b6066; background: none; color: var(--faint); }
+.last { outline: 1px dashed #6b6066; outline-offset: -1px; background: none; color: var(--faint); }
 .step:has(:checked) { box-shadow: 0 0 0 2px var(--amber); color: var(--amber); }
 .inserting .step:has(:checked) { box-shadow: -4px 0 0 var(--amber); border-radius: 0 6px 6px 0; }
 .step:has(:focus-visible) { outline: 2px solid var(--cream); outline-offset: 2px; }

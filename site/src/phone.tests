@@ -2,8 +2,13 @@
 import json
 import test_tabs { BoundingBox, BrowserTab, css, open_blank_tab }
 import ./classics { Classic }
+import ./composition { Composition }
+import ./folder { Folder }
 import ./garage { Garage }
-import ./helpers { Listener, bench, chosen_note, open_tune, spell, weld }
+import ./helpers {
+  Listener, bench, cards, chosen_note, composed, haircut, open_title, open_tune, piles, spell, weld,
+}
+import ./links
 import ./organ { Organ }
 import ./puzzle { HeapNumber, Puzzle }
 import ./speaker { Speaker }
@@ -197,4 +202,92 @@ test "an upright tablet has it all on one screen too" {
   tab.resize(768, 1024)
   tab.press("left")
   expect out_of_sight(tab, width: 768.0, height: 1024.0) == []
+}
+
+const lowest_nine = "D3 Eb3 E3 F3 F#3 G3 Ab3 A3 Bb3"
+
+// The most birds, the longest pipes and the widest title that an own tune can have.
+fn crowded_tune() -> Composition {
+  composed("{"{lowest_nine} ".repeat(7)}Bb3", title: "W".repeat(30))
+}
+
+fn open_own_on_phone(heap: HeapNumber) -> BrowserTab {
+  var folder = Folder {}
+  folder.save("mine", crowded_tune())
+  first = Puzzle(:own(crowded_tune()), 1)
+  folder.park("mine", Organ.rebuilt(first, first.answer))
+  folder.park("mine", Organ(Puzzle(first.tune, heap)))
+
+  tab = open_on_phone(:buns, 1)
+  tab.store(:unsent, "tunes", json.encode(folder))
+  open_tune(tab, "WWW")
+  tab
+}
+
+test "an own tune is played on one screen too, even with 24 piles" {
+  set_time_limit(240s)
+  (heap, pile_count) = each<(HeapNumber, Int)>((999_984, 21), (963_759, 24))
+  tab = open_own_on_phone(heap)
+  boxes = tab.bounding_boxes(css(".pile"))
+  expect boxes.size == pile_count and boxes.all(box => box.width >= 40.0 and box.height >= 40.0)
+  expect tab.bounding_boxes(css(".pile .tag"))
+    .all(tag => boxes.count(box => box.overlaps(tag)) == 1)
+  play_badly(tab, Puzzle(:own(crowded_tune()), heap), () => {
+    expect out_of_sight(tab) == [] and not tab.overflows_horizontally(css("html"))
+  })
+}
+
+fn are_large_enough(tab: BrowserTab, controls: Str) -> Bool {
+  boxes = tab.bounding_boxes(css(controls))
+  not boxes.is_empty() and boxes.all(box => box.width >= 40.0 and box.height >= 40.0)
+}
+
+test "writing never scrolls sideways, and its buttons are large enough to touch" {
+  set_time_limit(120s)
+  tab = open_own_on_phone(1)
+  tab.resize(each(280, 390), 800)
+  expect are_large_enough(tab, ".edit")
+  tab.tap("Tune")
+  expect are_large_enough(tab, ".write") and not tab.overflows_horizontally(css("[role=listbox]"))
+  tab.press("escape")
+
+  tab.tap("Edit or delete this tune")
+  tab.type("Melody", "{lowest_nine} {"W".repeat(90)} ".repeat(7))
+  for button in ["Save", "Step 70, {"W".repeat(90)}", "Insert before", "Hear the tune", "Delete"] {
+    tab.tap(button)
+    expect are_large_enough(tab, "button, input") and not tab.overflows_horizontally(css("html"))
+  }
+
+  expect is_on_screen(tab.bounding_box(css("dialog")))
+    and not tab.overflows_horizontally(css("dialog"))
+  tab.visit("/?truck={links.write(Organ(Puzzle(:own(crowded_tune()), 1)))}")
+  expect tab.is_visible("W".repeat(30)) and not tab.overflows_horizontally(css("html"))
+}
+
+test "a tune that's tapped in is the same as one that's typed, and the keys stay where they are" {
+  set_time_limit(120s)
+  tab = open_on_phone(:buns, 1)
+  for button in ["Tune", "Write a tune"] { tab.tap(button) }
+  tab.type("Title", "Haircut")
+  tab.tap("Dot, for a rest")
+  tab.tap("Remove last")
+  keyboard = tab.bounding_box(css(".keyboard"))
+  for word in haircut.words() {
+    tab.tap(match word {
+      "-" => "Dash, to hold the note"
+      "." => "Dot, for a rest"
+      else => word.replace("#", "♯")
+    })
+
+    expect tab.bounding_box(css(".keyboard")) == keyboard
+  }
+
+  expect tab.bounding_box(css(".tray")).overlaps(tab.bounding_box("Add at the end"))
+  tab.tap("Save")
+  expect open_title(tab) == "10. Haircut" and out_of_sight(tab) == []
+  tapped = (cards(tab), piles(tab), tab.bounding_boxes(css(".bird")))
+
+  helpers.write_tune(tab, "Haircut", "g3 - d3 D3  e3 - d3 - . . Gb3 - G3 - - -")
+  expect open_title(tab) == "11. Haircut"
+  expect (cards(tab), piles(tab), tab.bounding_boxes(css(".bird"))) == tapped
 }

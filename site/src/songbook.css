@@ -1,8 +1,9 @@
 .songbook { width: auto; min-width: 0; font-weight: 600; }
+.editable { max-width: 20rem; }
 .entry { flex: 1; display: flex; align-items: center; gap: 12px; }
-.title { flex: 1; }
+.title { flex: 1; white-space: pre-wrap; overflow-wrap: anywhere; }
 small { color: var(--faint); white-space: nowrap; }
-.current { overflow: hidden; text-overflow: ellipsis; white-space: nowrap; }
+.current { max-height: 1lh; overflow: hidden; text-overflow: ellipsis; white-space: pre; }
 
 /* A tick on the current tune would push its stars out of line, so it's colored instead. */
 .tune::after { display: none; }
@@ -12,5 +13,6 @@ small { color: var(--faint); white-space: nowrap; }
 
 @media (max-width: 860px) {
   .songbook { flex: 1 1 8rem; }
-  .title { white-space: normal; }
+  .editable { flex-basis: 5rem; max-width: none; }
+  :global(.masthead) > .edit { order: 0; width: 40px; min-width: 0; height: 40px; }
 }
