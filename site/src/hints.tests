@@ -1,5 +1,6 @@
 import random
 import ./classics { Classic }
+import ./helpers { Sketch, own_tune }
 import ./puzzle { HeapNumber, Puzzle }
 
 fn buns(pipes: [Text]) -> Organ { Organ.rebuilt(Puzzle(:classic(:buns), 1), pipes) }
@@ -54,13 +55,7 @@ fn follow_hint(edit organ: Organ, stand: Size) {
   expect organ.weld(stand) and organ.is_in_tune(stand)
 }
 
-test "following the hints tunes any organ, with at most one for each note" (
-  tune: Classic,
-  number: HeapNumber,
-  seed: u16,
-) {
-  set_time_limit(120s)
-  var organ = muddle_through(Puzzle(:classic(tune), number), seed)
+fn follow_hints(take organ: Organ) -> Organ {
   for _ in organ.stands() {
     follow_hint(
       edit organ,
@@ -68,7 +63,28 @@ test "following the hints tunes any organ, with at most one for each note" (
     )
   }
 
-  expect organ.stars() >= 2
+  organ
+}
+
+test "following the hints tunes any organ, with at most one for each note" (
+  tune: Classic,
+  number: HeapNumber,
+  seed: u16,
+) {
+  set_time_limit(120s)
+  expect follow_hints(muddle_through(Puzzle(:classic(tune), number), seed)).stars() >= 2
+}
+
+test "that goes for an own tune too" (sketch: Sketch, number: HeapNumber, seed: u16) {
+  set_time_limit(120s)
+  expect follow_hints(muddle_through(Puzzle(sketch.tune(), number), seed)).stars() >= 2
+}
+
+test "and for the lowest nine notes and the highest, from the start or from a muddle" {
+  tune = own_tune(each("D3 Eb3 E3 F3 F#3 G3 Ab3 A3 Bb3", "A4 G#4 G4 F#4 F4 E4 D#4 D4 Db4"))
+  puzzle = Puzzle(tune, each(1, 2, 3))
+  expect follow_hints(Organ(puzzle)).stars() == 3
+  expect follow_hints(muddle_through(puzzle, 1)).stars() >= 2
 }
 
 test "a pipe that's nearly right gets a hint that's dead on" {

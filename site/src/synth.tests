@@ -1,5 +1,6 @@
 import ./classics { Classic }
-import ./helpers { pitch_at }
+import ./composition { Speed }
+import ./helpers { composed, pitch_at }
 import ./organ { Organ }
 import ./puzzle { Puzzle }
 
@@ -54,6 +55,15 @@ fn is_audible_and_unclipped(sound: Sound) -> Bool {
 
 test "every tune is audible, and never clips" {
   puzzle = Puzzle(:classic(each(Classic.all)), 1)
+  organ = Organ.rebuilt(puzzle, puzzle.answer)
+  expect is_audible_and_unclipped(:truck(score.of(organ)))
+  expect is_audible_and_unclipped(:birds(score.ideal(organ)))
+}
+
+test "so is the longest own tune, and the quickest" {
+  (typed, speed) =
+    each<(Text, Speed)>(("D3 A4 Eb3{" -".repeat(61)}", :slow), ("D3 D3 A4 Eb3 ".repeat(16), :fast))
+  puzzle = Puzzle(:own(composed(typed, speed: speed)), 1)
   organ = Organ.rebuilt(puzzle, puzzle.answer)
   expect is_audible_and_unclipped(:truck(score.of(organ)))
   expect is_audible_and_unclipped(:birds(score.ideal(organ)))
