@@ -1,6 +1,8 @@
 // The first heap has the pieces of OCTAVE, TWICE and MIDDLE, and A, N, O, O, S, S, U and U.
 import test_tabs { css, open_tab }
-import ./helpers { bench, cards, open_tune, pile, pipes, reading, spell, weld }
+import ./helpers {
+  bench, cards, haircut, open_editor, open_tune, pile, pipes, reading, spell, weld, write_tune,
+}
 
 with test_tabs
 
@@ -154,6 +156,15 @@ test "no mix of clicks and keys breaks the page" {
   set_time_limit(120s)
   tab = open_tab("/")
   weld(tab, ["octave", "suits"])
+  tab.run_random_steps(80)
+}
+
+test "nor does any in the writing, or in an own tune" {
+  set_time_limit(240s)
+  tab = open_tab("/")
+  write_tune(tab, "Haircut", haircut)
+  weld(tab, ["turtle"])
+  open_editor(tab)
   tab.run_random_steps(80)
 }
 

@@ -1,4 +1,6 @@
-.help { width: 33rem; border: 1px solid var(--seam); background: #242027; color: var(--cream); }
+.helh3 { color: var(--amber); font: 800 1.05rem var(--font-heading); }
+b { white-space: nowrap; }
+p { width: 33rem; border: 1px solid var(--seam); background: #242027; color: var(--cream); }
 h2 { outline: none; color: var(--amber); font: 800 1.4rem var(--font-heading); }
 p { color: var(--cream); }
 

@@ -27,6 +27,7 @@ pub view Help() {
     <dialog.Dialog class="help" aria-label="How to play" on.close={close()}>
       <h2 tabindex="-1" autofocus>"How to play"</h2>
       <Rules/>
+      <OwnTunes/>
       <div class="wide-only"><shortcuts.Sheet commands={keys.commands}/></div>
       <footer><button class="primary" on.click={close()}>"Get welding"</button></footer>
     </dialog.Dialog>
@@ -48,6 +49,21 @@ view Rules() {
     <li><Rating stars={2}/>"Every pipe ends in its green mark"</li>
     <li><Rating stars={3}/>"Every pipe is right to the centimeter"</li>
   </ul>
+}
+
+view OwnTunes() {
+  <h3>"Your own tunes"</h3>
+  <p>
+    "Choose “Write a tune” at the end of the menu of tunes. Tap in up to 64 steps, with 3 to 9 "
+    "different notes, or type them with spaces between, as in " <b>"G3 - A3 . F#3"</b> ". A dash "
+    "holds the note before it, and a dot is a rest. Choose a step to change it, insert before it or "
+    "remove it."
+  </p>
+  <p>
+    "The pencil beside the menu edits or deletes your tune. Its pipes and stars last as long as it "
+    "has the same set of notes. Once the truck has played it, copy the link to send a friend the "
+    "whole tune."
+  </p>
 }
 
 view Example(word: Str) {

@@ -11,3 +11,9 @@ test "the help's examples are measured, and its keys don't reach the bench" with
   spell(tab, "w")
   expect bench(tab) == "COW" and tab.count(css(".measure")) == 0
 }
+
+test "the help says how to write a tune" with test_tabs {
+  tab = open_tab("/")
+  tab.click("How to play")
+  expect tab.is_visible("Your own tunes") and tab.has_text(css(".help"), "Write a tune")
+}
