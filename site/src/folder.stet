@@ -16,8 +16,14 @@ fn OwnTune.has_notes_of(self, composition: Composition) -> Bool {
   notes_in(@composition.steps) == notes_in(composition.steps)
 }
 
-// The tunes are in order, from the oldest.
-pub data Folder is Json { tunes: Map<TuneId, OwnTune> = Map() }
+pub data Folder is Json {
+  // These are in order, from the oldest.
+  tunes: Map<TuneId, OwnTune> = Map(),
+  // How often each tune has been saved or deleted, which tells the later of two tabs' copies.
+  revisions: Map<TuneId, Int> = Map(),
+}
+
+fn Folder.revision(self, id: TuneId) -> Int { @revisions.get(id) else 0 }
 
 spec fn Folder.differs_only_in(self, before: Folder, id: TuneId) -> Bool {
   every other: TuneId {
@@ -27,7 +33,7 @@ spec fn Folder.differs_only_in(self, before: Folder, id: TuneId) -> Bool {
 
 // Adds a tune after the others, or edits the one that has this id.
 pub fn Folder.save(edit self, id: TuneId, composition: Composition) {
-  claim @differs_only_in(old self, id)
+  claim @differs_only_in(old self, id) and @revision(id) > (old self).revision(id)
   claim @tunes.keys()
     == if old @tunes.has(id) { old @tunes.keys() } else { old @tunes.keys() + [id] }
   claim @tunes.get(id) is some(saved) and saved.composition == composition
@@ -44,6 +50,7 @@ pub fn Folder.save(edit self, id: TuneId, composition: Composition) {
   }
 
   @tunes[id] = OwnTune { composition, job }
+  @revisions[id] = @revision(id) + 1
 }
 
 // Whether saving this would cost any pipe or star.
@@ -53,10 +60,11 @@ pub fn Folder.would_lose_work(self, id: TuneId, composition: Composition) -> Boo
 }
 
 pub fn Folder.delete(edit self, id: TuneId) {
-  claim @differs_only_in(old self, id)
+  claim @differs_only_in(old self, id) and @revision(id) > (old self).revision(id)
   claim @tunes.keys() == old @tunes.keys().filter(other => other != id)
 
   @tunes.retain((other, _) => other != id)
+  @revisions[id] = @revision(id) + 1
 }
 
 // Takes in a friend's tune, and returns its id. That's `new_id` unless the folder has it already.
@@ -92,5 +100,27 @@ pub fn Folder.park(edit self, id: TuneId, organ: Organ) {
 
   if edit @tunes.get(id) is some(own) and notes_in(own.composition.steps) == organ.puzzle.notes {
     own.job.park(organ)
+  }
+}
+
+pub fn Folder.is_behind(self, other: Folder) -> Bool {
+  other.revisions.any((id, revision) => revision > @revision(id))
+}
+
+// A browser has no lock on its storage, so of two tabs that save at the same instant, one
+// overwrites the other. This puts back whatever was saved or deleted in the copy that lost.
+pub fn Folder.catch_up_with(edit self, lost: Folder) {
+  claim every id: TuneId {
+    is_later = lost.revisions.has(id) and lost.revision(id) > (old self).revision(id)
+    @tunes.get(id) == if is_later { lost.tunes.get(id) } else { old @tunes.get(id) }
+  }
+
+  for id, revision in lost.revisions {
+    if revision <= @revision(id) { continue }
+    @revisions[id] = revision
+    match lost.tunes.get(id) {
+      some(own) => @tunes[id] = own
+      none => @tunes.retain((other, _) => other != id)
+    }
   }
 }

@@ -27,7 +27,10 @@ pub live saved =
 
 // These have a slot of their own, since a tab that's still running a version from before there were
 // any would drop them from the garage.
-live own = storage.slot("tunes", Folder {}, area: :unsent, on.outside_change: follow_other_tab())
+live own = storage.slot("tunes", Folder {}, area: :unsent, on.outside_change: follow_other_tabs_tunes())
+
+// The folder as this tab last left it, after saving, deleting or accepting a tune.
+var last_written = Folder {}
 
 // The menu of tunes, which has the nine and then the player's own.
 pub live entries = Classic.all.map(tune => Entry.classic(tune)) + @own.value.tunes.keys().map(id => Entry.own(id))
@@ -201,6 +204,7 @@ fn open_afresh(entry: Entry) {
 // Saves a new tune or an edit, and opens it.
 pub fn save_tune(id: TuneId, composition: Composition) {
   @own.change(it => it.save(id, composition))
+  @last_written = @own.value
   open_afresh(:own(id))
 }
 
@@ -210,6 +214,7 @@ pub fn would_lose_work(id: TuneId, composition: Composition) -> Bool {
 
 pub fn delete_tune(id: TuneId) {
   @own.change(it => it.delete(id))
+  @last_written = @own.value
   open_afresh(:classic(:buns))
 }
 
@@ -219,12 +224,25 @@ pub fn accept_tune(tune: Tune) {
     :classic(classic) => open_tune(:classic(classic))
     :own(composition) => {
       new_id = page.uuid()
-      open_tune(:own(@own.change(it => it.accept(new_id, composition))))
+      id = @own.change(it => it.accept(new_id, composition))
+      @last_written = @own.value
+      open_tune(:own(id))
     }
   }
 }
 
 pub fn set_quiet(is_quiet: Bool) { @saved.change(it => it.is_quiet = is_quiet) }
+
+// If the other tab has saved over this one's tunes, they're put back. But a save that's been wiped,
+// or can't be read, is left as it is.
+fn follow_other_tabs_tunes() {
+  written = copy @last_written
+  if @own.found is some(found) and found.is_behind(written) {
+    @own.change(it => it.catch_up_with(written))
+  }
+
+  follow_other_tab()
+}
 
 fn follow_other_tab() {
   @entry = unless_deleted(@entry)

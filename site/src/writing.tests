@@ -1,8 +1,10 @@
 // Editing and deleting a tune, in one tab or two.
+import json
 import test_tabs { BrowserTab, css, open_tab, role, wait }
+import ./folder { Folder }
 import ./helpers {
-  Listener, delete_tune, edit_melody, haircut, haircut_pipes, odd_title, open_title, open_tune,
-  own_titles, piles, pipes, open_editor, weld, write_tune,
+  Listener, composed, delete_tune, edit_melody, haircut, haircut_pipes, odd_title, open_title,
+  open_tune, own_titles, piles, pipes, open_editor, weld, write_tune,
 }
 import ./speaker { Speaker }
 
@@ -178,6 +180,35 @@ test "a draft outlasts another tab's deleting its tune, and Save adds it again" 
   delete_tune(second)
   first.click("Save")
   expect own_titles(second) == ["10. Two Bits"] and pipes(first)[0] == "No pipe"
+}
+
+test "a save, an edit or a deletion outlasts another tab's save at the same instant" {
+  tab = open_tab("/")
+  write_tune(tab, "Haircut", haircut)
+  var other_tabs = json.decode<Folder>(tab.stored(:unsent, "tunes") else "")
+  other_tabs.save("theirs", composed("G3 A3 B3 C4", title: "Scale"))
+  titles: List<Text> = match each(0..3) {
+    0 => {
+      write_tune(tab, "New", haircut)
+      ["10. Haircut", "11. Scale", "12. New"]
+    }
+    1 => {
+      open_editor(tab)
+      tab.type("Title", "Two Bits")
+      tab.click("Save")
+      ["10. Two Bits", "11. Scale"]
+    }
+    else => {
+      delete_tune(tab)
+      ["10. Scale"]
+    }
+  }
+
+  was_open = open_title(tab).cut(' ').1 else ""
+  tab.store(:unsent, "tunes", json.encode(other_tabs))
+  expect open_title(tab).ends_with(was_open)
+  tab.reload()
+  expect own_titles(tab) == titles
 }
 
 test "a tab that's still running the version before can't drop a tune" {

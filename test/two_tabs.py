@@ -1,0 +1,62 @@
+#!/usr/bin/env python3
+"""Has two tabs of the built page save a tune at the same instant, and checks that both are kept."""
+import os
+import signal
+import sys
+import time
+
+sys.dont_write_bytecode = True
+from support import chromium
+
+ROUNDS = 5
+
+
+def write(tab, title):
+    tab.click("Tune")
+    tab.click("Write a tune")
+    tab.evaluate(f"""
+        for (const [field, text] of [["input", "{title}"], ["textarea", "G3 A3 B3"]]) {{
+            document.querySelector(field).value = text;
+            document.querySelector(field).dispatchEvent(new Event("input", {{ bubbles: true }}));
+        }}""")
+
+
+def save_at(tab, moment):
+    """The last of the wait is a busy one, since a timer can be late."""
+    tab.evaluate(f"""setTimeout(() => {{
+        while (Date.now() < {moment * 1000});
+        document.querySelector("form .primary").click();
+    }})""")
+
+
+def own_titles(tab):
+    tab.click("Tune")
+    titles = tab.evaluate("[...document.querySelectorAll('.tune .title')].map(it => it.textContent)")
+    tab.click("Tune")
+    return [title.partition(". ")[2] for title in titles[9:]]
+
+
+def main():
+    signal.alarm(300)
+    with chromium.serving(os.environ["SITE"]) as site, chromium.running() as browser:
+        tabs = [chromium.Tab(browser, site, is_private=False) for _ in range(2)]
+        saved = []
+        for _ in range(ROUNDS):
+            for tab in tabs:
+                saved.append(f"Tune {len(saved)}")
+                write(tab, saved[-1])
+            moment = time.time() + 0.3
+            for tab in tabs:
+                save_at(tab, moment)
+
+            # The tabs hear of each other's saves a moment later.
+            deadline = time.monotonic() + 20
+            while True:
+                first, second = map(own_titles, tabs)
+                if first == second and sorted(first) == saved:
+                    break
+                assert time.monotonic() < deadline, f"of {saved}, they have {first} and {second}"
+                time.sleep(0.1)
+
+
+main()
