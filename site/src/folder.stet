@@ -4,6 +4,7 @@ import ./composition { Composition }
 import ./garage { Job }
 import ./melody { notes_in }
 import ./organ { Organ }
+import ./puzzle { HeapNumber, Puzzle, own_heaps_depend_only_on_the_notes }
 
 // Titles may repeat, so a tune is known by a random id, which no other tab will have chosen.
 pub type TuneId = Text
@@ -59,9 +60,37 @@ pub fn Folder.would_lose_work(self, id: TuneId, composition: Composition) -> Boo
   was.job.has_work() and not was.has_notes_of(composition)
 }
 
+// An edit that isn't asked about costs nothing, in any heap.
+pub proof fn an_unasked_edit_loses_nothing(
+  folder: Folder,
+  id: TuneId,
+  edited: Composition,
+  heap: HeapNumber,
+) {
+  require folder.tunes.has(id) and not folder.would_lose_work(id, edited)
+
+  spec was = folder.tunes[id]
+  spec now = saved_in(folder, id, edited).tunes[id]
+  claim now.job.best == was.job.best
+  claim if was.job.has_pipes_from(heap) {
+    now.job.pipes_from(heap) == was.job.pipes_from(heap)
+      and Puzzle(:own(edited), heap).heap == Puzzle(:own(was.composition), heap).heap
+  }
+
+  if was.has_notes_of(edited) {
+    own_heaps_depend_only_on_the_notes(:own(edited), :own(was.composition), heap)
+  }
+}
+
+fn saved_in(take folder: Folder, id: TuneId, composition: Composition) -> Folder {
+  folder.save(id, composition)
+  folder
+}
+
 pub fn Folder.delete(edit self, id: TuneId) {
   claim @differs_only_in(old self, id) and @revision(id) > (old self).revision(id)
-  claim @tunes.keys() == old @tunes.keys().filter(other => other != id)
+  claim not @tunes.has(id)
+  claim identical(@tunes.entry_list(), old @tunes.entry_list().filter(entry => entry.key != id))
 
   @tunes.retain((other, _) => other != id)
   @revisions[id] = @revision(id) + 1
@@ -112,10 +141,20 @@ pub fn Folder.is_behind(self, other: Folder) -> Bool {
 pub fn Folder.catch_up_with(edit self, lost: Folder) {
   claim every id: TuneId {
     is_later = lost.revisions.has(id) and lost.revision(id) > (old self).revision(id)
-    @tunes.get(id) == if is_later { lost.tunes.get(id) } else { old @tunes.get(id) }
+    identical(@tunes.get(id), if is_later { lost.tunes.get(id) } else { old @tunes.get(id) })
   }
 
   for id, revision in lost.revisions {
+    invariant every other: TuneId {
+      is_done = lost.revisions.has(other) and not _rest.has(other)
+      if is_done and lost.revision(other) > (old self).revision(other) {
+        identical(@tunes.get(other), lost.tunes.get(other))
+      } else {
+        identical(@tunes.get(other), old @tunes.get(other))
+          and @revision(other) == (old self).revision(other)
+      }
+    }
+
     if revision <= @revision(id) { continue }
     @revisions[id] = revision
     match lost.tunes.get(id) {

@@ -1,5 +1,4 @@
 import ./helpers { Sketch, composed, haircut }
-import ./puzzle { HeapNumber, Puzzle }
 
 fn tuned(composition: Composition, heap: HeapNumber) -> Organ {
   puzzle = Puzzle(:own(composition), heap)

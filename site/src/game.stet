@@ -27,13 +27,15 @@ pub live saved =
 
 // These have a slot of their own, since a tab that's still running a version from before there were
 // any would drop them from the garage.
-live own = storage.slot("tunes", Folder {}, area: :unsent, on.outside_change: follow_other_tabs_tunes())
+live own =
+  storage.slot("tunes", Folder {}, area: :unsent, on.outside_change: follow_other_tabs_tunes())
 
 // The folder as this tab last left it, after saving, deleting or accepting a tune.
 var last_written = Folder {}
 
 // The menu of tunes, which has the nine and then the player's own.
-pub live entries = Classic.all.map(tune => Entry.classic(tune)) + @own.value.tunes.keys().map(id => Entry.own(id))
+pub live entries =
+  Classic.all.map(tune => Entry.classic(tune)) + @own.value.tunes.keys().map(id => Entry.own(id))
 
 // The entry that's open.
 pub var entry = unless_deleted(@saved.value.last_opened())

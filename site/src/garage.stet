@@ -16,11 +16,13 @@ pub data Job is Json {
 }
 
 // The words that are saved for one of the tune's heaps.
-fn Job.pipes_from(self, heap: HeapNumber) -> List<Text> {
+pub fn Job.pipes_from(self, heap: HeapNumber) -> List<Text> {
   if heap == @heap { @pipes } else { @shelf.get(heap) else [] }
 }
 
-fn Job.has_pipes_from(self, heap: HeapNumber) -> Bool { @pipes_from(heap).any(word => word != "") }
+pub fn Job.has_pipes_from(self, heap: HeapNumber) -> Bool {
+  @pipes_from(heap).any(word => word != "")
+}
 
 // Whether the tune has any star, or a pipe in any heap.
 pub fn Job.has_work(self) -> Bool {

@@ -17,6 +17,7 @@ pub fn read(text: Str) -> Organ? {
   // Anyone can write a link.
   claim never panics
   claim terminates
+  claim if result is some(opened) { tune_named(text.cut('.').0) == opened.puzzle.tune }
 
   parts = text.split('.').list()
   tune = try tune_named(try parts.get(0))
@@ -73,6 +74,28 @@ pub fn lost_stands(opened: Organ) -> List<Size> {
   opened.stands().filter(stand => opened.pipes[stand] == "")
 }
 
+proof fn a_name_reads_back(tune: Tune) {
+  claim tune_named(name_of(tune)) == tune and not name_of(tune).bytes.has('.')
+
+  if tune is :own(own) {
+    spec codes = own.steps.map(code_of)
+    spec speed = own.speed.name.bytes
+    spec steps = codec.hex(codes).bytes
+    spec title = codec.hex(own.title).bytes
+    prove codes.map(step_with_code) == own.steps
+
+    // No field has a dash in it, so the name comes apart just where it was joined.
+    codec.hex_digits_match_bytes(codes)
+    codec.hex_digits_match_bytes(own.title.bytes)
+    prove not speed.has('-') and not steps.has('-') and not title.has('-')
+    parts_join(steps, '-', title)
+    parts_join(speed, '-', steps + ['-'] + title)
+    parts_join("own".bytes, '-', speed + ['-'] + steps + ['-'] + title)
+    prove name_of(tune).bytes.parts('-') == ["own".bytes, speed, steps, title]
+    prove Classic.from_name(name_of(tune)) is none
+  }
+}
+
 // A friend who opens the link gets the same tune, the same heap and the same pipes.
 pub proof fn a_link_reads_back(organ: Organ) {
   claim read(write(organ)) is some(opened)
@@ -88,7 +111,7 @@ pub proof fn a_link_reads_back(organ: Organ) {
   prove could_be_pipes(organ.puzzle, organ.pipes)
 
   // No part has a dot in it, so the link comes apart just where it was joined.
-  prove not name.has('.')
+  a_name_reads_back(organ.puzzle.tune)
   prove not number.has('.')
   prove every word in organ.pipes { not word.bytes.has('.') }
   parts_join(number, '.', joined)
@@ -111,5 +134,21 @@ pub proof fn no_pipe_is_lost_in_silence(text: Str, stand: Size) {
     lost_stands(opened).has(stand)
       or (words.is_listed(opened.pipes[stand])
         and text.bytes.parts('.').get(stand + 2) == opened.pipes[stand].bytes)
+  }
+}
+
+// However short a link is cut, it never opens as another title, speed or melody.
+pub proof fn a_cut_link_has_no_other_tune(organ: Organ, cut: Str) {
+  require cut.bytes.is_prefix_of(write(organ).bytes)
+  claim if read(cut) is some(opened) { opened.puzzle.tune == organ.puzzle.tune }
+
+  spec name = name_of(organ.puzzle.tune).bytes
+  a_name_reads_back(organ.puzzle.tune)
+  if cut.size <= name.size {
+    parts_one(cut.bytes, '.')
+  } else {
+    prove cut.bytes == name + ['.'] + cut.bytes[name.size + 1..]
+    parts_join(name, '.', cut.bytes[name.size + 1..])
+    prove cut.cut('.').0 == name_of(organ.puzzle.tune)
   }
 }

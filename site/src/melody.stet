@@ -52,7 +52,12 @@ fn spells(word: Str, label: Str) -> Bool {
 }
 
 // The different notes in a melody, from low to high.
-pub fn notes_in(steps: [Step]) -> List<Note> { Note.all.filter(note => steps.has(:note(note))) }
+pub fn notes_in(steps: [Step]) -> List<Note> {
+  claim every note: Note { result.has(note) == steps.has(:note(note)) }
+  claim every i in 1..result.size { result[i - 1].length > result[i].length }
+
+  Note.all.filter(note => steps.has(:note(note)))
+}
 
 // One sounding of a note, which begins at a step and lasts for some steps.
 pub data Beat { note: Note, start: Int, steps: Int }

@@ -1,4 +1,5 @@
 // What the truck plays: the tune's rhythm, on whatever pipes have been welded.
+import ./composition { Composition }
 import ./melody { Beat, Step }
 import ./organ { Organ }
 import ./pitch { word_length }
@@ -48,6 +49,30 @@ pub fn of(organ: Organ) -> Score {
     toots: tune.beats().map(beat => toot_for(organ, beat)),
     step_ms: tune.step_ms(),
     duration_ms: lead_in_ms + tune.step_count() * tune.step_ms() + lead_out_ms,
+  }
+}
+
+// The truck plays just the melody that was written, at its speed, on the pipes that were built.
+pub proof fn an_own_tune_is_played_as_written(organ: Organ, written: Composition) {
+  require organ.puzzle.tune == :own(written)
+
+  spec played = of(organ)
+  claim played.step_ms == match written.speed {
+    :slow => 400
+    :medium => 300
+    :fast => 200
+  }
+
+  claim played.toots.size == written.steps.count(step => step is :note(_))
+  claim every toot in played.toots {
+    melody.is_written_in(
+      Beat {
+        note: organ.puzzle.notes[toot.stand],
+        start: (toot.start_ms - lead_in_ms) / played.step_ms,
+        steps: toot.duration_ms / played.step_ms,
+      },
+      written.steps,
+    )
   }
 }
 

@@ -14,7 +14,12 @@ fn pick(entry: Entry) {
 }
 
 pub view Songbook() {
-  <menus.Select class="songbook" class.editable={game.entry is :own(_)} aria-label="Tune" on.keydown={keys.press_letter(event)}>
+  <menus.Select
+    class="songbook"
+    class.editable={game.entry is :own(_)}
+    aria-label="Tune"
+    on.keydown={keys.press_letter(event)}
+  >
     view label() {
       at = game.entries.find(game.entry) else return
       <span class="current">"{at + 1}. {game.organ.puzzle.tune.title()}"</span>

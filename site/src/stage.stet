@@ -24,7 +24,11 @@ pub view Stage(organ: Organ, chosen: Size?, on.choose: Size) {
     >
       <Finishes/>
       <Scenery/>
-      <Wires notes={organ.puzzle.notes} tunings={organ.stands().map(stand => organ.tuning(stand))} music={@music}/>
+      <Wires
+        notes={organ.puzzle.notes}
+        tunings={organ.stands().map(stand => organ.tuning(stand))}
+        music={@music}
+      />
       <g class="sprung">
         <truck.Body/>
         <Pipes organ={organ} music={@music} chosen={chosen} on.choose={on.choose(value)}/>

@@ -21,7 +21,9 @@ pub view Writer() {
 
 view Fields() {
   <div class="fields">
-    <h2>if writing.saved_title is none { "Write a tune" } else { "Edit your tune" }</h2>
+    <h2>
+      if writing.saved_title is none { "Write a tune" } else { "Edit your tune" }
+    </h2>
     <label>
       "Title"
       <input

@@ -95,11 +95,6 @@ fn after_change() {
 pub action save() {
   skip if running
 
-  // No pipe or star is lost without a yes.
-  claim before game.save_tune(id, tune) {
-    game.would_lose_work(id, tune) returned false or dialog.confirm returned true
-  }
-
   written = composition.from_typing(@draft.title, @draft.speed, @draft.typed) catch reason {
     @refusal = wording.why_not_saved(reason)
     return Window.scroll_into_view("refusal")
@@ -123,8 +118,6 @@ pub action save() {
 
 pub action delete() {
   skip if running
-
-  claim before game.delete_tune(_) { dialog.confirm returned true }
 
   title = @saved_title else return
   is_sure = await dialog.confirm(
