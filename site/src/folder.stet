@@ -32,7 +32,19 @@ spec fn Folder.differs_only_in(self, before: Folder, id: TuneId) -> Bool {
   }
 }
 
-// Adds a tune after the others, or edits the one that has this id.
+// Adds a tune after the others, and returns its id. That's the random one, unless it's been used.
+pub fn Folder.add(edit self, random_id: Str, composition: Composition) -> TuneId {
+  claim not old @tunes.has(result) and @differs_only_in(old self, result)
+  claim @tunes.keys() == old @tunes.keys() + [result]
+  claim @tunes.get(result) == OwnTune { composition }
+
+  var id: TuneId = random_id
+  while @tunes.has(id) or @revisions.has(id) { id.add("+") }
+  @save(id, composition)
+  id
+}
+
+// Edits a tune. If it has been deleted, it's added again.
 pub fn Folder.save(edit self, id: TuneId, composition: Composition) {
   claim @differs_only_in(old self, id) and @revision(id) > (old self).revision(id)
   claim @tunes.keys()
@@ -96,21 +108,20 @@ pub fn Folder.delete(edit self, id: TuneId) {
   @revisions[id] = @revision(id) + 1
 }
 
-// Takes in a friend's tune, and returns its id. That's `new_id` unless the folder has it already.
-pub fn Folder.accept(edit self, new_id: TuneId, composition: Composition) -> TuneId {
-  require not @tunes.has(new_id)
+// Takes in a friend's tune, and returns its id. It's added unless the folder has it already.
+pub fn Folder.accept(edit self, random_id: Str, composition: Composition) -> TuneId {
   spec oldest = old @tunes.keys().first_where(id => old @tunes[id].composition == composition)
-  claim result == (oldest else new_id)
   claim @tunes.get(result) is some(saved) and saved.composition == composition
-  claim if oldest is not none { identical(self, old self) }
-  claim @differs_only_in(old self, new_id)
+  claim match oldest {
+    some(id) => result == id and identical(self, old self)
+    none => not old @tunes.has(result) and @differs_only_in(old self, result)
+  }
 
   for id, own in @tunes {
     if own.composition == composition { return id }
   }
 
-  @save(new_id, composition)
-  new_id
+  @add(random_id, composition)
 }
 
 // Keeps the work on a tune. A tab may not have heard yet that it's been deleted or has other notes,

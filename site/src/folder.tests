@@ -41,6 +41,15 @@ test "a pipe in any heap is work that could be lost, and so is a star, but a hea
   expect folder.would_lose_work("a", composed("G3 A3 B3")) == is_work
 }
 
+test "a new tune never takes the id of another, even one that's been deleted" {
+  var folder = with_haircut()
+  second = folder.add("a", composed("G3 A3 B3"))
+  folder.delete(second)
+  third = folder.add("a", composed("G3 A3 B3"))
+  expect Set.of(["a", second, third]).size == 3
+    and folder.tunes["a"].composition == composed(haircut)
+}
+
 test "the oldest tune stays first, whatever is edited or deleted" {
   var folder = Folder {}
   for id in ["d", "c", "b", "a"] { folder.save(id, composed(haircut)) }

@@ -203,8 +203,14 @@ fn open_afresh(entry: Entry) {
   @saved.change(it => it.open(entry))
 }
 
-// Saves a new tune or an edit, and opens it.
-pub fn save_tune(id: TuneId, composition: Composition) {
+pub fn add_tune(composition: Composition) {
+  random_id = page.uuid()
+  id = @own.change(it => it.add(random_id, composition))
+  @last_written = @own.value
+  open_afresh(:own(id))
+}
+
+pub fn edit_tune(id: TuneId, composition: Composition) {
   @own.change(it => it.save(id, composition))
   @last_written = @own.value
   open_afresh(:own(id))
@@ -225,8 +231,8 @@ pub fn accept_tune(tune: Tune) {
   match tune {
     :classic(classic) => open_tune(:classic(classic))
     :own(composition) => {
-      new_id = page.uuid()
-      id = @own.change(it => it.accept(new_id, composition))
+      random_id = page.uuid()
+      id = @own.change(it => it.accept(random_id, composition))
       @last_written = @own.value
       open_tune(:own(id))
     }

@@ -22,7 +22,7 @@ pub view Writer() {
 view Fields() {
   <div class="fields">
     <h2>
-      if writing.saved_title is none { "Write a tune" } else { "Edit your tune" }
+      if writing.edited is none { "Write a tune" } else { "Edit your tune" }
     </h2>
     <label>
       "Title"
@@ -94,7 +94,7 @@ view Sky() {
 view Choices() {
   <div class="choices">
     <p id="refusal" class="refusal" role="alert">{writing.refusal}</p>
-    if writing.saved_title is not none {
+    if writing.edited is not none {
       <button type="button" class="ghost delete" on.click={writing.delete()}>
         <Icon name={icons.trash_2}/>"Delete"
       </button>

@@ -1,5 +1,4 @@
 // The tune that's being written. Nothing else changes until it's saved.
-import page
 import widgets/dialog
 import ./composition { Speed }
 import ./draft { Draft }
@@ -14,8 +13,10 @@ import ./wording
 
 pub var is_open = false
 
-// The title of the saved tune that's being edited, or none for a new one.
-pub var saved_title: Text? = none
+pub data SavedTune { id: TuneId, title: Text }
+
+// The tune that's being edited, or none if the draft is of a new one.
+pub var edited: SavedTune? = none
 
 pub var draft = blank_draft()
 
@@ -24,25 +25,18 @@ pub var refusal = ""
 
 pub live music = score.of_steps(@draft.steps(), @draft.speed.step_ms)
 
-// The tune that the draft will be saved as.
-var id: TuneId = ""
-
 fn blank_draft() -> Draft { Draft("", :medium, []) }
 
-pub fn start_new() {
-  @saved_title = none
-  open(page.uuid(), blank_draft())
-}
+pub fn start_new() { open(none, blank_draft()) }
 
 pub fn start_editing() {
-  (:own(open_id), :own(tune)) = (game.entry, game.organ.puzzle.tune) else return
-  @saved_title = tune.title
-  open(open_id, Draft(tune.title, tune.speed, tune.steps))
+  (:own(id), :own(tune)) = (game.entry, game.organ.puzzle.tune) else return
+  open(SavedTune { id, title: tune.title }, Draft(tune.title, tune.speed, tune.steps))
 }
 
-fn open(id: TuneId, draft: Draft) {
+fn open(edited: SavedTune?, draft: Draft) {
   show.stop()
-  @id = id
+  @edited = edited
   @draft = draft
   @refusal = ""
   @is_open = true
@@ -100,8 +94,12 @@ pub action save() {
     return Window.scroll_into_view("refusal")
   }
 
-  tune_id = copy @id
-  if game.would_lose_work(tune_id, written) {
+  id = copy @edited?.id else {
+    game.add_tune(written)
+    return close()
+  }
+
+  if game.would_lose_work(id, written) {
     is_sure = await dialog.confirm(
       "Start this tune again?",
       detail: "Other notes need other heaps, so all of its pipes and stars will be lost.",
@@ -112,22 +110,22 @@ pub action save() {
     if not is_sure { return }
   }
 
-  game.save_tune(tune_id, written)
+  game.edit_tune(id, written)
   close()
 }
 
 pub action delete() {
   skip if running
 
-  title = @saved_title else return
+  tune = copy @edited else return
   is_sure = await dialog.confirm(
-    "Delete “{title}”?",
+    "Delete “{tune.title}”?",
     detail: "Its pipes and stars go with it. Links that you've sent will still play.",
     accept: "Delete it",
     decline: "Keep it",
     is_destructive: true,
   )
   if not is_sure { return }
-  game.delete_tune(@id)
+  game.delete_tune(tune.id)
   close()
 }

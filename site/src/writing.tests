@@ -2,10 +2,14 @@
 import json
 import test_tabs { BrowserTab, css, open_tab, role, wait }
 import ./folder { Folder }
+import ./garage { Garage }
 import ./helpers {
   Listener, composed, delete_tune, edit_melody, haircut, haircut_pipes, odd_title, open_title,
   open_tune, own_titles, piles, pipes, open_editor, weld, write_tune,
 }
+import ./links
+import ./organ { Organ }
+import ./puzzle { Puzzle }
 import ./speaker { Speaker }
 
 with test_tabs, Speaker = Listener {}
@@ -227,4 +231,107 @@ test "with no room for a save, a new tune still lasts until the tab is closed" {
   weld(tab, ["turtle"])
   for title in ["Hot Cross Buns", "Haircut"] { open_tune(tab, title) }
   expect pipes(tab)[0] == "TURTLE"
+}
+
+// The first two have the same set of notes.
+table Melody | typed: Str {
+  scale      | "G3 A3 B3"
+  backward   | "B3 - A3 G3"
+  low        | "D3 E3 F3"
+}
+
+type Deed = write(Melody) | rewrite(Melody) | accept(Melody) | delete | open(u8) | work | new_heap
+
+fn folder_in(tab: BrowserTab) -> Folder {
+  json.decode<Folder>(tab.stored(:unsent, "tunes") else "")
+}
+
+fn garage_in(tab: BrowserTab) -> Garage {
+  json.decode<Garage>(tab.stored(:unsent, "garage") else "")
+}
+
+fn open_place(tab: BrowserTab) -> Int {
+  open_title(tab).cut('.').0.to_int() else panic("it has no number")
+}
+
+fn weld_a_hint(tab: BrowserTab) {
+  while tab.is_enabled(css(".advice button")) { tab.click(css(".advice button")) }
+  weld(tab, tab.texts(css(".clue")).map(word => word[..]))
+}
+
+// Hot Cross Buns and an own tune both have stars, and the own tune is open.
+fn open_with_work() -> BrowserTab {
+  var garage = Garage {}, folder = Folder {}
+  garage.park(:buns, Organ.rebuilt(Puzzle(:classic(:buns), 1), ["OCTAVE", "TWICE", "MODEL"]))
+  tune = composed(Melody.scale.typed, title: "Same")
+  id = folder.add("mine", tune)
+  puzzle = Puzzle(:own(tune), 1)
+  folder.park(id, Organ.rebuilt(puzzle, puzzle.answer))
+  garage.open(:own(id))
+
+  tab = open_tab("/")
+  tab.store(:unsent, "garage", json.encode(garage))
+  tab.store(:unsent, "tunes", json.encode(folder))
+  tab.reload()
+  tab
+}
+
+fn carry_out(tab: BrowserTab, deed: Deed, tune_count: Int) {
+  is_own = open_place(tab) > 9
+  match deed {
+    :write(melody) => write_tune(tab, "Same", melody.typed)
+    :rewrite(melody) if is_own => {
+      edit_melody(tab, melody.typed)
+      if is_asking(tab) { tab.click("Start again") }
+    }
+    :accept(melody) => {
+      tab.visit(
+        "/?truck={links.write(Organ(Puzzle(:own(composed(melody.typed, title: "Same")), 2)))}"
+      )
+      tab.click("Try the same heap")
+    }
+    :delete if is_own => delete_tune(tab)
+    :open(at) => open_tune(tab, "{9 + at % (tune_count + 1)}. ")
+    :work => weld_a_hint(tab)
+    :new_heap => tab.click("New heap")
+    else => {}
+  }
+}
+
+test "whatever is done to one tune, in either of two tabs, the others stay as they were" (
+  deeds: [(Bool, Deed); 4],
+) {
+  set_time_limit(120s)
+  (first, second) = (open_with_work(), open_tab("/"))
+  for (is_first, deed) in deeds {
+    tab = if is_first { first } else { second }
+    (folder, garage, place_before) = (folder_in(tab), garage_in(tab), open_place(tab))
+    carry_out(tab, deed, folder.tunes.size)
+
+    place = if deed == :delete { place_before } else { open_place(tab) }
+    for at, id in folder.tunes.keys() {
+      if 10 + at != place { expect folder_in(tab).tunes.get(id) == folder.tunes[id] }
+    }
+
+    if place > 9 { expect garage_in(tab).jobs == garage.jobs }
+  }
+}
+
+// Players' browsers hold this, so it has to go on opening.
+test "a save of an own tune opens with its pipes and its stars" {
+  tab = open_tab("/")
+  tab.store(
+    :unsent,
+    "tunes",
+    """
+      \{"tunes": \{"a": \{
+        "composition": \{"title": "Hi", "speed": "fast", "steps": [
+          \{"note": "g3"}, "hold", "rest", \{"note": "f_sharp3"}, \{"note": "e3"}, \{"note": "d3"}
+        ]},
+        "job": \{"heap": 1, "pipes": ["TURTLE", "", "", "POUND"], "best": 2}
+      }}}
+      """,
+  )
+  open_tune(tab, "10. Hi")
+  expect pipes(tab) == ["TURTLE", "No pipe", "No pipe", "POUND"] and best_stars(tab) == 2
 }
