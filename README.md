@@ -3,13 +3,13 @@
 A word game that you can hear. Each letter is a piece of exhaust, from A at 5 cm to Z at 30 cm. Spell a word and its pieces weld into one pipe, and longer pipes sound lower. Weld a pipe for each note of a tune, all from one heap, and then start the truck. It plays just what you built, sour notes included.
 
 - Type a word or tap its pieces, and press Enter to weld it. Aim for the green mark on the ruler. Pieces that would reach it light up. An unfinished word isn't kept: the bench is emptied by a reload, a change of tune or heap, or another tab's work on the same tune.
-- Undo takes back a weld, a cut or a change of heap. The pipes, the bench and the chosen note are then as they were just before that step, unless another tab has since changed that heap. It goes back up to 100 steps, but not past a reload, a change of tune or another tab's work on the same tune.
+- Undo takes back a weld, a cut or a change of heap. The pipes, the bench and the chosen note are then as they were just before that step, unless another tab has since changed that heap. It goes back up to 100 steps, but not past a reload, a change of tune, saving or deleting one, or another tab's work on the same tune.
 - One star is for a pipe on every note, two for all of them in tune, and three for all of them right to the centimeter. "In tune" is within 3% of the note's length in the first two tunes, and 2% after that.
-- There are nine tunes, of three to nine pipes, and each has as many heaps as you like. Beethoven's Fifth is an arrangement for five pipes, which follows the score for its first eight notes. Pipes that you leave behind in one are kept under Other heaps. The mechanic gives hints, a letter at a time, and they cost nothing.
+- There are nine tunes, of three to nine pipes, and you can write your own. Each has as many heaps as you like. Beethoven's Fifth is an arrangement for five pipes, which follows the score for its first eight notes. Pipes that you leave behind in one are kept under Other heaps. The mechanic gives hints, a letter at a time, and they cost nothing.
 - The birds on the wires are the score. They'll whistle the tune for you, and they keel over at a sour pipe.
 - When a whole organ has played, its verdict lets you save a WAV file, or copy a link that plays your truck for a friend. There's no verdict if you used the bench meanwhile. Your pipes and stars are kept in the browser.
 - A damaged link says so. If it names no tune and heap that exist, you get your own truck. If it leaves any note without a pipe, you get the pipes that could be welded, the missing notes' names and no stars. But a link that's cut down to another listed word, as MIDDLE to MID, can't be told from a true one. Anything after the last note's pipe and a further dot is ignored, and opening a link never changes your own pipes or stars.
-- On a phone of 390 by 800, all that you need to play is on one screen, for a heap of up to 21 different letters. With a smaller screen or more letters, the page may scroll down, but never sideways. An upright tablet has the same layout. In that layout the notes' cards are in a row that scrolls, and the chosen one comes into view.
+- On a phone of 390 by 800, all that you need to play is on one screen. Writing a tune may scroll down, and so may playing on a smaller screen, but never sideways. An upright tablet has the same layout. In that layout the notes' cards are in a row that scrolls, and the chosen one comes into view.
 
 ## Your own tunes
 
@@ -17,9 +17,10 @@ The menu of tunes ends with "Write a tune", which asks for a title, a speed and 
 
 - A title has 1 to 30 characters of any kind, once the spaces at its ends are trimmed, and titles may repeat. A character is what a reader would count as one, such as a flag, or a letter with its accent.
 - A step lasts 400 ms at Slow, 300 at Medium and 200 at Fast. It's one of the twenty notes from D3 to A4, a dash that holds the note before, or a dot for a rest. A tune has up to 64 steps, and 3 to 9 different notes. Save refuses any other, says why, and keeps what you wrote.
-- Tap the steps in on the keys, or type them with spaces between, in either case: `G3 - d3 . F#3`. A black key takes either name, as F#3, F♯3, Gb3 or G♭3. Choose a step to change it, insert before it or remove it. The birds show the melody as you go, and whistle it when asked. Cancel changes nothing, and a draft doesn't outlast a reload.
+- Tap the steps in on the keys, or type them with spaces between, in either case: `G3 - d3 . F#3`. A black key takes either name, as F#3, F♯3, Gb3 or G♭3. Choose a step to change it, insert before it or remove it. A key sounds its note even if the workshop's noises are off. The birds show the melody as you go, and whistle it when asked, with a word that isn't a step as a rest. Enter in the title or the melody saves. Cancel changes nothing, and a draft doesn't outlast a reload.
 - Your tunes follow the nine in the menu, oldest first, and are kept in the browser. They play like the nine, within 2%, but their verdicts offer no next tune. Their heaps depend only on the set of different notes and the heap's number.
-- The pencil beside the menu edits or deletes the open tune, if it's yours. An edit with the same set of notes keeps all pipes and stars. One with another set starts again at heap no. 1, and asks first if that would lose any. Deleting always asks, and then opens Hot Cross Buns. Saving or deleting ends Undo's history, and other open tabs follow.
+- The pencil beside the menu edits or deletes the open tune, if it's yours. An edit with the same set of notes keeps all pipes and stars. One with another set starts again at heap no. 1, and asks first if that would lose any. Deleting always asks, and then opens Hot Cross Buns. Saving or deleting ends Undo's history.
+- Other open tabs follow, and never drop a tune that this one saved. If another tab deletes the tune that you're editing, your draft stays, and Save adds it again without its pipes or stars.
 - The verdict's link carries the whole tune, so it outlasts any change of yours. Opening it adds nothing to a friend's menu. "Try the same heap" adds the tune, or uses their oldest with the same title, speed and melody. A link that's cut short, or whose tune couldn't be saved, is damaged.
 
 ## Running it
@@ -40,13 +41,16 @@ These are proved, for every heap and everything that a player can do. Unless a r
 | A is 5 cm and so on up to Z at 30, and a pipe's length is the sum of its letters. Anagrams have the same frequency, and of any two pipes the longer has the lower one. | At the order of the frequencies. Their values and the sound are only tested. | pitch, organ |
 | No piece is in two pipes, and none is lost: the loose pieces, the bench and the pipes always add up to the heap. That holds for a saved game or a link that was edited by hand, too. | At the organ. What's drawn is only tested. | organ |
 | Every pipe is a word from the list, and any listed word on the bench can be welded. Every listed word is two to nine letters, so it fits on the bench. | Reading the list from its files is only tested. | organ, words |
-| Every tune and number gets a heap, and dealing it can't crash or hang. It has the pieces for a listed word of exactly the right length for each note, all at once. Picking those up and welding them earns three stars. | That a later version deals the same pieces is only tested. | puzzle, organ |
-| The allowed error is 3% in the first two tunes and 2% after. A pipe counts as in tune just when it's within that, and the ± on its card and the stars follow. | At the figures. What's drawn is only tested. | tunes, pitch, organ |
-| The truck's score has the written melody's notes, each at the length of the pipe on its stand. Each starts on its step and lasts as long as it's held, which is at least 150 ms, and none overlaps the next or is cut off. The birds' score is the same, at the right lengths. | At the written melodies, which may differ from the real tunes. | tunes, score |
-| A performance never hands the speaker anything but that score. | That it's played at all, and for the organ on the screen, is only tested. Claims on a page's actions are experimental in Stet. | show |
+| Every tune, whether one of the nine or any that can be saved, gets a heap for every number, and dealing it can't crash or hang. It has the pieces for a listed word of exactly the right length for each note, all at once. Picking those up and welding them earns three stars. | That a later version deals the same pieces is only tested. | puzzle, organ |
+| The allowed error is 3% in the first two tunes and 2% in every other. A pipe counts as in tune just when it's within that, and the ± on its card and the stars follow. | At the figures. What's drawn is only tested. | tunes, pitch, organ |
+| The truck's score has the written melody's notes, each at the length of the pipe on its stand. Each starts on its step and lasts as long as it's held, which is at least 150 ms, and none overlaps the next or is cut off. The birds' score is the same, at the right lengths. | At the written melodies, which may differ from the real tunes. | classics, melody, score |
+| A performance never hands the speaker anything but that score. | That it's played at all, and for the organ on the screen, is only tested, and so is the birds' whistling of a draft. Claims on a page's actions are experimental in Stet. | show |
 | A saved organ comes back with its tune, heap and pipes, though not the pieces on the bench. Saving keeps a tune's best stars and the words saved for its other heaps, and doesn't change another tune's work. | At the value that's saved. Its JSON, the browser's storage, when the page saves and the way back to another heap are only tested. | garage |
-| An organ's link reads back with the same tune, heap and pipes. No link can crash or hang its reader. | At the text after `?truck=`. The clipboard and the address are only tested. | links |
+| An organ's link reads back with the same tune, heap and pipes, and for an own tune that's its title, speed and melody. A link that's cut short never opens as another tune. No link can crash or hang its reader. | At the text after `?truck=`. The clipboard and the address are only tested. | links |
 | A whole organ's link is never found to be damaged. In any link that names a tune and heap, each note either gets the very word that's written for it or is found to have no pipe, and just those notes are listed, from low to high. | At that list. That the page says so and hides the stars, and that it only makes links for whole organs, are only tested. | links |
+| An own tune has a good title, no stray dash, at most 64 steps and 3 to 9 notes, even if it came from a link or a save. A typed one has a step for each word, and the truck's score has just those notes, at 400, 300 or 200 ms a step. | At the steps. Which note a word names, how a title's characters are counted, the five sentences and the keys are only tested. | composition, score |
+| Two own tunes with the same set of notes have the same heaps. An edit keeps all pipes and stars if it keeps the set, and leaves none if it doesn't. One that's found to need no question loses no pipe or star. | At that finding. That the page asks is only tested. | puzzle, folder |
+| Adding, editing, deleting, accepting or welding in an own tune leaves every other own tune as it was, and opening one leaves the nine's work alone. A new one goes last, an accepted one is the oldest that matches if any does, and welding never brings back one that's deleted. | At the values that are saved. That the page names the right tune is only tested. | folder, garage |
 
 These hold because the code checks its own answer.
 
@@ -57,19 +61,21 @@ These are only tested.
 
 - That the sound has the score's pitches and timing. Tests measure the samples for every length of word, and the saved recording, to within two cents. Timing is measured for Hot Cross Buns alone. No test or person has judged how pleasant it sounds.
 - What reaches the loudspeaker. test/loudspeaker.py plays the built page in Chromium, and records Web Audio's output in place of a sound card. It measures each note of Hot Cross Buns from the truck and the birds, a weld, and the silence after a stop, even if a phone call has interrupted the tune.
-- That old saves and links still work. Tests pin the words that heaps are dealt from and about 200 heaps of each tune, and open an old save and an old link for each.
+- That old saves and links still work. Tests pin the words that heaps are dealt from and about 200 heaps of each tune, and open an old save and an old link for each. They pin own tunes' links, saves and some heaps too.
 - That each melody matches a second copy in sol-fa, note by note, and keeps its tempo. Neither copy was checked against a printed score.
 - That the page saves every change to the pipes. Two `tested claim`s in game.stet check that after each step of every page test. test/crash.py kills Chromium a few seconds after a weld, and finds the pipes still there.
 - That a link with no such tune or heap gets its notice, and that opening a link leaves your save alone. A test damages links for every tune at random, and reads the page and the save back.
+- That two tabs keep each other's tunes. A test draws runs of writing, editing, deleting, accepting and welding in two tabs, and checks that the other tunes stay as they were. test/two_tabs.py has two real tabs save at the same instant. The tab that was overwritten then puts its tune back, so it has to stay open for that moment.
+- That an own tune's link is called damaged wherever it's cut, apart from the limit about MID.
 - That following the hints tunes an organ, with at most one word for each note.
 - That Undo puts back the pipes, the bench and the chosen note. A test draws runs of steps, and compares the page after each Undo with the page just before that step.
-- That the game fits a phone. Tests play a crowded heap of each tune in Chromium at 390 by 800, with a touch screen, and measure every part after each step. They try widths down to 280 for sideways scrolling. No real phone has been tried.
+- That the game fits a phone. Tests play a crowded heap of each tune, and an own tune's with 24 letters, in Chromium at 390 by 800 with a touch screen, and measure every part after each step. They measure the buttons for writing too. They try widths down to 280 for sideways scrolling. No real phone has been tried.
 - Everything on the screen: the figures, the drawings' scale, the keys, and two tabs at once.
 
 ## The code
 
-It's all in site/src. The files in the table, apart from show, have no vars or views, and nor do hints, search, wording, metal, synth and tape. game.stet and show.stet have the page's state, speaker.stet is the way out to Web Audio, and the rest are views.
+It's all in site/src. The files in the table, apart from show, have no vars or views, and nor do draft, hints, search, wording, metal, synth and tape. game.stet, writing.stet and show.stet have the page's state, speaker.stet is the way out to Web Audio, and the rest are views.
 
-The word list was written for this page, and has about 21,000 words with their endings, so it will lack some real ones. Heaps and hints use only the 3,300 in words/everyday.txt. Words can be added to words/further.txt freely. A change to everyday.txt, or to the order of the tunes, can deal different heaps, and saved games and links would then lose the pipes that no longer fit. puzzle.tests fails if it does.
+The word list was written for this page, and has about 21,000 words with their endings, so it will lack some real ones. Heaps and hints use only the 3,300 in words/everyday.txt. Words can be added to words/further.txt freely. A change to everyday.txt, or to the order of the tunes or the notes, can deal different heaps, and saved games and links would then lose the pipes that no longer fit. puzzle.tests fails if it does.
 
-The page uses Stet's look, icons, dialog, menus, toasts, tooltips, shortcuts and undo. It leaves out extra/data_table, since the tuner's readings are a few dials with nothing to sort or filter, and extra/sortable, since a word is quicker to retype than to drag into order, and its order doesn't change its pitch.
+The page uses Stet's look, icons, dialog, menus, toasts, tooltips, shortcuts and undo. It leaves out extra/data_table, since the tuner's readings are a few dials with nothing to sort or filter, and extra/sortable, since a word is quicker to retype than to drag into order, and its order doesn't change its pitch. A melody's steps aren't dragged either, since choosing one and tapping a key works alike by touch and by keyboard.
