@@ -1,7 +1,7 @@
-.helh3 { color: var(--amber); font: 800 1.05rem var(--font-heading); }
-b { white-space: nowrap; }
-p { width: 33rem; border: 1px solid var(--seam); background: #242027; color: var(--cream); }
+.help { width: 33rem; border: 1px solid var(--seam); background: #242027; color: var(--cream); }
 h2 { outline: none; color: var(--amber); font: 800 1.4rem var(--font-heading); }
+h3 { color: var(--amber); font: 800 1.05rem var(--font-heading); }
+b { white-space: nowrap; }
 p { color: var(--cream); }
 
 .examples { display: grid; gap: 6px; }

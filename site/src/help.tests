@@ -12,8 +12,10 @@ test "the help's examples are measured, and its keys don't reach the bench" with
   expect bench(tab) == "COW" and tab.count(css(".measure")) == 0
 }
 
-test "the help says how to write a tune" with test_tabs {
+test "the help says how to write a tune, and fits its box" with test_tabs {
   tab = open_tab("/")
+  tab.resize(each(390, 1280), 800)
   tab.click("How to play")
   expect tab.is_visible("Your own tunes") and tab.has_text(css(".help"), "Write a tune")
+  expect not tab.overflows_horizontally(css(".help"))
 }
