@@ -78,4 +78,4 @@ It's all in site/src. The files in the table, apart from show, have no vars or v
 
 The word list was written for this page, and has about 21,000 words with their endings, so it will lack some real ones. Heaps and hints use only the 3,300 in words/everyday.txt. Words can be added to words/further.txt freely. A change to everyday.txt, or to the order of the tunes or the notes, can deal different heaps, and saved games and links would then lose the pipes that no longer fit. puzzle.tests fails if it does.
 
-The page uses Stet's look, icons, dialog, menus, toasts, tooltips, shortcuts and undo. It leaves out extra/data_table, since the tuner's readings are a few dials with nothing to sort or filter, and extra/sortable, since a word is quicker to retype than to drag into order, and its order doesn't change its pitch. A melody's steps aren't dragged either, since choosing one and tapping a key works alike by touch and by keyboard.
+The page uses Stet's look, icons, dialog, menus, toasts, tooltips, shortcuts and undo. It leaves out extra/data_table, since the tuner's readings are a few dials with nothing to sort or filter, and extra/sortable, since a word is quicker to retype than to drag into order, and its order doesn't change its pitch. A melody's steps don't use it either, since they're changed, inserted and removed, and never put in another order.
