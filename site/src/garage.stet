@@ -116,7 +116,14 @@ pub fn Garage.open(edit self, entry: Entry) {
 
 pub fn Garage.job(self, tune: Classic) -> Job { @jobs.get(tune) else Job {} }
 
-pub fn Garage.organ(self, tune: Classic) -> Organ { @job(tune).organ(:classic(tune)) }
+pub fn Garage.organ(self, tune: Classic) -> Organ {
+  claim never panics
+  claim terminates
+  claim result.puzzle == Puzzle(:classic(tune), @job(tune).heap)
+  claim if could_be_pipes(result.puzzle, @job(tune).pipes) { result.pipes == @job(tune).pipes }
+
+  @job(tune).organ(:classic(tune))
+}
 
 pub fn Garage.park(edit self, tune: Classic, organ: Organ) {
   require organ.puzzle.tune == :classic(tune)

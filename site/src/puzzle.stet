@@ -36,7 +36,7 @@ pub type Puzzle {
   // The heap has enough pieces to weld all of those words at once.
   claim every letter: u8 { pieces_in_all(@answer, letter) <= pieces_in(@heap, letter) }
   // Nothing but the tune and the number decides the pieces, so a save or a link needs only those.
-  claim (@answer, @heap) == deal(@tune, @number)
+  claim (@answer, @heap) == deal(@notes, seed(@tune), @number)
 
 pub fn Puzzle.new(tune: Tune, number: HeapNumber) -> Puzzle {
   // Every tune has a heap for every number.
@@ -44,8 +44,9 @@ pub fn Puzzle.new(tune: Tune, number: HeapNumber) -> Puzzle {
   claim terminates
   claim result.tune == tune and result.number == number
 
-  (answer, heap) = deal(tune, number)
-  Puzzle { tune, number, notes: tune.notes(), heap, answer }
+  notes = tune.notes()
+  (answer, heap) = deal(notes, seed(tune), number)
+  Puzzle { tune, number, notes, heap, answer }
 }
 
 pub proof fn is_dealt_again(puzzle: Puzzle) { claim Puzzle(puzzle.tune, puzzle.number) == puzzle }
@@ -58,13 +59,21 @@ pub proof fn own_heaps_depend_only_on_the_notes(one: Tune, other: Tune, number: 
 }
 
 // Chooses an answer, and makes a heap of its pieces and some spares.
-fn deal(tune: Tune, number: HeapNumber) -> (List<Text>, Text) {
+fn deal(notes: [Note], tune_seed: Int, number: HeapNumber) -> (List<Text>, Text) {
   claim never panics
   claim terminates
+  claim result.0.size == notes.size
+  claim every i, word in result.0 {
+    words.is_listed(word) and word_length(word) == notes[i].length
+  }
 
-  var rng = random.stream(seed(tune), number)
+  claim every letter: u8 {
+    pieces_in_all(result.0, letter) <= pieces_in(result.1, letter)
+  }
+
+  var rng = random.stream(tune_seed, number)
   var answer = List<Text>(), heap = ""
-  for note in tune.notes() {
+  for note in notes {
     invariant every letter: u8 { pieces_in_all(answer, letter) == pieces_in(heap, letter) }
 
     word = choose_word(note, edit rng)
