@@ -8,7 +8,9 @@ A word game that you can hear. Each letter is a piece of exhaust, from A at 5 cm
 - There are nine tunes, of three to nine pipes, and you can write your own. Each has as many heaps as you like. Beethoven's Fifth is an arrangement for five pipes, which follows the score for its first eight notes. Pipes that you leave behind in one are kept under Other heaps. The mechanic gives hints, a letter at a time, and they cost nothing.
 - The birds on the wires are the score. They'll whistle the tune for you, and they keel over at a sour pipe.
 - When a whole organ has played, its verdict lets you save a WAV file, or copy a link that plays your truck for a friend. There's no verdict if you used the bench meanwhile. Your pipes and stars are kept in the browser.
-- A damaged link says so. If it names no tune and heap that exist, you get your own truck. If it leaves any note without a pipe, you get the pipes that could be welded, the missing notes' names and no stars. But a link that's cut down to another listed word, as MIDDLE to MID, can't be told from a true one. Anything after the last note's pipe and a further dot is ignored, and opening a link never changes your own pipes or stars.
+- "Copy a link", along the top, copies a link to the truck as it stands, in any tune and with any pipes or none. Pieces on the bench aren't in it, and your work and a tune that's playing carry on. For a whole organ it's the verdict's link. On a narrow screen the button is just its icon.
+- A friend who opens an unfinished truck gets its pipes, sour ones too, and in place of the stars a sentence that names the bare notes from low to high. If every note is bare, the page suggests hearing the birds. "Try the same heap" doesn't give them your pipes.
+- A damaged link says so. If it names no tune and heap that exist, you get your own truck. A link marks each bare note, as in `buns.1.OCTAVE.bare.bare`, so an unfinished truck isn't mistaken for a damaged one. If it leaves any other note without a pipe, you get the pipes that could be welded, the names of all the notes that have none, and no stars. But a link that's cut down to another listed word, as MIDDLE to MID, can't be told from a true one. Anything after the last note's pipe and a further dot is ignored, and copying or opening a link never changes your own pipes or stars.
 - On a phone of 390 by 800, all that you need to play is on one screen. Writing a tune may scroll down, and so may playing on a smaller screen, but never sideways. An upright tablet has the same layout. In that layout the notes' cards are in a row that scrolls, and the chosen one comes into view.
 
 ## Your own tunes
@@ -21,7 +23,7 @@ The menu of tunes ends with "Write a tune", which asks for a title, a speed and 
 - Your tunes follow the nine in the menu, oldest first, and are kept in the browser. They play like the nine, within 2%, but their verdicts offer no next tune. Their heaps depend only on the set of different notes and the heap's number.
 - The pencil beside the menu edits or deletes the open tune, if it's yours. An edit with the same set of notes keeps all pipes and stars. One with another set starts again at heap no. 1, and asks first if that would lose any. Deleting always asks, and then opens Hot Cross Buns. Saving or deleting ends Undo's history.
 - Other open tabs follow, and never drop a tune that this one saved. If another tab deletes the tune that you're editing, your draft stays, and Save adds it again without its pipes or stars.
-- The verdict's link carries the whole tune, so it outlasts any change of yours. Opening it adds nothing to a friend's menu. "Try the same heap" adds the tune, or uses their oldest with the same title, speed and melody. A link that's cut short, or whose tune couldn't be saved, is damaged.
+- A link carries the whole tune, so it outlasts any change of yours. One that's copied before you weld anything gives none of your words away. Opening it adds nothing to a friend's menu. "Try the same heap" adds the tune, or uses their oldest with the same title, speed and melody. A link that's cut short, or whose tune couldn't be saved, is damaged.
 
 ## Running it
 
