@@ -2,6 +2,7 @@ import test_tabs { BrowserTab, css }
 import ./composition { Composition, Speed }
 import ./melody { Note, Step }
 import ./pitch
+import ./puzzle { Puzzle }
 import ./score { Score }
 import ./speaker { Speaker }
 import ./synth { Sound }
@@ -149,6 +150,11 @@ pub fn composed(typed: Str, title: Str = "Haircut", speed: Speed = :medium) -> C
 pub const haircut_pipes: List<Text> = ["TURTLE", "UPWARD", "EVERY", "POUND"]
 
 pub fn own_tune(typed: Str) -> Tune { :own(composed(typed)) }
+
+// The pipes of an organ that may be unfinished.
+pub fn answer_without(puzzle: Puzzle, is_left_out: [Bool]) -> List<Text> {
+  List.filled_by(puzzle.answer.size, i => if is_left_out[i] { "" } else { puzzle.answer[i] })
+}
 
 // Random values, from which comes a tune that can be saved. Few random melodies could be.
 pub data Sketch { title: Text, speed: Speed, notes: [Note; 9], steps: List<Step> }

@@ -8,9 +8,21 @@ import ./puzzle { HeapNumber, Puzzle, is_dealt_again }
 import ./tunes { Tune }
 import ./words
 
-// The value of the address's `truck` parameter, such as "buns.1.OCTAVE.TWICE.MODEL".
+// This is written for a note that has no pipe. A gap wouldn't do, since a link that's cut short
+// leaves one too. It's in lowercase, so neither it nor any part of it is a pipe.
+const bare_mark = "bare"
+
+// The value of the address's `truck` parameter, such as "buns.1.OCTAVE.bare.MODEL".
 pub fn write(organ: Organ) -> Text {
-  "{name_of(organ.puzzle.tune)}.{organ.puzzle.number}.{organ.pipes.join(".")}"
+  "{name_of(organ.puzzle.tune)}.{organ.puzzle.number}.{organ.pipes.map(field_for).join(".")}"
+}
+
+fn field_for(pipe: Text) -> Text {
+  if pipe == "" { bare_mark } else { pipe }
+}
+
+fn pipe_in(field: Str) -> Text {
+  if field == bare_mark { "" } else { field }
 }
 
 pub fn read(text: Str) -> Organ? {
@@ -22,7 +34,7 @@ pub fn read(text: Str) -> Organ? {
   parts = text.split('.').list()
   tune = try tune_named(try parts.get(0))
   number = try HeapNumber.of(try (try parts.get(1)).to_int())
-  Organ.rebuilt(Puzzle(tune, number), parts[2..].map(word => "{word}"))
+  Organ.rebuilt(Puzzle(tune, number), parts[2..].map(pipe_in))
 }
 
 // A player's own tune is named by the whole of it, with its steps and its title in hex, as in
@@ -65,9 +77,16 @@ fn step_with_code(code: u8) -> Step {
   }
 }
 
-// The stands that a link has left without a pipe, from the lowest note to the highest. The page
-// only makes links for whole organs, so a link that leaves any is damaged.
-pub fn lost_stands(opened: Organ) -> List<Size> {
+// A link is damaged if it has no truck, or leaves a note without a pipe and doesn't mark it as
+// bare.
+pub fn is_damaged(text: Str) -> Bool {
+  opened = read(text) else return true
+  parts = text.split('.').list()
+  bare_stands(opened).any(stand => parts.get(stand + 2) != bare_mark)
+}
+
+// The stands that a link has left without a pipe, from the lowest note to the highest.
+pub fn bare_stands(opened: Organ) -> List<Size> {
   claim every stand: Size { result.has(stand) == (opened.pipes.get(stand) == "") }
   claim every i in 1..result.size { result[i - 1] < result[i] }
 
@@ -104,7 +123,7 @@ pub proof fn a_link_reads_back(organ: Organ) {
 
   spec name = name_of(organ.puzzle.tune).bytes
   spec number = signed_decimal(organ.puzzle.number)
-  spec joined = organ.pipes.join(".")
+  spec joined = organ.pipes.map(field_for).join(".")
 
   // The link's number deals the same heap again, and that has the pieces for these pipes.
   is_dealt_again(organ.puzzle)
@@ -119,21 +138,23 @@ pub proof fn a_link_reads_back(organ: Organ) {
   prove write(organ).bytes.parts('.') == [name, number] + joined.parts('.')
 }
 
-// Nobody is told that a whole organ's link is damaged.
+// Nobody is told that a link is damaged if it's just as it was copied, whatever pipes it has.
 pub proof fn a_true_link_is_not_damaged(organ: Organ) {
-  require organ.stars() > 0
-  claim read(write(organ)) is some(opened) and lost_stands(opened).is_empty()
+  claim not is_damaged(write(organ))
 
   a_link_reads_back(organ)
 }
 
 // Whatever has happened to a link, each of its notes either has the very word that's written for
-// it, or is reported as lost.
+// it, or is reported as bare. Unless the link marks it so, that's reported as damage.
 pub proof fn no_pipe_is_lost_in_silence(text: Str, stand: Size) {
   claim if read(text) is some(opened) and stand < opened.puzzle.notes.size {
-    lost_stands(opened).has(stand)
-      or (words.is_listed(opened.pipes[stand])
-        and text.bytes.parts('.').get(stand + 2) == opened.pipes[stand].bytes)
+    written = text.bytes.parts('.').get(stand + 2)
+    if bare_stands(opened).has(stand) {
+      is_damaged(text) or written == bare_mark.bytes
+    } else {
+      words.is_listed(opened.pipes[stand]) and written == opened.pipes[stand].bytes
+    }
   }
 }
 

@@ -1,4 +1,4 @@
-import ./helpers { Sketch, composed, haircut, odd_title }
+import ./helpers { Sketch, answer_without, composed, haircut, odd_title }
 
 test "an organ reads back from its link" (
   tune: Classic,
@@ -7,10 +7,25 @@ test "an organ reads back from its link" (
   is_left_out: [Bool; 9],
 ) {
   puzzle = Puzzle(each<Tune>(:classic(tune), sketch.tune()), number)
-  pipes: List<Text> =
-    List.filled_by(puzzle.answer.size, i => if is_left_out[i] { "" } else { puzzle.answer[i] })
-  organ = Organ.rebuilt(puzzle, pipes)
-  expect read(write(organ)) == organ
+  organ = Organ.rebuilt(puzzle, answer_without(puzzle, is_left_out))
+  expect read(write(organ)) == organ and not is_damaged(write(organ))
+}
+
+// Links that have been sent rely on this.
+test "a note with no pipe is marked as bare, in its own place" {
+  (pipes, link) = each<(List<Text>, Text)>(
+    (["OCTAVE", "TWICE", "MIDDLE"], "buns.1.OCTAVE.TWICE.MIDDLE"),
+    (["COW", "", "MIDDLE"], "buns.1.COW.bare.MIDDLE"),
+    (["", "", "OCTAVE"], "buns.1.bare.bare.OCTAVE"),
+    (["", "", ""], "buns.1.bare.bare.bare"),
+  )
+  expect write(Organ.rebuilt(Puzzle(:classic(:buns), 1), pipes)) == link
+  expect read(link)?.pipes == pipes and not is_damaged(link)
+}
+
+test "a note with no pipe and no mark is damage" {
+  fields = each("OCTAVE..", "OCTAVE..MIDDLE", "OCTAVE.bare", "OCTAVE.bare.bar", "OCTAV.bare.bare")
+  expect is_damaged("buns.1.{fields}")
 }
 
 test "a link with no such tune or heap is refused" {
@@ -22,7 +37,7 @@ expect read("buns.1.COW.TWICE.XYZZY")?.pipes == ["COW", "", ""]
 // Links that have been sent rely on this.
 test "an own tune is written as its speed, its steps and its title" {
   tune = Tune.own(composed("D3 - G3 . A4", title: "Hi 🎺", speed: :fast))
-  expect write(Organ(Puzzle(tune, 7))) == "own-fast-0014051513-486920f09f8eba.7..."
+  expect write(Organ(Puzzle(tune, 7))) == "own-fast-0014051513-486920f09f8eba.7.bare.bare.bare"
 }
 
 test "a link whose tune couldn't be saved is refused" {
@@ -45,21 +60,31 @@ test "a link whose tune couldn't be saved is refused" {
   expect read("{name}.1") is none
 }
 
-fn cut_at_every_place(puzzle: Puzzle) {
-  link = write(Organ.rebuilt(puzzle, puzzle.answer))
+fn cut_at_every_place(puzzle: Puzzle, pipes: [Text]) {
+  link = write(Organ.rebuilt(puzzle, pipes))
   last_word_at = (link.bytes.find_last('.') else 0) + 1
   for size in 0..link.size {
     is_still_whole = size > last_word_at and words.is_listed(link[last_word_at..size])
-    opened = read(link[..size])
-    expect is_still_whole == (opened is some(organ) and lost_stands(organ).is_empty())
-    if opened is some(organ) { expect organ.puzzle.tune == puzzle.tune }
+    expect is_still_whole == not is_damaged(link[..size])
+    if read(link[..size]) is some(organ) { expect organ.puzzle.tune == puzzle.tune }
   }
 }
 
 test "a link that's cut short is damaged, unless its last pipe is still a word" {
-  cut_at_every_place(Puzzle(:own(composed(haircut, title: odd_title)), each(1, 2, 12)))
+  puzzle = Puzzle(:own(composed(haircut, title: odd_title)), each(1, 2, 12))
+  cut_at_every_place(puzzle, puzzle.answer)
 }
 
 test "so is the link of any own tune" (sketch: Sketch, number: HeapNumber) {
-  cut_at_every_place(Puzzle(sketch.tune(), number))
+  puzzle = Puzzle(sketch.tune(), number)
+  cut_at_every_place(puzzle, puzzle.answer)
+}
+
+test "so is the link of an unfinished truck" (
+  tune: Classic,
+  number: HeapNumber,
+  is_left_out: [Bool; 9],
+) {
+  puzzle = Puzzle(:classic(tune), number)
+  cut_at_every_place(puzzle, answer_without(puzzle, is_left_out))
 }

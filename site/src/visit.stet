@@ -20,7 +20,7 @@ task explain_missing_truck {
 }
 
 pub view Visit(organ: Organ) {
-  live lost = links.lost_stands(organ)
+  live lost = links.bare_stands(organ)
 
   <section class="visit">
     <p class="muted">"A friend's truck has pulled in, to play"</p>
