@@ -1,4 +1,5 @@
 // A friend's truck, which has come in a link. Hearing it doesn't touch the player's own work.
+import icons { Icon }
 import router
 import widgets/toasts
 import ./game
@@ -20,20 +21,32 @@ task explain_missing_truck {
 }
 
 pub view Visit(organ: Organ) {
-  live lost = links.bare_stands(organ)
+  live bare = links.bare_stands(organ)
+  live has_pipes = @bare.size < organ.pipes.size
+  live is_damaged = links.is_damaged(@truck_query else "")
 
   <section class="visit">
     <p class="muted">"A friend's truck has pulled in, to play"</p>
     <h2 class="title">{organ.puzzle.tune.title()}</h2>
-    if @lost.is_empty() {
+    if @is_damaged {
+      <p class="damage">
+        "This link is damaged. It has no pipe for {wording.note_list(organ, @bare)}."
+      </p>
+    } else if @bare.is_empty() {
       <div class="stars"><Rating stars={organ.stars()}/></div>
     } else {
-      <p class="damage">
-        "This link is damaged. It has no pipe for {wording.note_list(organ, @lost)}."
-      </p>
+      <p class="unfinished">{wording.still_needed(organ, @bare)}</p>
     }
-    <p>"Each pipe is a word, welded from lettered scrap. Start the truck to hear it."</p>
-    if @lost.size < organ.pipes.size { <Tuners organ={organ}/> }
+    <p class="suggestion">
+      "Each pipe is a word, welded from lettered scrap. "
+      if @has_pipes or @is_damaged {
+        "Start the truck to hear it."
+      } else {
+        // On a phone this icon is all that the button shows.
+        "Press " <Icon name={icons.bird}/> "“Hear the tune”, and the birds will whistle it."
+      }
+    </p>
+    if @has_pipes { <Tuners organ={organ}/> }
     <div class="choices">
       <button on.click={try_heap(organ)}>"Try the same heap"</button>
       <button class="ghost" on.click={leave()}>"Go to my own truck"</button>

@@ -92,6 +92,34 @@ test "trying an own tune's heap adds the tune once, and keeps the work that's do
   expect pipes(tab) == ["TURTLE", "No pipe", "No pipe", "No pipe"]
 }
 
+test "an unfinished truck has its pipes, and a calm sentence in place of the stars" {
+  (link, readings, sentence) = each<(Text, List<Text>, Text)>(
+    ("OCTAVE.bare.bare", ["G3 OCTAVE dead on"], "It still needs pipes for A3 and B3."),
+    ("bare.COW.bare", ["A3 COW 713 cents sharp"], "It still needs pipes for G3 and B3."),
+    (
+      "bare.TWICE.MIDDLE",
+      ["A3 TWICE dead on", "B3 MIDDLE dead on"],
+      "It still needs a pipe for G3.",
+    ),
+  )
+  tab = open_tab("/?truck=buns.1.{link}")
+  expect tab.texts(css(".tuners li")) == readings and tab.texts(css(".unfinished")) == [sentence]
+  expect tab.count(css(".rating")) == 0 and not says_damaged(tab)
+  expect tab.has_text(css(".suggestion"), "Start the truck to hear it.")
+}
+
+test "a truck with no pipes yet suggests the birds, and can still be started" {
+  tab = open_tab("/?truck=buns.1.bare.bare.bare")
+  expect tab.texts(css(".unfinished")) == ["It has no pipes yet. Can you build it?"]
+  expect tab.count(css(".rating, .tuners")) == 0 and not says_damaged(tab)
+  expect tab.has_text(css(".suggestion"), "“Hear the tune”, and the birds will whistle it.")
+  expect not tab.has_text(css(".visit"), "Start the truck")
+  tab.click("Hear the tune")
+  expect Speaker.heard.last() == "birds 71 80 90"
+  tab.click("Start the truck")
+  expect Speaker.heard.last() == "truck 0 0 0"
+}
+
 const own_truck_notice = "That link is damaged, so this is your own truck."
 
 fn says_damaged(tab: BrowserTab) -> Bool { tab.has_text(css("body"), "damaged") }
@@ -112,11 +140,15 @@ test "a link that has lost pipes names their notes, and shows no stars" {
     ("buns.1.OCTAVE.OCTAVE.MIDDLE", "OCTAVE MIDDLE", "A3"),
     ("buns.1.OCTAVE", "OCTAVE", "A3 and B3"),
     ("buns.1", "", "G3, A3 and B3"),
+    ("buns.1.OCTAVE.TWICE.", "OCTAVE TWICE", "B3"),
+    ("buns.1.OCTAVE..MIDDLE", "OCTAVE MIDDLE", "A3"),
+    ("buns.1.OCTAVE.bare.MIDDL", "OCTAVE", "A3 and B3"),
+    ("buns.1.bare.bare.bar", "", "G3, A3 and B3"),
   )
   tab = open_tab("/?truck={link}")
   expect tab.is_visible("This link is damaged. It has no pipe for {notes}.")
   expect tab.texts(css(".tuners b")).join(" ") == words and tab.count(css(".rating")) == 0
-  expect not tab.is_visible(own_truck_notice)
+  expect not tab.is_visible(own_truck_notice) and tab.count(css(".unfinished")) == 0
 }
 
 test "a damaged truck plays, its sentence stays, and both ways out work" {

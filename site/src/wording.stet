@@ -83,6 +83,12 @@ pub fn sour_notes(organ: Organ) -> Text {
   note_list(organ, organ.stands().filter(stand => not organ.is_in_tune(stand)))
 }
 
+// What a friend is told of an unfinished truck, whose `bare` stands have no pipe.
+pub fn still_needed(organ: Organ, bare: [Size]) -> Text {
+  if bare.size == organ.pipes.size { return "It has no pipes yet. Can you build it?" }
+  "It still needs {if bare.size == 1 { "a pipe" } else { "pipes" }} for {note_list(organ, bare)}."
+}
+
 // The notes of some stands, such as "G3, A3 and B3".
 pub fn note_list(organ: Organ, stands: [Size]) -> Text {
   labels = stands.map(stand => organ.note(stand).label)
