@@ -41,6 +41,12 @@ h1, h2, p { margin: 0; }
 h1 { margin-right: 12px; color: var(--amber); font-size: 1.35rem; font-weight: 800; }
 .workshop h2 { font-size: 1rem; }
 
+/* Here a tune's long name gives way, so that no button is left alone on a second row. */
+@media (min-width: 1001px) {
+  .masthead { flex-wrap: nowrap; }
+  .masthead > h1, .masthead > .icon { flex: none; }
+}
+
 main { flex: 1; display: grid; grid-template-columns: minmax(0, 1fr) clamp(400px, 36vw, 560px); }
 .truck-side, .workshop { display: flex; flex-direction: column; }
 .workshop { border-left: 1px solid var(--seam); background: #242027; }
@@ -59,12 +65,20 @@ main { flex: 1; display: grid; grid-template-columns: minmax(0, 1fr) clamp(400px
     font-size: 0.875rem;
   }
 
-  /* The title shares a row with the two small buttons, and the tune has the next. */
-  h1 { order: -2; flex: 1 0 calc(100% - 104px); margin: 0; font-size: min(1.1rem, 5vw); line-height: 34px; }
+  /* The title shares a row with the three small buttons, and the tune has the next. It shrinks to
+     leave them room, since a second line would push the piles off the screen. */
+  h1 { order: -2; flex: 1 0 calc(100% - 154px); margin: 0; font-size: min(1.1rem, 5vw); line-height: 34px; }
+  h1 { overflow: hidden; text-overflow: ellipsis; white-space: nowrap; }
+  .masthead:has(.copy) h1 { font-size: clamp(0.7rem, 7.5vw - 12.5px, 1.1rem); }
   .masthead > .icon { order: -1; height: 34px; }
 
   /* A notice goes over the sky, to keep it off the piles and the buttons. */
   .toasts { --toasts-inset: 88px 8px auto auto; }
+}
+
+/* On the smallest screens, the buttons that start and stop a tune take a third row. */
+@media (max-width: 340px) {
+  .toasts { --toasts-inset: 130px 8px auto auto; }
 }
 
 dialog.confirm { border: 1px solid var(--seam); background: #242027; color: var(--cream); overflow-wrap: anywhere; }

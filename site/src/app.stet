@@ -11,6 +11,7 @@ import ./help { Help }
 import ./keys
 import ./organ { Organ }
 import ./review { Review }
+import ./sharing
 import ./show
 import ./songbook { Songbook }
 import ./speaker { Speaker, WebAudio }
@@ -48,6 +49,7 @@ view OwnTruck() {
   <Masthead>
     <Songbook/>
     <Transport organ={game.organ}/>
+    <sharing.CopyButton/>
     <QuietSwitch/>
     <Help/>
   </Masthead>

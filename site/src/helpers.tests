@@ -54,6 +54,9 @@ pub fn chosen_note(tab: BrowserTab) -> Text {
   tab.texts(css(".note[aria-pressed=true] b")).join("")
 }
 
+// The link that's on the clipboard, without its site.
+pub fn copied_address(tab: BrowserTab) -> Text { "/?{(tab.copied() else "").cut('?').1 else ""}" }
+
 pub fn pile(letter: Str) -> Text { css(".pile[data-letter={letter}]") }
 
 // A note's place on a piano, going only by its pipe's frequency. Middle C is 60.

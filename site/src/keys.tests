@@ -24,7 +24,7 @@ test "no button that's been clicked takes the Enter that should weld" {
   tab = open_tab("/")
   weld(tab, ["cow"])
   spell(tab, "suns")
-  along_the_top = ["Hear the tune", "Start the truck", "Workshop noises"]
+  along_the_top = ["Hear the tune", "Start the truck", "Copy a link", "Workshop noises"]
   below = ["Cut up COW on G3", "Hint", "Put back the last piece", "Put back piece 4, S"]
   tab.click(if each(true, false) { each(along_the_top) } else { each(below) })
   tab.press("enter")

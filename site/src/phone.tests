@@ -6,7 +6,8 @@ import ./composition { Composition }
 import ./folder { Folder }
 import ./garage { Garage }
 import ./helpers {
-  Listener, bench, cards, chosen_note, composed, haircut, open_title, open_tune, piles, spell, weld,
+  Listener, bench, cards, chosen_note, composed, copied_address, haircut, open_title, open_tune,
+  piles, spell, weld,
 }
 import ./links
 import ./organ { Organ }
@@ -120,7 +121,7 @@ fn play_badly(tab: BrowserTab, puzzle: Puzzle, look: fn()) {
     look()
   }
 
-  for button in ["Hint", "Start the truck", "Stop the truck"] {
+  for button in ["Hint", "Start the truck", "Copy a link", "Stop the truck"] {
     tab.click(button)
     look()
   }
@@ -187,6 +188,32 @@ test "a notice covers no pile or button" {
   expect is_on_screen(notice) and out_of_sight(tab) == []
   expect not tab.bounding_boxes(css(".masthead button, main button"))
     .any(box => box.overlaps(notice))
+}
+
+test "a tap copies a link, and both ends of it fit a phone" {
+  tab = open_on_phone(:king, 1)
+  tab.tap(css(".mount .label", text: "A4"))
+  for letter in ["A", "S", "H"] { tab.tap(helpers.pile(letter)) }
+  for target in ["Weld onto A4", "Copy a link"] { tab.tap(target) }
+  expect tab.is_visible(css(".toast")) and out_of_sight(tab) == []
+
+  friend = open_blank_tab(browser: "friend")
+  friend.resize(390, 800)
+  friend.visit(copied_address(tab))
+  expect friend.is_visible("It still needs pipes for A3, B♭3, B3, C4, D4, E♭4, E4 and G4.")
+  expect is_on_screen(friend.bounding_box(css(".unfinished")))
+  expect not friend.overflows_horizontally(css("html"))
+}
+
+test "the button for a link takes no row of its own, on a phone or a wide screen" {
+  tab = open_own_on_phone(1)
+  for width in [360, 390, 768, 1001, 1101, 1280] {
+    tab.resize(width, 800)
+    expect tab.bounding_box(css(".masthead")).height <= if width <= 860 { 85.0 } else { 61.0 }
+    expect tab.is_visible(css(".copy span")) == (width > 1100)
+    expect tab.bounding_boxes(css(".masthead button"))
+      .all(box => is_on_screen(box, width: F64(width)))
+  }
 }
 
 test "coming home from the foot of a friend's page leaves nothing scrolled away" {

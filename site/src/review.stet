@@ -2,14 +2,13 @@
 import browser
 import icons { Icon }
 import widgets/dialog
-import widgets/toasts
 import ./classics { Classic }
 import ./game
 import ./keys
-import ./links
 import ./organ { Organ }
 import ./rating { Rating }
 import ./score
+import ./sharing
 import ./show
 import ./synth
 import ./tape
@@ -25,7 +24,7 @@ pub view Review(organ: Organ) {
     </div>
     <Tuners organ={organ}/>
     <div class="keepsakes">
-      <button class="ghost" on.click={copy_link(organ)}>
+      <button class="ghost" on.click={sharing.copy_link(organ)}>
         <Icon name={icons.link}/>"Copy a link for a friend"
       </button>
       <button class="ghost" on.click={save_recording(organ)}>
@@ -62,15 +61,4 @@ fn save_recording(organ: Organ) {
       type: "audio/wav",
     )
   )
-}
-
-action copy_link(organ: Organ) {
-  skip if running
-
-  link = "{window.origin}{window.location.pathname}?truck={links.write(organ)}"
-  if await Clipboard.write(link) {
-    toasts.show("Copied. Whoever opens the link can hear your truck.", kind: :success)
-  } else {
-    toasts.show("This browser wouldn't copy the link, which is {link}", kind: :error, duration: 0s)
-  }
 }

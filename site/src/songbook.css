@@ -1,4 +1,4 @@
-.songbook { width: auto; min-width: 0; font-weight: 600; }
+.songbook { flex-shrink: 1; width: auto; min-width: 0; font-weight: 600; }
 .editable { max-width: 20rem; }
 .entry { flex: 1; display: flex; align-items: center; gap: 12px; }
 .title { flex: 1; white-space: pre-wrap; overflow-wrap: anywhere; }
