@@ -81,6 +81,9 @@ main { flex: 1; display: grid; grid-template-columns: minmax(0, 1fr) clamp(400px
   .toasts { --toasts-inset: 130px 8px auto auto; }
 }
 
+/* A link that couldn't be copied is one long word, which mustn't push the notice's × out of reach. */
+.toast > span { max-height: 10lh; overflow-y: auto; overflow-wrap: anywhere; }
+
 dialog.confirm { border: 1px solid var(--seam); background: #242027; color: var(--cream); overflow-wrap: anywhere; }
 .confirm-buttons button { min-height: 44px; }
 

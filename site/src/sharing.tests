@@ -126,3 +126,11 @@ test "the keyboard alone copies a link, and doesn't weld the word on the bench" 
   weld(tab, ["s"])
   expect pipes(tab) == ["OCTAVE", "SUNS", "No pipe"]
 }
+
+test "the keys still reach the bench once the notice has been dismissed" {
+  tab = open_tab("/")
+  spell(tab, "octav")
+  for button in ["Copy a link", "Dismiss"] { tab.click(button) }
+  weld(tab, ["e"])
+  expect pipes(tab)[0] == "OCTAVE" and not tab.is_visible(copied_notice)
+}
