@@ -41,6 +41,9 @@ h1, h2, p { margin: 0; }
 h1 { margin-right: 12px; color: var(--amber); font-size: 1.35rem; font-weight: 800; }
 .workshop h2 { font-size: 1rem; }
 
+/* A sentence that names a button shows its icon, which is all that a phone has of it. */
+.suggestion > svg, .help p > svg { display: inline; margin-right: 4px; vertical-align: -0.15em; }
+
 /* Here a tune's long name gives way, so that no button is left alone on a second row. */
 @media (min-width: 1001px) {
   .masthead { flex-wrap: nowrap; }

@@ -27,6 +27,7 @@ pub view Help() {
     <dialog.Dialog class="help" aria-label="How to play" on.close={close()}>
       <h2 tabindex="-1" autofocus>"How to play"</h2>
       <Rules/>
+      <Sending/>
       <OwnTunes/>
       <div class="wide-only"><shortcuts.Sheet commands={keys.commands}/></div>
       <footer><button class="primary" on.click={close()}>"Get welding"</button></footer>
@@ -51,6 +52,17 @@ view Rules() {
   </ul>
 }
 
+view Sending() {
+  <h3>"Send it to a friend"</h3>
+  <p>
+    "Press "
+    <Icon name={icons.link}/>
+    "“Copy a link” at any time, to send your truck as it stands, "
+    "with any pipes or none. Pieces on the bench aren't sent. Your friend can hear it, and try the "
+    "same heap without your pipes."
+  </p>
+}
+
 view OwnTunes() {
   <h3>"Your own tunes"</h3>
   <p>
@@ -61,8 +73,8 @@ view OwnTunes() {
   </p>
   <p>
     "The pencil beside the menu edits or deletes your tune. Its pipes and stars last as long as it "
-    "has the same set of notes. Once the truck has played it, copy the link to send a friend the "
-    "whole tune."
+    "has the same set of notes. A link carries the whole tune, so copy one before you weld to "
+    "keep your words a secret."
   </p>
 }
 

@@ -19,3 +19,9 @@ test "the help says how to write a tune, and fits its box" with test_tabs {
   expect tab.is_visible("Your own tunes") and tab.has_text(css(".help"), "Write a tune")
   expect not tab.overflows_horizontally(css(".help"))
 }
+
+test "the help says how to send a truck" with test_tabs {
+  tab = open_tab("/")
+  tab.click("How to play")
+  expect tab.has_text(css(".help"), "“Copy a link” at any time, to send your truck as it stands")
+}

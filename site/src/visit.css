@@ -3,5 +3,4 @@
 .stars { font-size: 2rem; line-height: 1; }
 .damage { color: var(--sour); font-weight: 600; }
 .unfinished { font-size: 1.1rem; font-weight: 600; }
-.suggestion :global(svg) { display: inline; margin-right: 4px; vertical-align: -0.15em; }
 .choices { display: flex; flex-wrap: wrap; justify-content: center; gap: 8px; }

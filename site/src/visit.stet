@@ -42,7 +42,6 @@ pub view Visit(organ: Organ) {
       if @has_pipes or @is_damaged {
         "Start the truck to hear it."
       } else {
-        // On a phone this icon is all that the button shows.
         "Press " <Icon name={icons.bird}/> "“Hear the tune”, and the birds will whistle it."
       }
     </p>
