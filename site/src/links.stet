@@ -80,6 +80,9 @@ fn step_with_code(code: u8) -> Step {
 // A link is damaged if it has no truck, or leaves a note without a pipe and doesn't mark it as
 // bare.
 pub fn is_damaged(text: Str) -> Bool {
+  claim never panics
+  claim terminates
+
   opened = read(text) else return true
   parts = text.split('.').list()
   bare_stands(opened).any(stand => parts.get(stand + 2) != bare_mark)
@@ -115,27 +118,48 @@ proof fn a_name_reads_back(tune: Tune) {
   }
 }
 
+// No part has a dot in it, so a link comes apart just where it was joined.
+proof fn a_link_comes_apart(organ: Organ) {
+  spec name = name_of(organ.puzzle.tune).bytes
+  spec number = signed_decimal(organ.puzzle.number)
+  spec parts = write(organ).bytes.parts('.')
+  claim parts.size == max(1, organ.pipes.size) + 2 and parts[0] == name and parts[1] == number
+  claim every stand, pipe in organ.pipes { parts[stand + 2] == field_for(pipe).bytes }
+
+  spec fields = organ.pipes.map(field_for)
+  spec joined = fields.join(".")
+  a_name_reads_back(organ.puzzle.tune)
+  prove not number.has('.')
+  prove every field in fields { not field.bytes.has('.') }
+  parts_join(number, '.', joined)
+  parts_join(name, '.', number + ['.'] + joined)
+  prove parts == [name, number] + joined.parts('.')
+}
+
 // A friend who opens the link gets the same tune, the same heap and the same pipes.
 pub proof fn a_link_reads_back(organ: Organ) {
   claim read(write(organ)) is some(opened)
     and opened.puzzle == organ.puzzle
     and opened.pipes == organ.pipes
 
-  spec name = name_of(organ.puzzle.tune).bytes
-  spec number = signed_decimal(organ.puzzle.number)
-  spec joined = organ.pipes.map(field_for).join(".")
-
   // The link's number deals the same heap again, and that has the pieces for these pipes.
   is_dealt_again(organ.puzzle)
   prove could_be_pipes(organ.puzzle, organ.pipes)
 
-  // No part has a dot in it, so the link comes apart just where it was joined.
   a_name_reads_back(organ.puzzle.tune)
-  prove not number.has('.')
-  prove every word in organ.pipes { not word.bytes.has('.') }
-  parts_join(number, '.', joined)
-  parts_join(name, '.', number + ['.'] + joined)
-  prove write(organ).bytes.parts('.') == [name, number] + joined.parts('.')
+  a_link_comes_apart(organ)
+  prove every pipe in organ.pipes { pipe_in(field_for(pipe)) == pipe }
+  if not organ.pipes.is_empty() {
+    spec fields = write(organ).split('.').list()[2..]
+    prove every stand, pipe in organ.pipes { pipe_in(fields[stand]) == pipe }
+    prove fields.map(pipe_in) == organ.pipes
+  }
+}
+
+// A link gives away nothing else, such as the pieces on the bench.
+pub proof fn a_link_has_only_the_truck(one: Organ, other: Organ) {
+  require one.puzzle == other.puzzle and one.pipes == other.pipes
+  claim write(one) == write(other)
 }
 
 // Nobody is told that a link is damaged if it's just as it was copied, whatever pipes it has.
@@ -143,6 +167,7 @@ pub proof fn a_true_link_is_not_damaged(organ: Organ) {
   claim not is_damaged(write(organ))
 
   a_link_reads_back(organ)
+  a_link_comes_apart(organ)
 }
 
 // Whatever has happened to a link, each of its notes either has the very word that's written for
@@ -171,5 +196,42 @@ pub proof fn a_cut_link_has_no_other_tune(organ: Organ, cut: Str) {
     prove cut.bytes == name + ['.'] + cut.bytes[name.size + 1..]
     parts_join(name, '.', cut.bytes[name.size + 1..])
     prove cut.cut('.').0 == name_of(organ.puzzle.tune)
+  }
+}
+
+// A pipe that's lost by cutting a link short is never passed off as one that wasn't welded yet.
+pub proof fn a_cut_link_never_looks_unfinished(organ: Organ, cut: Str, stand: Size) {
+  require cut.bytes.is_prefix_of(write(organ).bytes)
+  require stand < organ.pipes.size and organ.pipes[stand] != ""
+  claim if read(cut) is some(opened) and bare_stands(opened).has(stand) { is_damaged(cut) }
+
+  a_link_comes_apart(organ)
+  cutting_only_shortens_parts(cut.bytes, write(organ).bytes, stand + 2)
+  prove not bare_mark.bytes.is_prefix_of(organ.pipes[stand].bytes)
+  prove cut.bytes.parts('.').get(stand + 2) != bare_mark.bytes
+}
+
+proof fn cutting_only_shortens_parts(cut: [u8], whole: [u8], at: Int) {
+  require cut.is_prefix_of(whole) and at >= 0
+  claim if at < cut.parts('.').size {
+    at < whole.parts('.').size and cut.parts('.')[at].is_prefix_of(whole.parts('.')[at])
+  }
+
+  if cut.find('.') is some(dot) {
+    prove cut == cut[..dot] + ['.'] + cut[dot + 1..]
+    prove whole == cut[..dot] + ['.'] + whole[dot + 1..]
+    parts_join(cut[..dot], '.', cut[dot + 1..])
+    parts_join(cut[..dot], '.', whole[dot + 1..])
+    if at > 0 {
+      cutting_only_shortens_parts(cut[dot + 1..], whole[dot + 1..], at - 1)
+    }
+  } else {
+    parts_one(cut, '.')
+    if whole.find('.') is some(dot) {
+      prove whole == whole[..dot] + ['.'] + whole[dot + 1..]
+      parts_join(whole[..dot], '.', whole[dot + 1..])
+    } else {
+      parts_one(whole, '.')
+    }
   }
 }

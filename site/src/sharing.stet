@@ -6,6 +6,7 @@ import ./game
 import ./keys
 import ./links
 import ./organ { Organ }
+import ./speaker { Speaker }
 
 pub view CopyButton() {
   <button
@@ -25,6 +26,11 @@ pub view CopyButton() {
 pub action copy_link(organ: Organ) {
   // The pipes may have changed while a browser was slow to copy, so the latest press counts.
   restart if running
+
+  // Only this organ's link is copied, and nothing is saved, played or stopped.
+  claim before Clipboard.write(copied) { copied.ends_with("?truck={links.write(organ)}") }
+  claim never uses Storage
+  claim never uses Speaker
 
   link = "{window.origin}{window.location.pathname}?truck={links.write(organ)}"
   if await Clipboard.write(link) {

@@ -1,5 +1,4 @@
 import test_tabs { BrowserTab, css, open_tab, role, wait }
-import ./classics { Classic }
 import ./helpers {
   Listener, bench, chosen_note, copied_address, haircut, open_title, own_titles, piles, pipes,
   spell, weld, write_tune,
