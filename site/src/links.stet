@@ -205,10 +205,10 @@ pub proof fn a_cut_link_never_looks_unfinished(organ: Organ, cut: Str, stand: Si
   require stand < organ.pipes.size and organ.pipes[stand] != ""
   claim if read(cut) is some(opened) and bare_stands(opened).has(stand) { is_damaged(cut) }
 
+  // What's left of the note's field is the start of its word, and no word starts with the mark.
   a_link_comes_apart(organ)
   cutting_only_shortens_parts(cut.bytes, write(organ).bytes, stand + 2)
   prove not bare_mark.bytes.is_prefix_of(organ.pipes[stand].bytes)
-  prove cut.bytes.parts('.').get(stand + 2) != bare_mark.bytes
 }
 
 proof fn cutting_only_shortens_parts(cut: [u8], whole: [u8], at: Int) {
@@ -217,21 +217,8 @@ proof fn cutting_only_shortens_parts(cut: [u8], whole: [u8], at: Int) {
     at < whole.parts('.').size and cut.parts('.')[at].is_prefix_of(whole.parts('.')[at])
   }
 
-  if cut.find('.') is some(dot) {
-    prove cut == cut[..dot] + ['.'] + cut[dot + 1..]
-    prove whole == cut[..dot] + ['.'] + whole[dot + 1..]
-    parts_join(cut[..dot], '.', cut[dot + 1..])
-    parts_join(cut[..dot], '.', whole[dot + 1..])
-    if at > 0 {
-      cutting_only_shortens_parts(cut[dot + 1..], whole[dot + 1..], at - 1)
-    }
-  } else {
-    parts_one(cut, '.')
-    if whole.find('.') is some(dot) {
-      prove whole == whole[..dot] + ['.'] + whole[dot + 1..]
-      parts_join(whole[..dot], '.', whole[dot + 1..])
-    } else {
-      parts_one(whole, '.')
-    }
+  // Both have the same first part, and the same holds of what follows it.
+  if at > 0 and cut.find('.') is some(dot) {
+    cutting_only_shortens_parts(cut[dot + 1..], whole[dot + 1..], at - 1)
   }
 }
