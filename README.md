@@ -48,8 +48,9 @@ These are proved, for every heap and everything that a player can do. Unless a r
 | The truck's score has the written melody's notes, each at the length of the pipe on its stand. Each starts on its step and lasts as long as it's held, which is at least 150 ms, and none overlaps the next or is cut off. The birds' score is the same, at the right lengths. | At the written melodies, which may differ from the real tunes. | classics, melody, score |
 | A performance never hands the speaker anything but that score. | That it's played at all, and for the organ on the screen, is only tested, and so is the birds' whistling of a draft. Claims on a page's actions are experimental in Stet. | show |
 | A saved organ comes back with its tune, heap and pipes, though not the pieces on the bench. Saving keeps a tune's best stars and the words saved for its other heaps, and doesn't change another tune's work. | At the value that's saved. Its JSON, the browser's storage, when the page saves and the way back to another heap are only tested. | garage |
-| An organ's link reads back with the same tune, heap and pipes, and for an own tune that's its title, speed and melody. A link that's cut short never opens as another tune. No link can crash or hang its reader. | At the text after `?truck=`. The clipboard and the address are only tested. | links |
-| A whole organ's link is never found to be damaged. In any link that names a tune and heap, each note either gets the very word that's written for it or is found to have no pipe, and just those notes are listed, from low to high. | At that list. That the page says so and hides the stars, and that it only makes links for whole organs, are only tested. | links |
+| Any organ's link, finished or not, reads back with the same tune and heap, and each pipe on its own note. For an own tune that's its title, speed and melody. Nothing else, such as the bench, goes into it. A link that's cut short never opens as another tune. No link can crash or hang its reader. | At the text after `?truck=`. The clipboard and the address are only tested. | links |
+| A link that's just as it was copied is never found to be damaged. In any link that names a tune and heap, each note either gets the very word that's written for it or is found to have no pipe, and just those notes are listed, from low to high. Unless the link marks them all as bare, it's found to be damaged. So is one that has lost a pipe by being cut short. | At that list and that finding. The sentences, and that the page hides the stars, are only tested. | links |
+| Copying puts nothing on the clipboard but an address that ends with the organ's link. It saves nothing, and starts or stops no sound. | At the action that both buttons call. That they give it the organ on the screen, and leave the bench, the chosen note, a hint and Undo alone, is only tested. | sharing |
 | An own tune has a good title, no stray dash, at most 64 steps and 3 to 9 notes, even if it came from a link or a save. A typed one has a step for each word, and the truck's score has just those notes, at 400, 300 or 200 ms a step. | At the steps. Which note a word names, how a title's characters are counted, the five sentences and the keys are only tested. | composition, score |
 | Two own tunes with the same set of notes have the same heaps. An edit keeps all pipes and stars if it keeps the set, and leaves none if it doesn't. One that's found to need no question loses no pipe or star. | At that finding. That the page asks is only tested. | puzzle, folder |
 | Adding, editing, deleting, accepting or welding in an own tune leaves every other own tune as it was, and opening one leaves the nine's work alone. A new one goes last, an accepted one is the oldest that matches if any does, and welding never brings back one that's deleted. | At the values that are saved. That the page names the right tune is only tested. | folder, garage |
@@ -68,7 +69,8 @@ These are only tested.
 - That the page saves every change to the pipes. Two `tested claim`s in game.stet check that after each step of every page test. test/crash.py kills Chromium a few seconds after a weld, and finds the pipes still there.
 - That a link with no such tune or heap gets its notice, and that opening a link leaves your save alone. A test damages links for every tune at random, and reads the page and the save back.
 - That two tabs keep each other's tunes. A test draws runs of writing, editing, deleting, accepting and welding in two tabs, and checks that the other tunes stay as they were. test/two_tabs.py has two real tabs save at the same instant. The tab that was overwritten then puts its tune back, so it has to stay open for that moment.
-- That an own tune's link is called damaged wherever it's cut, apart from the limit about MID.
+- That an own tune's link, or an unfinished truck's, is called damaged wherever it's cut, apart from the limit about MID.
+- That a browser which won't copy shows the link instead, and that a second press isn't lost while the first is waiting. test/clipboard.py tries both in Chromium, with a stand-in for the clipboard.
 - That following the hints tunes an organ, with at most one word for each note.
 - That Undo puts back the pipes, the bench and the chosen note. A test draws runs of steps, and compares the page after each Undo with the page just before that step.
 - That the game fits a phone. Tests play a crowded heap of each tune, and an own tune's with 24 letters, in Chromium at 390 by 800 with a touch screen, and measure every part after each step. They measure the buttons for writing too. They try widths down to 280 for sideways scrolling. No real phone has been tried.
@@ -76,7 +78,7 @@ These are only tested.
 
 ## The code
 
-It's all in site/src. The files in the table, apart from show, have no vars or views, and nor do draft, hints, search, wording, metal, synth and tape. game.stet, writing.stet and show.stet have the page's state, speaker.stet is the way out to Web Audio, and the rest are views.
+It's all in site/src. The files in the table, apart from show and sharing, have no vars or views, and nor do draft, hints, search, wording, metal, synth and tape. game.stet, writing.stet and show.stet have the page's state, speaker.stet is the way out to Web Audio, and the rest are views.
 
 The word list was written for this page, and has about 21,000 words with their endings, so it will lack some real ones. Heaps and hints use only the 3,300 in words/everyday.txt. Words can be added to words/further.txt freely. A change to everyday.txt, or to the order of the tunes or the notes, can deal different heaps, and saved games and links would then lose the pipes that no longer fit. puzzle.tests fails if it does.
 
