@@ -36,31 +36,34 @@ It's written in Stet, whose pages are experimental, and it has only been tried i
 
 ## The rules, and how they're kept
 
-These are proved, for every heap and everything that a player can do. Unless a row says that something can't crash, its proof is about the calls that return. The proofs assume that memory doesn't run out, and that the helpers which a claim calls return.
+The rules in this table are proved, for every tune and heap. The proofs are about what the game works out. That the page then draws it, words it, sounds it and stores it, at the right moment and for the tune on the screen, is only tested. So is whatever is in the middle column.
 
-| Rule | Where the proof stops | File |
+| Proved | Only tested | File |
 |-|-|-|
-| A is 5 cm and so on up to Z at 30, and a pipe's length is the sum of its letters. Anagrams have the same frequency, and of any two pipes the longer has the lower one. | At the order of the frequencies. Their values and the sound are only tested. | pitch, organ |
-| No piece is in two pipes, and none is lost: the loose pieces, the bench and the pipes always add up to the heap. That holds for a saved game or a link that was edited by hand, too. | At the organ. What's drawn is only tested. | organ |
-| Every pipe is a word from the list, and any listed word on the bench can be welded. Every listed word is two to nine letters, so it fits on the bench. | Reading the list from its files is only tested. | organ, words |
-| Every tune, whether one of the nine or any that can be saved, gets a heap for every number, and dealing it can't crash or hang. It has the pieces for a listed word of exactly the right length for each note, all at once. Picking those up and welding them earns three stars. | That a later version deals the same pieces is only tested. | puzzle, organ |
-| The allowed error is 3% in the first two tunes and 2% in every other. A pipe counts as in tune just when it's within that, and the ± on its card and the stars follow. | At the figures. What's drawn is only tested. | tunes, pitch, organ |
-| The truck's score has the written melody's notes, each at the length of the pipe on its stand. Each starts on its step and lasts as long as it's held, which is at least 150 ms, and none overlaps the next or is cut off. The birds' score is the same, at the right lengths. | At the written melodies, which may differ from the real tunes. | classics, melody, score |
-| A performance never hands the speaker anything but that score. | That it's played at all, and for the organ on the screen, is only tested, and so is the birds' whistling of a draft. Claims on a page's actions are experimental in Stet. | show |
-| A saved organ comes back with its tune, heap and pipes, though not the pieces on the bench. Saving keeps a tune's best stars and the words saved for its other heaps, and doesn't change another tune's work. | At the value that's saved. Its JSON, the browser's storage, when the page saves and the way back to another heap are only tested. | garage |
-| Any organ's link, finished or not, reads back with the same tune and heap, and each pipe on its own note. For an own tune that's its title, speed and melody. Nothing else, such as the bench, goes into it. A link that's cut short never opens as another tune. No link can crash or hang its reader. | At the text after `?truck=`. The clipboard and the address are only tested. | links |
-| A link that's just as it was copied is never found to be damaged. In any link that names a tune and heap, each note either gets the very word that's written for it or is found to have no pipe, and just those notes are listed, from low to high. Unless the link marks them all as bare, it's found to be damaged. So is one that has lost a pipe by being cut short. | At that list and that finding. The sentences, and that the page hides the stars, are only tested. | links |
-| Copying puts nothing on the clipboard but an address that ends with the organ's link. It saves nothing, and starts or stops no sound. | At the action that both buttons call. That they give it the organ on the screen, and leave the bench, the chosen note, a hint and Undo alone, is only tested. | sharing |
-| An own tune has a good title, no stray dash, at most 64 steps and 3 to 9 notes, even if it came from a link or a save. A typed one has a step for each word, and the truck's score has just those notes, at 400, 300 or 200 ms a step. | At the steps. Which note a word names, how a title's characters are counted, the five sentences and the keys are only tested. | composition, score |
-| Two own tunes with the same set of notes have the same heaps. An edit keeps all pipes and stars if it keeps the set, and leaves none if it doesn't. One that's found to need no question loses no pipe or star. | At that finding. That the page asks is only tested. | puzzle, folder |
-| Adding, editing, deleting, accepting or welding in an own tune leaves every other own tune as it was, and opening one leaves the nine's work alone. A new one goes last, an accepted one is the oldest that matches if any does, and welding never brings back one that's deleted. | At the values that are saved. That the page names the right tune is only tested. | folder, garage |
+| A is 5 cm and so on up to Z at 30, and a pipe's length is the sum of its letters. Anagrams have the same pitch, and of any two pipes the longer is the lower. | The pitches themselves, and that each note has the right length. | pitch, organ |
+| No piece is in two pipes, and none is lost: the loose pieces, the bench and the pipes always add up to the heap. That holds even for a save or a link that was edited by hand. | | organ |
+| Every pipe is a word from the list, and any listed word on the bench can be welded. Every listed word is two to nine letters, so it fits on the bench. | Reading the list from its files. | organ, words |
+| Every heap can earn three stars: it has the pieces for a listed word of exactly the right length for each note, all at once. That goes for your own tunes too, and dealing a heap can't crash or hang. | That a later version deals the same pieces. | puzzle, organ |
+| The allowed error is 3% in the first two tunes and 2% in every other. A pipe is in tune just when it's within that, and the ± on its card and the stars agree. | | tunes, pitch, organ |
+| The truck's score has the melody's notes, each at the length of the pipe that you built for it. Each starts on its step, lasts as long as it's held and at least 150 ms, and never overlaps the next or is cut off. The birds' score is the same, at the right lengths. | That each of the nine tunes gets its own melody and tempo. | classics, melody, score |
+| The truck and the birds never play anything but their score. | That they play at all, and the birds' whistling of a tune that's still being written. | show |
+| A saved organ comes back with its tune, heap and pipes, though not the pieces on the bench. Saving it doesn't change another tune's work. In the nine tunes, it also keeps your best stars and your pipes in other heaps. | That your own tunes keep their best stars and other heaps too. The way back through Other heaps. | garage, folder |
+| A link, finished or not, opens with the same tune and heap, and each pipe on its own note. For your own tune that includes its title, speed and melody. Nothing else, such as the bench, goes into it. No link can crash or hang the code that reads it. | Getting the link out of the browser's address. | links |
+| A link that's just as it was copied is never called damaged. In any link, a note gets the very word that's written for it, or no pipe. The notes with no pipe are listed from low to high, and the link is damaged unless it marks them all as bare. | That a link with no such tune or heap is called damaged. | links |
+| A link that's cut short never opens as another tune, and it's called damaged if the cut leaves a note without its pipe. (A cut can still shorten the heap's number, or turn the last word into another, as MIDDLE to MID.) | | links |
+| Whatever is copied ends with the organ's link. Copying saves nothing, and starts or stops no sound. | That it's copied at all, and the site's address in front of it. That the bench, the chosen note, a hint and Undo carry on. | sharing |
+| Your own tune has a title of 1 to 30 characters, at most 64 steps, 3 to 9 different notes and no dash without a note to hold, even if it came from a link or a save. Each word that you type is one step, and the truck's score has just those notes, at 400, 300 or 200 ms a step. | That Save takes every tune that meets these rules. Which note a word or a key names, and how a title's characters are counted. | composition, score |
+| Two of your own tunes with the same set of notes have the same heaps. An edit keeps all pipes and stars if it keeps that set, and leaves none if it doesn't. If it would lose any, the game knows beforehand. | That the page then asks you. | puzzle, folder |
+| Adding, editing, deleting or welding in one of your own tunes, or taking one from a link, leaves your others as they were. Opening one leaves your work on the nine alone. A tune that you write goes last, a link uses your oldest match if there is one, and welding never brings back a deleted tune. | | folder, garage |
+
+Unless a row says that something can't crash or hang, that isn't proved: the rule holds whenever the code finishes. The proofs also assume that memory doesn't run out, and that the functions used to state the rules finish. The rows for show and sharing use Stet's proofs about a page's actions, which are experimental.
 
 These hold because the code checks its own answer.
 
 - The plan behind a hint is a whole organ that's in tune, so a hint's word is listed, in tune and made of the heap's pieces. The search isn't proved: its result is checked on every call, and the heap's own answer is used if that fails.
 - The build checks the letters of every listed word, that every note has an everyday word, and its reading of each melody. The proofs above rest on those checks, and a release stops if one fails.
 
-These are only tested.
+These are only tested, too.
 
 - That the sound has the score's pitches and timing. Tests measure the samples for every length of word, and the saved recording, to within two cents. Timing is measured for Hot Cross Buns alone. No test or person has judged how pleasant it sounds.
 - What reaches the loudspeaker. test/loudspeaker.py plays the built page in Chromium, and records Web Audio's output in place of a sound card. It measures each note of Hot Cross Buns from the truck and the birds, a weld, and the silence after a stop, even if a phone call has interrupted the tune.
