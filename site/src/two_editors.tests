@@ -1,6 +1,12 @@
 // One tune's editor, open in two tabs at once.
+import json
 import test_tabs { BrowserTab, css, open_tab }
-import ./helpers { Listener, open_editor, open_title, pipes, weld, write_tune }
+import ./composition { Composition }
+import ./folder { Folder, OwnTune }
+import ./garage { Garage }
+import ./helpers { Listener, composed, open_editor, open_title, pipes, weld, write_tune }
+import ./organ { Organ }
+import ./puzzle { Puzzle }
 import ./speaker { Speaker }
 
 with test_tabs, Speaker = Listener {}
@@ -87,5 +93,112 @@ test "Save asks about both another tab's edit and its pipes, before anything cha
   for tab in [first, second] {
     expect title_and_melody(tab) == ("Stairs", "G3 A3 B3")
     expect tab.is_visible("Heap no. 1") and pipes(tab) == no_pipes
+  }
+}
+
+// Steps is open, with a pipe on G3.
+fn open_saved_steps() -> BrowserTab {
+  var garage = Garage {}, folder = Folder {}
+  steps = composed("G3 A3 B3", title: "Steps")
+  folder.save("steps", steps)
+  folder.park("steps", Organ.rebuilt(Puzzle(:own(steps), 1), ["LOCKET"]))
+  garage.open(:own("steps"))
+
+  tab = open_tab("/")
+  tab.store(:unsent, "garage", json.encode(garage))
+  tab.store(:unsent, "tunes", json.encode(folder))
+  tab.reload()
+  tab
+}
+
+fn saved_folder(tab: BrowserTab) -> Folder {
+  json.decode<Folder>(tab.stored(:unsent, "tunes") else "")
+}
+
+fn saved_tune(tab: BrowserTab) -> OwnTune? { saved_folder(tab).tunes.get("steps") }
+
+fn melody_of(tune: Composition) -> Text { tune.steps.map(step => step.label()).join(" ") }
+
+type Edit = nothing | title | speed | order | notes
+
+fn edited(tune: Composition, change: Edit) -> Composition {
+  typed = match change {
+    :order => "B3 {melody_of(tune)}"
+    :notes => "{melody_of(tune)} C4"
+    else => melody_of(tune)
+  }
+
+  composed(
+    typed,
+    title: if change == :title { "{tune.title}!" } else { tune.title },
+    speed: if change == :speed { :fast } else { tune.speed },
+  )
+}
+
+type Deed = save(Edit) | weld | new_heap | delete
+
+const deeds: List<Deed> = Edit.all.map(change => Deed.save(change)) + [:weld, :new_heap, :delete]
+
+// Stores what another tab would, which is much quicker than clicking through one.
+fn do_elsewhere(tab: BrowserTab, deed: Deed, is_heard: Bool = true) {
+  var folder = saved_folder(tab)
+  tune = saved_tune(tab) else return
+  puzzle = tune.organ().puzzle
+  match deed {
+    :save(change) => folder.save("steps", edited(tune.composition, change))
+    :weld => folder.park("steps", Organ.rebuilt(puzzle, puzzle.answer))
+    :new_heap => folder.park("steps", Organ(Puzzle(puzzle.tune, tune.job.fresh_heap())))
+    :delete => folder.delete("steps")
+  }
+
+  tab.store(:unsent, "tunes", json.encode(folder), is_heard: is_heard)
+}
+
+// A question can stay open for as long as one likes, so the other tab works during one too.
+test "whatever another tab does, Save replaces only what was opened or asked about" {
+  set_time_limit(120s)
+  tab = open_saved_steps()
+  opened = saved_folder(tab).tunes["steps"].composition
+  draft = edited(opened, each(Edit.all))
+  open_editor(tab)
+  if draft.title != opened.title { tab.type("Title", draft.title) }
+  if draft.speed != opened.speed { tab.click(draft.speed.label) }
+  if draft.steps != opened.steps { tab.type("Melody", melody_of(draft)) }
+  do_elsewhere(tab, each(deeds))
+
+  var replaced = saved_tune(tab), asked_about = List<Composition>(), was_warned = false
+  tab.click("Save")
+  for turn in 0..3 {
+    if question(tab) == "" { break }
+    expect saved_tune(tab) == replaced
+    is_warning = question(tab) == start_again
+    if is_warning { was_warned = true } else { asked_about.push(replaced?.composition else draft) }
+    if turn == 0 { do_elsewhere(tab, each(deeds)) }
+    replaced = saved_tune(tab)
+    tab.click(if is_warning { "Start again" } else { "Replace it" })
+  }
+
+  now = saved_tune(tab) else panic("the draft wasn't saved")
+  expect question(tab) == "" and now.composition == draft
+  expect not asked_about.has(opened) and not asked_about.has(draft)
+  if replaced is some(was) {
+    expect was.composition == opened or was.composition == draft or asked_about.has(was.composition)
+    expect was_warned or now.job == was.job or not was.job.has_work()
+  }
+}
+
+test "Save asks about an edit that this tab hasn't heard of, as when it was frozen" {
+  tab = open_saved_steps()
+  open_editor(tab)
+  do_elsewhere(tab, :save(:order), is_heard: false)
+  theirs = saved_folder(tab)
+  save_with(tab, "Title", "Stairs")
+  expect question(tab) == replace_it and saved_folder(tab) == theirs
+  if each(true, false) {
+    tab.click("Replace it")
+    expect title_and_melody(tab) == ("Stairs", "G3 A3 B3")
+  } else {
+    for button in ["Keep writing", "Cancel"] { tab.click(button) }
+    expect title_and_melody(tab) == ("Steps", "B3 G3 A3 B3")
   }
 }
