@@ -23,6 +23,7 @@ The menu of tunes ends with "Write a tune", which asks for a title, a speed and 
 - Your tunes follow the nine in the menu, oldest first, and are kept in the browser. They play like the nine, within 2%, but their verdicts offer no next tune. Their heaps depend only on the set of different notes and the heap's number.
 - The pencil beside the menu edits or deletes the open tune, if it's yours. An edit with the same set of notes keeps all pipes and stars. One with another set starts again at heap no. 1, and asks first if that would lose any. Deleting always asks, and then opens Hot Cross Buns. Saving or deleting ends Undo's history.
 - Other open tabs follow, and never drop a tune that this one saved. If another tab deletes the tune that you're editing, your draft stays, and Save adds it again without its pipes or stars.
+- If another tab has changed the tune's title, speed or melody since you opened its editor, Save first asks whether to replace it. "Replace it" saves your draft as it stands, and "Keep writing" saves nothing and keeps it. Save doesn't ask if the saved tune is the same as your draft, or is back to what you opened, or if the other tab has only welded, cut or changed heap. If pipes or stars would be lost too, that's a second question, and nothing changes until both have a yes. An edit that's saved while a question is open gets a question of its own. But a browser has no lock on its storage, so two Saves of one tune at the same instant may go either way, with no question.
 - A link carries the whole tune, so it outlasts any change of yours. One that's copied before you weld anything gives none of your words away. Opening it adds nothing to a friend's menu. "Try the same heap" adds the tune, or uses their oldest with the same title, speed and melody. A link that's cut short, or whose tune couldn't be saved, is damaged.
 
 ## Running it
@@ -54,6 +55,7 @@ The rules in this table are proved, for every tune and heap. The proofs are abou
 | Whatever is copied ends with the organ's link. Copying saves nothing, and starts or stops no sound. | That it's copied at all, and the site's address in front of it. That the bench, the chosen note, a hint and Undo carry on. | sharing |
 | Your own tune has a title of 1 to 30 characters, at most 64 steps, 3 to 9 different notes and no dash without a note to hold, even if it came from a link or a save. Each word that you type is one step, and the truck's score has just those notes, at 400, 300 or 200 ms a step. | That Save takes every tune that meets these rules. Which note a word or a key names, and how a title's characters are counted. | composition, score |
 | Two of your own tunes with the same set of notes have the same heaps. An edit keeps all pipes and stars if it keeps that set, and leaves none if it doesn't. If it would lose any, the game knows beforehand. | That the page then asks you. | puzzle, folder |
+| Saving an edit is refused, and changes nothing, just when it would replace a title, speed or melody other than the one that was opened or agreed to, or would lose pipes or stars without a yes. It isn't refused for a saved tune that's the same as the draft. | That the page remembers the tune that you opened, asks the right question, and passes on your answer. | folder |
 | Adding, editing, deleting or welding in one of your own tunes, or taking one from a link, leaves your others as they were. Opening one leaves your work on the nine alone. A tune that you write goes last, a link uses your oldest match if there is one, and welding never brings back a deleted tune. | | folder, garage |
 
 Unless a row says that something can't crash or hang, that isn't proved: the rule holds whenever the code finishes. The proofs also assume that memory doesn't run out, and that the functions used to state the rules finish. The rows for show and sharing use Stet's proofs about a page's actions, which are experimental.
@@ -72,6 +74,7 @@ These are only tested, too.
 - That the page saves every change to the pipes. Two `tested claim`s in game.stet check that after each step of every page test. test/crash.py kills Chromium a few seconds after a weld, and finds the pipes still there.
 - That a link with no such tune or heap gets its notice, and that opening a link leaves your save alone. A test damages links for every tune at random, and reads the page and the save back.
 - That two tabs keep each other's tunes. A test draws runs of writing, editing, deleting, accepting and welding in two tabs, and checks that the other tunes stay as they were. test/two_tabs.py has two real tabs save at the same instant. The tab that was overwritten then puts its tune back, so it has to stay open for that moment.
+- That Save asks about another tab's edit. A test tries each kind of draft against each kind of work in another tab, both before Save and while its question is open. Another has an edit that the tab never heard of, as when it was frozen.
 - That an own tune's link, or an unfinished truck's, is called damaged wherever it's cut, apart from the limit about MID.
 - That a browser which won't copy shows the link instead, and that a second press isn't lost while the first is waiting. test/clipboard.py tries both in Chromium, with a stand-in for the clipboard.
 - That following the hints tunes an organ, with at most one word for each note.

@@ -66,8 +66,45 @@ pub fn Folder.save(edit self, id: TuneId, composition: Composition) {
   @revisions[id] = @revision(id) + 1
 }
 
+// All that a player has agreed that their Save may replace.
+pub data Consent {
+  // The tune as it was when they opened its editor, or as they've since agreed to replace it.
+  tune: Composition,
+  may_lose_work: Bool = false,
+}
+
+// What a player has to be asked before their edit is saved. `replace` has another tab's edit.
+pub type Question = replace(Composition) | start_again
+
+// Saves what was written in a tune's editor, or else fails with the first thing to ask.
+pub fn Folder.save_edit(edit self, id: TuneId, written: Composition, consent: Consent) {
+  spec was = old @tunes.get(id)
+  spec is_anothers_edit =
+    was is some(own) and own.composition != consent.tune and own.composition != written
+  claim fails
+    == (is_anothers_edit or (not consent.may_lose_work and (old self).would_lose_work(id, written)))
+  claim if fails {
+    identical(self, old self)
+  } else {
+    identical(self, saved_in(old self, id, written))
+  }
+
+  // No title, speed or melody is ever lost, other than the one that was agreed to.
+  claim every other, own in old @tunes {
+    @tunes.get(other)?.composition == own.composition
+      or (other == id and own.composition == consent.tune)
+  }
+
+  if @tunes.get(id)?.composition is some(saved) and saved != consent.tune and saved != written {
+    fail Question.replace(saved)
+  }
+
+  if @would_lose_work(id, written) and not consent.may_lose_work { fail Question.start_again }
+  @save(id, written)
+}
+
 // Whether saving this would cost any pipe or star.
-pub fn Folder.would_lose_work(self, id: TuneId, composition: Composition) -> Bool {
+fn Folder.would_lose_work(self, id: TuneId, composition: Composition) -> Bool {
   was = @tunes.get(id) else return false
   was.job.has_work() and not was.has_notes_of(composition)
 }

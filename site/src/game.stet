@@ -5,7 +5,7 @@ import extra/undo
 import widgets/toasts
 import ./classics { Classic }
 import ./composition { Composition }
-import ./folder { Folder, TuneId }
+import ./folder { Consent, Folder, TuneId }
 import ./garage { Entry, Garage, Job }
 import ./hints { Hint }
 import ./organ { Organ }
@@ -210,14 +210,12 @@ pub fn add_tune(composition: Composition) {
   open_afresh(:own(id))
 }
 
-pub fn edit_tune(id: TuneId, composition: Composition) {
-  @own.change(it => it.save(id, composition))
+// Fails with any question that has to be asked first. That's judged from what's in the browser's
+// storage, since this tab may not have heard of another's edit yet.
+pub fn edit_tune(id: TuneId, composition: Composition, consent: Consent) {
+  @own.change(it => it.save_edit(id, composition, consent))
   @last_written = @own.value
   open_afresh(:own(id))
-}
-
-pub fn would_lose_work(id: TuneId, composition: Composition) -> Bool {
-  @own.value.would_lose_work(id, composition)
 }
 
 pub fn delete_tune(id: TuneId) {

@@ -1,8 +1,8 @@
 // The tune that's being written. Nothing else changes until it's saved.
 import widgets/dialog
-import ./composition { Speed }
+import ./composition { Composition, Speed }
 import ./draft { Draft }
-import ./folder { TuneId }
+import ./folder { Consent, Question, TuneId }
 import ./game
 import ./keys
 import ./melody { Step }
@@ -13,9 +13,10 @@ import ./wording
 
 pub var is_open = false
 
-pub data SavedTune { id: TuneId, title: Text }
+pub data SavedTune { id: TuneId, composition: Composition }
 
-// The tune that's being edited, or none if the draft is of a new one.
+// The tune that's being edited, as it was when the editor opened, or none if the draft is of a new
+// one.
 pub var edited: SavedTune? = none
 
 pub var draft = blank_draft()
@@ -31,7 +32,7 @@ pub fn start_new() { open(none, blank_draft()) }
 
 pub fn start_editing() {
   (:own(id), :own(tune)) = (game.entry, game.organ.puzzle.tune) else return
-  open(SavedTune { id, title: tune.title }, Draft(tune.title, tune.speed, tune.steps))
+  open(SavedTune { id, composition: tune }, Draft(tune.title, tune.speed, tune.steps))
 }
 
 fn open(edited: SavedTune?, draft: Draft) {
@@ -94,24 +95,44 @@ pub action save() {
     return Window.scroll_into_view("refusal")
   }
 
-  id = copy @edited?.id else {
+  tune = copy @edited else {
     game.add_tune(written)
     return close()
   }
 
-  if game.would_lose_work(id, written) {
-    is_sure = await dialog.confirm(
+  // Another tab can go on working while a question is open, so each yes is followed by a fresh try.
+  var consent = Consent { tune: tune.composition }
+  loop {
+    game.edit_tune(tune.id, written, consent) catch question {
+      if not await ask(question) { return }
+      match question {
+        :replace(theirs) => consent.tune = theirs
+        :start_again => consent.may_lose_work = true
+      }
+
+      continue
+    }
+
+    return close()
+  }
+}
+
+fn ask(question: Question) -> Bool {
+  match question {
+    :replace(_) => await dialog.confirm(
+      "Another tab has changed this tune. Replace it?",
+      accept: "Replace it",
+      decline: "Keep writing",
+      is_destructive: true,
+    )
+    :start_again => await dialog.confirm(
       "Start this tune again?",
       detail: "Other notes need other heaps, so all of its pipes and stars will be lost.",
       accept: "Start again",
       decline: "Keep writing",
       is_destructive: true,
     )
-    if not is_sure { return }
   }
-
-  game.edit_tune(id, written)
-  close()
 }
 
 pub action delete() {
@@ -119,7 +140,7 @@ pub action delete() {
 
   tune = copy @edited else return
   is_sure = await dialog.confirm(
-    "Delete “{tune.title}”?",
+    "Delete “{tune.composition.title}”?",
     detail: "Its pipes and stars go with it. Links that you've sent will still play.",
     accept: "Delete it",
     decline: "Keep it",
