@@ -1,5 +1,8 @@
-import test_tabs { BrowserTab, css }
+import json
+import test_tabs { BrowserTab, css, wait }
 import ./composition { Composition, Speed }
+import ./garage { Garage }
+import ./links
 import ./melody { Note, Step }
 import ./pitch
 import ./puzzle { Puzzle }
@@ -107,6 +110,26 @@ pub const old_trucks: List<(Text, Text, Text)> = [
   ("birthday", "Happy Birthday", "RURAL.ATTACK.SONG.YANK.SIT.KIND.FOAM.CLAM"),
   ("king", "In the Hall of the Mountain King", "SWIM.KNOT.TUCK.GRAPE.GENIE.PIT.GOLD.HIP.ELK"),
 ]
+
+// A whole organ with the list's widest word, and figures of four digits.
+pub const widest_truck = "king.55.AH.COMMANDED.IS.SO.UP.US.AN.AT.IF"
+
+// From the narrowest screen up, with both sides of each width at which the layout changes.
+pub const screen_widths: List<Int> =
+  List.filled_by(23, i => 280 + 10 * i) + [341, 481, 560, 561, 640, 641, 860, 861, 1000, 1001, 1280]
+
+// Makes the truck in a link the tab's own, and plays it to the verdict.
+pub fn play_to_verdict(tab: BrowserTab, link: Str) {
+  organ = links.read(link) else panic("that link is damaged")
+  :classic(tune) = organ.puzzle.tune else panic("that isn't one of the nine")
+  var garage = Garage {}
+  garage.park(tune, organ)
+  tab.store(:unsent, "garage", json.encode(garage))
+  tab.reload()
+  tab.set_frame_rate(1)
+  tab.click("Start the truck")
+  wait(Duration.from_ms(score.of(organ).duration_ms + 100))
+}
 
 pub fn start_writing(tab: BrowserTab) { open_tune(tab, "Write a tune") }
 

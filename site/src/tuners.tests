@@ -1,7 +1,7 @@
 // The dials, in a verdict and on a friend's page. These tests need a layout, so they run in
 // Chromium.
-import test_tabs { BoundingBox, BrowserTab, css, open_tab, wait }
-import ./helpers { Listener, spell }
+import test_tabs { BoundingBox, BrowserTab, css, open_tab }
+import ./helpers { Listener, play_to_verdict, screen_widths, widest_truck }
 import ./speaker { Speaker }
 
 with test_tabs, Speaker = Listener {}
@@ -36,21 +36,15 @@ fn expect_legible(tab: BrowserTab, width: Int) {
   expect marks.all(mark => is_inside(mark, panel) and parts.count(part => part.overlaps(mark)) == 1)
 }
 
+fn open_dials(link: Str, is_verdict: Bool) -> BrowserTab {
+  tab = open_tab(if is_verdict { "/" } else { "/?truck={link}" })
+  if is_verdict { play_to_verdict(tab, link) }
+  tab
+}
+
 test "on a narrow phone, the dials tell sharp, flat and true apart" {
   set_time_limit(120s)
-  is_verdict = each(true, false)
-  tab = open_tab(if is_verdict { "/" } else { "/?truck=buns.1.COW.OCTAVE.MIDDLE" })
-  if is_verdict {
-    tab.set_frame_rate(4)
-    for (word, note) in [("cow", "G3"), ("octave", "A3"), ("middle", "B3")] {
-      spell(tab, word)
-      tab.click(css(".tools button", showing: note))
-    }
-
-    tab.click("Start the truck")
-    wait(9s)
-  }
-
+  tab = open_dials("buns.1.COW.OCTAVE.MIDDLE", each(true, false))
   for width in [280, 320, 360] {
     tab.resize(width, 800)
     expect tab.texts(css(".tuners li"))
@@ -65,4 +59,15 @@ test "a long word leaves room for its dial and its figure" {
   tab.resize(280, 800)
   expect tab.texts(css(".tuners b")) == ["MOISTENED"]
   expect_legible(tab, 280)
+}
+
+test "at every width, even the widest readings are whole and clear of each other" {
+  set_time_limit(120s)
+  tab = open_dials(widest_truck, each(true, false))
+  expect tab.texts(css(".tuners li"))[..2]
+    == ["A3 AH 2681 cents sharp", "B♭3 COMMANDED 608 cents flat"]
+  for width in screen_widths {
+    tab.resize(width, 800)
+    expect_legible(tab, width)
+  }
 }
