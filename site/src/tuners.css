@@ -1,5 +1,16 @@
-.tuners { display: grid; gap: 4px; margin: 0; padding: 12px 14px; border-radius: 8px; background: #19161b; }
-li { display: grid; grid-template-columns: 2.2rem 6.4rem 1fr 7rem; align-items: center; gap: 6px; margin: 0; text-align: left; }
+/* Each column is as wide as its longest entry, and the dials share what's left. */
+.tuners {
+  container-type: inline-size;
+  display: grid;
+  grid-template-columns: max-content max-content 1fr max-content;
+  gap: 4px 8px;
+  margin: 0;
+  padding: 12px 14px;
+  border-radius: 8px;
+  background: #19161b;
+}
+
+li { grid-column: 1 / -1; display: grid; grid-template-columns: subgrid; align-items: center; margin: 0; text-align: left; }
 .cents { color: var(--tuning); font-size: 0.85rem; text-align: right; white-space: nowrap; }
 
 .dial {
@@ -13,6 +24,14 @@ li { display: grid; grid-template-columns: 2.2rem 6.4rem 1fr 7rem; align-items: 
 .needle { position: absolute; width: 6px; height: 100%; translate: -50%; border-radius: 3px; background: var(--tuning); }
 
 @media (max-width: 480px) {
-  li { grid-template-columns: 2rem minmax(0, 5.6rem) 1fr 6rem; font-size: 0.85rem; }
+  .tuners { padding-inline: 8px; }
+  li { font-size: 0.85rem; }
   .cents { font-size: 0.78rem; }
+}
+
+/* Here a long word would leave its dial no room, so the dial and its figure take a second line. */
+@container (width < 19.5rem) {
+  li { grid-template-columns: 2rem 1fr 6.6rem; column-gap: 6px; line-height: 1.3; }
+  li + li { margin-top: 4px; }
+  b, .dial { grid-column: span 2; }
 }
