@@ -1,9 +1,11 @@
 import json
-import test_tabs { BrowserTab, css, wait }
+import test_tabs { BrowserTab, css, open_tab, wait }
 import ./composition { Composition, Speed }
+import ./folder { Folder }
 import ./garage { Garage }
 import ./links
 import ./melody { Note, Step }
+import ./organ { Organ }
 import ./pitch
 import ./puzzle { Puzzle }
 import ./score { Score }
@@ -138,6 +140,21 @@ pub fn write_tune(tab: BrowserTab, title: Str, typed: Str) {
   tab.type("Title", title)
   tab.type("Melody", typed)
   tab.click("Save")
+}
+
+// A tab with an own tune open, which is Steps, with LOCKET on G3.
+pub fn open_saved_steps() -> BrowserTab {
+  var garage = Garage {}, folder = Folder {}
+  steps = composed("G3 A3 B3", title: "Steps")
+  folder.save("steps", steps)
+  folder.park("steps", Organ.rebuilt(Puzzle(:own(steps), 1), ["LOCKET"]))
+  garage.open(:own("steps"))
+
+  tab = open_tab("/")
+  tab.store(:unsent, "garage", json.encode(garage))
+  tab.store(:unsent, "tunes", json.encode(folder))
+  tab.reload()
+  tab
 }
 
 pub fn open_editor(tab: BrowserTab) { tab.click("Edit or delete this tune") }

@@ -1,6 +1,9 @@
 // Music in one tab, while another tab works.
 import test_tabs { BrowserTab, open_tab, wait }
-import ./helpers { Listener, open_title, pipes, start_writing, weld }
+import ./helpers {
+  Listener, copied_address, delete_tune, edit_melody, open_editor, open_saved_steps, open_title,
+  open_tune, pipes, spell, start_writing, weld, write_tune,
+}
 import ./speaker { Speaker }
 
 with test_tabs, Speaker = Listener {}
@@ -49,4 +52,74 @@ test "a draft is whistled to its end through another tab's weld, which does stop
   weld(first, ["twice"])
   expect not is_playing(second) and Speaker.heard.last() == "stop"
   expect pipes(second) == ["OCTAVE", "TWICE", "No pipe"]
+}
+
+table Music     | button: Str       | is_own_truck: Bool {
+  own_truck     | "Start the truck" | true
+  own_birds     | "Hear the tune"   | true
+  friends_truck | "Start the truck" | false
+  friends_birds | "Hear the tune"   | false
+  new_draft     | "Hear the tune"   | false
+  edited_draft  | "Hear the tune"   | false
+}
+
+// The friend's truck is just like the player's own, but it's another truck all the same.
+fn start(tab: BrowserTab, music: Music) {
+  match music {
+    :own_truck | :own_birds => {}
+    :friends_truck | :friends_birds => {
+      tab.click("Copy a link")
+      tab.visit(copied_address(tab))
+    }
+    :new_draft => {
+      start_writing(tab)
+      tab.type("Melody", "G3 A3 B3")
+    }
+    :edited_draft => open_editor(tab)
+  }
+
+  tab.set_frame_rate(1)
+  tab.click(music.button)
+}
+
+table Deed      | changes_own_truck: Bool {
+  weld          | true
+  cut           | true
+  new_heap      | true
+  rewrite       | true
+  delete        | true
+  lay_out       | false
+  save_as_it_is | false
+  hush_noises   | false
+  weld_another  | false
+  write_another | false
+}
+
+fn carry_out(tab: BrowserTab, deed: Deed) {
+  match deed {
+    :weld => weld(tab, ["wire"])
+    :cut => tab.click("Cut up LOCKET on G3")
+    :new_heap => tab.click("New heap")
+    :rewrite => edit_melody(tab, "B3 A3 G3")
+    :delete => delete_tune(tab)
+    :lay_out => spell(tab, "wire")
+    :save_as_it_is => edit_melody(tab, "G3 A3 B3")
+    :hush_noises => tab.click("Workshop noises")
+    :weld_another => {
+      open_tune(tab, "Hot Cross Buns")
+      weld(tab, ["cow"])
+    }
+    :write_another => write_tune(tab, "Scale", "G3 A3 B3 C4")
+  }
+}
+
+test "another tab stops the music just when it changes the truck that's playing" {
+  set_time_limit(120s)
+  (music, deed) = (each(Music.all), each(Deed.all))
+  (listening, working) = (open_saved_steps(), open_tab("/"))
+  start(listening, music)
+  carry_out(working, deed)
+  is_stopped = music.is_own_truck and deed.changes_own_truck
+  expect is_playing(listening) != is_stopped and Speaker.heard.has("stop") == is_stopped
+  if not is_stopped { expect_to_last(listening, 700ms + 300ms * 3 + 500ms) }
 }

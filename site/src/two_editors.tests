@@ -3,8 +3,9 @@ import json
 import test_tabs { BrowserTab, css, open_tab }
 import ./composition { Composition }
 import ./folder { Folder, OwnTune }
-import ./garage { Garage }
-import ./helpers { Listener, composed, open_editor, open_title, pipes, weld, write_tune }
+import ./helpers {
+  Listener, composed, open_editor, open_saved_steps, open_title, pipes, weld, write_tune,
+}
 import ./organ { Organ }
 import ./puzzle { Puzzle }
 import ./speaker { Speaker }
@@ -94,21 +95,6 @@ test "Save asks about both another tab's edit and its pipes, before anything cha
     expect title_and_melody(tab) == ("Stairs", "G3 A3 B3")
     expect tab.is_visible("Heap no. 1") and pipes(tab) == no_pipes
   }
-}
-
-// Steps is open, with a pipe on G3.
-fn open_saved_steps() -> BrowserTab {
-  var garage = Garage {}, folder = Folder {}
-  steps = composed("G3 A3 B3", title: "Steps")
-  folder.save("steps", steps)
-  folder.park("steps", Organ.rebuilt(Puzzle(:own(steps), 1), ["LOCKET"]))
-  garage.open(:own("steps"))
-
-  tab = open_tab("/")
-  tab.store(:unsent, "garage", json.encode(garage))
-  tab.store(:unsent, "tunes", json.encode(folder))
-  tab.reload()
-  tab
 }
 
 fn saved_folder(tab: BrowserTab) -> Folder {
