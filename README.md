@@ -7,6 +7,7 @@ A word game that you can hear. Each letter is a piece of exhaust, from A at 5 cm
 - One star is for a pipe on every note, two for all of them in tune, and three for all of them right to the centimeter. "In tune" is within 3% of the note's length in the first two tunes, and 2% after that.
 - There are nine tunes, of three to nine pipes, and you can write your own. Each has as many heaps as you like. Beethoven's Fifth is an arrangement for five pipes, which follows the score for its first eight notes. Pipes that you leave behind in one are kept under Other heaps. The mechanic gives hints, a letter at a time, and they cost nothing.
 - The birds on the wires are the score. They'll whistle the tune for you, and they keel over at a sour pipe.
+- The music in your own yard stops when another tab changes the truck on the screen, whether its pipes, its heap or its tune, and plays on through work on another tune. A friend's truck, the birds on its page and the birds whistling a draft play to the end, whatever another tab does.
 - When a whole organ has played, its verdict lets you save a WAV file, or copy a link that plays your truck for a friend. There's no verdict if you used the bench meanwhile. Your pipes and stars are kept in the browser.
 - "Copy a link", along the top, copies a link to the truck as it stands, in any tune and with any pipes or none. Pieces on the bench aren't in it, and your work and a tune that's playing carry on. For a whole organ it's the verdict's link. On a narrow screen the button is just its icon.
 - A friend who opens an unfinished truck gets its pipes, sour ones too, and in place of the stars a sentence that names the bare notes from low to high. If every note is bare, the page suggests hearing the birds. "Try the same heap" doesn't give them your pipes.
@@ -76,6 +77,7 @@ These are only tested, too.
 - That a link with no such tune or heap gets its notice, and that opening a link leaves your save alone. A test damages links for every tune at random, and reads the page and the save back.
 - That two tabs keep each other's tunes. A test draws runs of writing, editing, deleting, accepting and welding in two tabs, and checks that the other tunes stay as they were. test/two_tabs.py has two real tabs save at the same instant. The tab that was overwritten then puts its tune back, so it has to stay open for that moment.
 - That Save asks about another tab's edit. A test tries each kind of draft against each kind of work in another tab, both before Save and while its question is open. Another has an edit that the tab never heard of, as when it was frozen.
+- That another tab stops only the music of a truck that it has changed. A test tries the truck and the birds, in your own yard and a friend's, and a draft, against ten kinds of work in a second tab.
 - That an own tune's link, or an unfinished truck's, is called damaged wherever it's cut, apart from the limit about MID.
 - That a browser which won't copy shows the link instead, and that a second press isn't lost while the first is waiting. test/clipboard.py tries both in Chromium, with a stand-in for the clipboard.
 - That following the hints tunes an organ, with at most one word for each note.

@@ -48,7 +48,7 @@ view Page() {
 view OwnTruck() {
   <Masthead>
     <Songbook/>
-    <Transport organ={game.organ}/>
+    <Transport organ={game.organ} is_own={true}/>
     <sharing.CopyButton/>
     <QuietSwitch/>
     <Help/>
@@ -68,7 +68,7 @@ view OwnTruck() {
 }
 
 view FriendsTruck(organ: Organ) {
-  <Masthead><Transport organ={organ}/></Masthead>
+  <Masthead><Transport organ={organ} is_own={false}/></Masthead>
   <main>
     <div class="truck-side"><Stage organ={organ} chosen={none}/></div>
     <div class="workshop"><visit.Visit organ={organ}/></div>

@@ -280,7 +280,7 @@ fn after_change() {
 fn settle() {
   @refusal = ""
   @hint = none
-  show.stop()
+  show.stop_own_truck()
 }
 
 fn refuse(reason: Str) {

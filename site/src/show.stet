@@ -7,6 +7,9 @@ pub type Performer = truck | birds
 
 pub var performer: Performer? = none
 
+// Whether the performance is of the player's own truck, and not a friend's or a draft.
+var is_of_own_truck = false
+
 // How many of the tune's notes have begun, and whether the latest is still sounding.
 pub var begun: Size = 0
 pub var is_sounding = false
@@ -22,10 +25,12 @@ const gap_ms = 80
 pub fn is_playing(beat: Int) -> Bool { @is_sounding and beat == @begun - 1 }
 
 // Starts a performance, or stops it if that performer is playing already.
-pub fn toggle(performer: Performer, organ: Organ) {
+pub fn toggle(performer: Performer, organ: Organ, is_own: Bool) {
   was_playing = @performer == performer
   stop()
-  if not was_playing { perform(performer, organ) }
+  if was_playing { return }
+  @is_of_own_truck = is_own
+  perform(performer, organ)
 }
 
 // The same for the birds, with a tune that's still being written.
@@ -40,6 +45,11 @@ pub fn stop() {
   finish()
 }
 
+// Another tab can change the player's own truck while a friend's or a draft is playing here.
+pub fn stop_own_truck() {
+  if @is_of_own_truck { stop() }
+}
+
 pub fn close_review() { @reviewed = none }
 
 // Lets this performance end without a verdict, which would take the keys from someone who's typing.
@@ -49,6 +59,7 @@ pub fn skip_review() { @is_review_wanted = false }
 fn finish() {
   Speaker.stop_tune()
   @performer = none
+  @is_of_own_truck = false
   @begun = 0
   @is_sounding = false
 }

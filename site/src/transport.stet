@@ -4,9 +4,9 @@ import ./keys
 import ./organ { Organ }
 import ./show
 
-pub view Transport(organ: Organ) {
+pub view Transport(organ: Organ, is_own: Bool) {
   <div class="transport" role="presentation" on.click={keys.release_focus(event)}>
-    <button class="birds" on.click={show.toggle(:birds, organ)}>
+    <button class="birds" on.click={show.toggle(:birds, organ, is_own)}>
       if show.performer == :birds {
         <Icon name={icons.square}/>
         <span>"Hush the birds"</span>
@@ -15,7 +15,7 @@ pub view Transport(organ: Organ) {
         <span>"Hear the tune"</span>
       }
     </button>
-    <button class.primary={organ.stars() > 0} on.click={show.toggle(:truck, organ)}>
+    <button class.primary={organ.stars() > 0} on.click={show.toggle(:truck, organ, is_own)}>
       if show.performer == :truck {
         <Icon name={icons.square}/>
         "Stop the truck"
