@@ -11,16 +11,6 @@ from support import chromium
 ROUNDS = 5
 
 
-def write(tab, title):
-    tab.click("Tune")
-    tab.click("Write a tune")
-    tab.evaluate(f"""
-        for (const [field, text] of [["input", "{title}"], ["textarea", "G3 A3 B3"]]) {{
-            document.querySelector(field).value = text;
-            document.querySelector(field).dispatchEvent(new Event("input", {{ bubbles: true }}));
-        }}""")
-
-
 def save_at(tab, moment):
     """The last of the wait is a busy one, since a timer can be late."""
     tab.evaluate(f"""setTimeout(() => {{
@@ -44,7 +34,7 @@ def main():
         for _ in range(ROUNDS):
             for tab in tabs:
                 saved.append(f"Tune {len(saved)}")
-                write(tab, saved[-1])
+                tab.draft_tune(saved[-1])
             moment = time.time() + 0.3
             for tab in tabs:
                 save_at(tab, moment)

@@ -131,3 +131,13 @@ class Tab:
                 raise TimeoutError(f"no button is labeled {label}")
             time.sleep(0.02)
         self.evaluate(f"{button}.click(), new Promise(done => setTimeout(done))")
+
+    def draft_tune(self, title):
+        """Writes G3 A3 B3 under this title, and leaves it to be saved."""
+        self.click("Tune")
+        self.click("Write a tune")
+        self.evaluate(f"""
+            for (const [field, text] of [["input", {json.dumps(title)}], ["textarea", "G3 A3 B3"]]) {{
+                document.querySelector(field).value = text;
+                document.querySelector(field).dispatchEvent(new Event("input", {{ bubbles: true }}));
+            }}""")
