@@ -57,7 +57,7 @@ fn save_recording(organ: Organ) {
   Files.download(
     File(
       [Uint8Array(recording)],
-      "{organ.puzzle.tune.title()} on exhaust pipes.wav",
+      wording.recording_name(organ.puzzle.tune.title()),
       type: "audio/wav",
     )
   )

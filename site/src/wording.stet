@@ -117,3 +117,13 @@ pub fn verdict_detail(organ: Organ) -> Text {
     else => "Every pipe was right to the centimeter."
   }
 }
+
+// The name of the file that a tune's recording is saved as.
+pub fn recording_name(title: Str) -> Text {
+  // A disk takes 255 bytes. A browser may add a copy's number, and a mark until the file is whole.
+  claim result.size + " (100)".size + ".crdownload".size <= 255
+  claim result.ends_with("on exhaust pipes.wav")
+  claim if 1 <= title.size <= 217 { result == "{title} on exhaust pipes.wav" }
+
+  "{title} on exhaust pipes.wav"
+}
