@@ -9,6 +9,7 @@ A word game that you can hear. Each letter is a piece of exhaust, from A at 5 cm
 - The birds on the wires are the score. They'll whistle the tune for you, and they keel over at a sour pipe.
 - The music in your own yard stops when another tab changes the truck on the screen, whether its pipes, its heap or its tune, and plays on through work on another tune. A friend's truck, the birds on its page and the birds whistling a draft play to the end, whatever another tab does.
 - When a whole organ has played, its verdict lets you save a WAV file, or copy a link that plays your truck for a friend. There's no verdict if you used the bench meanwhile. Your pipes and stars are kept in the browser.
+- The WAV file is named after the tune, as in `Steps on exhaust pipes.wav`. A disk limits a name's length, so it has at most the title's first 217 bytes in UTF-8, cut between whole characters and to nothing if need be. That holds 30 ordinary letters or Chinese characters, or 27 flags. The title itself never changes.
 - "Copy a link", along the top, copies a link to the truck as it stands, in any tune and with any pipes or none. Pieces on the bench aren't in it, and your work and a tune that's playing carry on. For a whole organ it's the verdict's link. On a narrow screen the button is just its icon.
 - A friend who opens an unfinished truck gets its pipes, sour ones too, and in place of the stars a sentence that names the bare notes from low to high. If every note is bare, the page suggests hearing the birds. "Try the same heap" doesn't give them your pipes.
 - A damaged link says so. If it names no tune and heap that exist, you get your own truck. A link marks each bare note, as in `buns.1.OCTAVE.bare.bare`, so an unfinished truck isn't mistaken for a damaged one. If it leaves any other note without a pipe, you get the pipes that could be welded, the names of all the notes that have none, and no stars. But a link that's cut down to another listed word, as MIDDLE to MID, can't be told from a true one. Anything after the last note's pipe and a further dot is ignored, and copying or opening a link never changes your own pipes or stars.
@@ -55,6 +56,7 @@ The rules in this table are proved, for every tune and heap. The proofs are abou
 | A link that's just as it was copied is never called damaged. In any link, a note gets the very word that's written for it, or no pipe. The notes with no pipe are listed from low to high, and the link is damaged unless it marks them all as bare. | That a link with no such tune or heap is called damaged. | links |
 | A link that's cut short never opens as another tune, and it's called damaged if the cut leaves a note without its pipe. (A cut can still shorten the heap's number, or turn the last word into another, as MIDDLE to MID.) | | links |
 | Whatever is copied ends with the organ's link. Copying saves nothing, and starts or stops no sound. | That it's copied at all, and the site's address in front of it. That the bench, the chosen note, a hint and Undo carry on. | sharing |
+| A recording's name has at most 238 bytes, and ends `on exhaust pipes.wav`. A title of up to 217 bytes is in it whole. | That a longer title keeps as many whole characters as fit. That the file then arrives, which test/recording.py tries in Chromium. | wording |
 | Your own tune has a title of 1 to 30 characters, at most 64 steps, 3 to 9 different notes and no dash without a note to hold, even if it came from a link or a save. Each word that you type is one step, and the truck's score has just those notes, at 400, 300 or 200 ms a step. | That Save takes every tune that meets these rules. Which note a word or a key names, and how a title's characters are counted. | composition, score |
 | Two of your own tunes with the same set of notes have the same heaps. An edit keeps all pipes and stars if it keeps that set, and leaves none if it doesn't. If it would lose any, the game knows beforehand. | That the page then asks you. | puzzle, folder |
 | Saving an edit is refused, and changes nothing, just when it would replace a title, speed or melody other than the one that was opened or agreed to, or would lose pipes or stars without a yes. It isn't refused for a saved tune that's the same as the draft. | That the page remembers the tune that you opened, asks the right question, and passes on your answer. | folder |
@@ -88,7 +90,7 @@ These are only tested, too.
 
 ## The code
 
-It's all in site/src. The files in the table, apart from show and sharing, have no vars or views, and nor do draft, hints, search, wording, metal, synth and tape. game.stet, writing.stet and show.stet have the page's state, speaker.stet is the way out to Web Audio, and the rest are views.
+It's all in site/src. The files in the table, apart from show and sharing, have no vars or views, and nor do draft, hints, search, metal, synth and tape. game.stet, writing.stet and show.stet have the page's state, speaker.stet is the way out to Web Audio, and the rest are views.
 
 The word list was written for this page, and has about 21,000 words with their endings, so it will lack some real ones. Heaps and hints use only the 3,300 in words/everyday.txt. Words can be added to words/further.txt freely. A change to everyday.txt, or to the order of the tunes or the notes, can deal different heaps, and saved games and links would then lose the pipes that no longer fit. puzzle.tests fails if it does.
 

@@ -11,7 +11,9 @@ sys.dont_write_bytecode = True
 from support import chromium
 
 ENDING = "on exhaust pipes.wav"
-WHOLE_TITLES = ["Steps", "家" * 30]
+
+# The last has 217 bytes, which is the most that a name keeps.
+WHOLE_TITLES = ["Steps", "家" * 30, "🇫🇷" * 27 + "!"]
 LONG_TITLES = ["🇫🇷" * 30, "👨‍👩‍👧‍👦" * 12, "स्त्री" * 15, "e" + "\u0301" * 300]
 
 

@@ -1,4 +1,5 @@
 // The sentences that the page builds from the organ's state.
+import unicode
 import ./composition { Refusal, fewest_notes, longest_title, most_notes, most_steps }
 import ./organ { Organ }
 import ./pitch { Letter, word_length }
@@ -118,12 +119,16 @@ pub fn verdict_detail(organ: Organ) -> Text {
   }
 }
 
-// The name of the file that a tune's recording is saved as.
+const most_title_bytes = 217
+
+// The name of the file that a tune's recording is saved as. One character can have any number of
+// bytes, so a title may lose its last few characters, or all of them.
 pub fn recording_name(title: Str) -> Text {
   // A disk takes 255 bytes. A browser may add a copy's number, and a mark until the file is whole.
   claim result.size + " (100)".size + ".crdownload".size <= 255
   claim result.ends_with("on exhaust pipes.wav")
   claim if 1 <= title.size <= 217 { result == "{title} on exhaust pipes.wav" }
 
-  "{title} on exhaust pipes.wav"
+  kept = title[..unicode.grapheme_start(title, most_title_bytes)]
+  if kept.is_empty() { "on exhaust pipes.wav" } else { "{kept} on exhaust pipes.wav" }
 }
