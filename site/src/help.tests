@@ -1,5 +1,5 @@
 import test_tabs { BrowserTab, css, open_tab }
-import ./helpers { bench, spell }
+import ./helpers { bench, screen_widths, spell }
 
 test "the help's examples are measured, and its keys don't reach the bench" with test_tabs {
   tab = open_tab("/")
@@ -45,4 +45,14 @@ fn expect_whole_examples(tab: BrowserTab) {
   scale = pieces[0].width / lengths[0]
   expect scale >= 2.0
   for i, length in lengths { expect (pieces[i].width - scale * length).abs() < 0.1 }
+}
+
+test "the examples are whole and to scale at every width" with test_tabs {
+  set_time_limit(120s)
+  tab = open_tab("/")
+  tab.click("How to play")
+  for width in screen_widths {
+    tab.resize(width, 800)
+    expect_whole_examples(tab)
+  }
 }
