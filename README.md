@@ -13,7 +13,7 @@ A word game that you can hear. Each letter is a piece of exhaust, from A at 5 cm
 - "Copy a link", along the top, copies a link to the truck as it stands, in any tune and with any pipes or none. Pieces on the bench aren't in it, and your work and a tune that's playing carry on. For a whole organ it's the verdict's link. On a narrow screen the button is just its icon.
 - A friend who opens an unfinished truck gets its pipes, sour ones too, and in place of the stars a sentence that names the bare notes from low to high. If every note is bare, the page suggests hearing the birds. "Try the same heap" doesn't give them your pipes.
 - A damaged link says so. If it names no tune and heap that exist, you get your own truck. A link marks each bare note, as in `buns.1.OCTAVE.bare.bare`, so an unfinished truck isn't mistaken for a damaged one. If it leaves any other note without a pipe, you get the pipes that could be welded, the names of all the notes that have none, and no stars. But a link that's cut down to another listed word, as MIDDLE to MID, can't be told from a true one. Anything after the last note's pipe and a further dot is ignored, and copying or opening a link never changes your own pipes or stars.
-- On a phone of 390 by 800, all that you need to play is on one screen. Writing a tune may scroll down, and so may playing on a smaller screen, but never sideways. An upright tablet has the same layout. In that layout the notes' cards are in a row that scrolls, and the chosen one comes into view.
+- On a phone of 390 by 800, all that you need to play is on one screen. Writing a tune may scroll down, and so may playing on a smaller screen. An upright tablet has the same layout. In that layout the notes' cards are in a row that scrolls, and the chosen one comes into view. From 280 pixels wide up, no page or dialog scrolls sideways, apart from that row.
 - From 280 pixels wide up, each dial in a verdict or on a friend's page is at least 40 pixels wide, and no part of a reading is covered or cut off. Where there's little room, a reading takes two lines.
 
 ## Your own tunes
@@ -84,7 +84,7 @@ These are only tested, too.
 - That a browser which won't copy shows the link instead, and that a second press isn't lost while the first is waiting. test/clipboard.py tries both in Chromium, with a stand-in for the clipboard.
 - That following the hints tunes an organ, with at most one word for each note.
 - That Undo puts back the pipes, the bench and the chosen note. A test draws runs of steps, and compares the page after each Undo with the page just before that step.
-- That the game fits a phone. Tests play a crowded heap of each tune, and an own tune's with 24 letters, in Chromium at 390 by 800 with a touch screen, and measure every part after each step. They measure the buttons for writing too. They try widths down to 280 for sideways scrolling. No real phone has been tried.
+- That the game fits a phone. Tests play a crowded heap of each tune, and an own tune's with 24 letters, in Chromium at 390 by 800 with a touch screen, and measure every part after each step. They measure the buttons for writing too. For sideways scrolling, they open each page, menu and dialog at 34 widths from 280 to 1280, and check there that the examples in How to play are whole and to scale. No real phone has been tried.
 - That the dials can be read. Tests measure the list's widest word and figures of four digits, in a verdict and on a friend's page, at 34 widths from 280 to 1280.
 - Everything on the screen: the figures, the drawings' scale, the keys, and two tabs at once.
 

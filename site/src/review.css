@@ -7,3 +7,6 @@ p { color: var(--faint); }
 
 .keepsakes { display: flex; flex-wrap: wrap; justify-content: center; gap: 6px; }
 footer { display: flex; flex-wrap: wrap; justify-content: center; gap: 8px; }
+
+/* The next tune's title can be wider than a phone. */
+footer button { max-width: 100%; height: auto; padding-block: 6px; white-space: normal; }
