@@ -10,3 +10,7 @@ footer { display: flex; flex-wrap: wrap; justify-content: center; gap: 8px; }
 
 /* The next tune's title can be wider than a phone. */
 footer button { max-width: 100%; height: auto; padding-block: 6px; white-space: normal; }
+
+@media (max-width: 340px) {
+  .review { padding-inline: 14px; }
+}

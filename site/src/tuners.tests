@@ -71,3 +71,11 @@ test "at every width, even the widest readings are whole and clear of each other
     expect_legible(tab, width)
   }
 }
+
+// The tests' browser draws no scroll bars. On a desktop, the page's and the verdict's take 15 each.
+test "a window of 280 pixels has room for the verdict's dials beside two scroll bars" {
+  set_time_limit(120s)
+  tab = open_dials(widest_truck, true)
+  tab.resize(250, 600)
+  expect_legible(tab, 250)
+}
