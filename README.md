@@ -2,7 +2,7 @@
 
 A word game that you can hear. Each letter is a piece of exhaust, from A at 5 cm to Z at 30 cm. Spell a word and its pieces weld into one pipe, and longer pipes sound lower. Weld a pipe for each note of a tune, all from one heap, and then start the truck. It plays just what you built, sour notes included.
 
-- Type a word or tap its pieces, and press Enter to weld it. Aim for the green mark on the ruler. Pieces that would reach it light up. An unfinished word isn't kept: the bench is emptied by a reload, a change of tune or heap, or another tab's work on the same tune.
+- Type a word or tap its pieces, and press Enter to weld it. Aim for the green mark on the ruler. Pieces that would reach the chosen note light up, even when the mark has moved to another note that the word suits. An unfinished word isn't kept: the bench is emptied by a reload, a change of tune or heap, or another tab's work on the same tune.
 - Undo takes back a weld, a cut or a change of heap. The pipes, the bench and the chosen note are then as they were just before that step, unless another tab has since changed that heap. It goes back up to 100 steps, but not past a reload, a change of tune, saving or deleting one, or another tab's work on the same tune.
 - One star is for a pipe on every note, two for all of them in tune, and three for all of them right to the centimeter. "In tune" is within 3% of the note's length in the first two tunes, and 2% after that.
 - There are nine tunes, of three to nine pipes, and you can write your own. Each has as many heaps as you like. Beethoven's Fifth is an arrangement for five pipes, which follows the score for its first eight notes. Pipes that you leave behind in one are kept under Other heaps. The mechanic gives hints, a letter at a time, and they cost nothing.
