@@ -81,8 +81,10 @@ pub fn Folder.save_edit(edit self, id: TuneId, written: Composition, consent: Co
   spec was = old @tunes.get(id)
   spec is_anothers_edit =
     was is some(own) and own.composition != consent.tune and own.composition != written
-  claim fails
-    == (is_anothers_edit or (not consent.may_lose_work and (old self).would_lose_work(id, written)))
+  spec loses_work = was is some(own)
+    and own.job.has_work()
+    and notes_in(own.composition.steps) != notes_in(written.steps)
+  claim fails == (is_anothers_edit or (loses_work and not consent.may_lose_work))
   claim if fails {
     identical(self, old self)
   } else {
