@@ -157,3 +157,27 @@ test "the first new save carries over the whole of an old one" {
   open_tune(tab, "Little Lamb")
   expect pipes(tab) == ["No pipe", "No pipe", "No pipe", "BROAD"]
 }
+
+test "a new heap after the last goes round to the first that has no pipes" {
+  tab = open_tab("/")
+  weld(tab, ["octave"])
+  tab.visit("/?truck=buns.999999.bare.bare.bare")
+  for button in ["Try the same heap", "New heap"] { tab.click(button) }
+  expect tab.is_visible("Heap no. 2") and pipes(tab) == ["No pipe", "No pipe", "No pipe"]
+  tab.click("Other heaps")
+  expect tab.texts(role(:menuitem)) == ["Back to heap no. 1"]
+  tab.click("Back to heap no. 1")
+  expect pipes(tab) == ["OCTAVE", "No pipe", "No pipe"]
+}
+
+test "turning the noises off in one tab quiets another's workshop, but not its editor's notes" {
+  (first, second) = (open_tab("/"), open_tab("/"))
+  expect second.attribute("Workshop noises", "aria-pressed") == "true"
+  first.click("Workshop noises")
+  expect second.attribute("Workshop noises", "aria-pressed") == "false"
+  weld(second, ["octave"])
+  expect pipes(second)[0] == "OCTAVE" and Speaker.heard == []
+  open_tune(second, "Write a tune")
+  for key in ["G3", "Dash, to hold the note", "Dot, for a rest"] { second.click(key) }
+  expect Speaker.heard == ["toot 90"]
+}

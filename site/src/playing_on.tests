@@ -1,8 +1,8 @@
 // Music in one tab, while another tab works.
 import test_tabs { BrowserTab, open_tab, wait }
 import ./helpers {
-  Listener, copied_address, delete_tune, edit_melody, open_editor, open_saved_steps, open_title,
-  open_tune, pipes, spell, start_writing, weld, write_tune,
+  Listener, bench, copied_address, delete_tune, edit_melody, open_editor, open_saved_steps,
+  open_title, open_tune, pipes, spell, start_writing, weld, write_tune,
 }
 import ./speaker { Speaker }
 
@@ -122,4 +122,20 @@ test "another tab stops the music just when it changes the truck that's playing"
   is_stopped = music.is_own_truck and deed.changes_own_truck
   expect is_playing(listening) != is_stopped and Speaker.heard.has("stop") == is_stopped
   if not is_stopped { expect_to_last(listening, 700ms + 300ms * 3 + 500ms) }
+}
+
+test "another tab's new title stops the truck and clears the bench and Undo, but keeps the pipes" {
+  (first, second) = (open_tab("/"), open_tab("/"))
+  write_tune(first, "Steps", "G3 A3 B3")
+  weld(first, ["locket"])
+  spell(first, "wi")
+  first.click("Start the truck")
+  expect is_playing(first) and bench(first) == "WI" and first.is_enabled("Undo")
+  open_tune(second, "Steps")
+  open_editor(second)
+  second.type("Title", "Stairs")
+  second.click("Save")
+  expect not is_playing(first) and Speaker.heard.last() == "stop"
+  expect open_title(first) == "10. Stairs" and pipes(first) == ["LOCKET", "No pipe", "No pipe"]
+  expect bench(first) == "" and first.is_disabled("Undo")
 }

@@ -1,5 +1,5 @@
 import test_tabs { BrowserTab, css, open_tab, role, wait }
-import ./helpers { Listener, pile, pipes, pitch_at, reading, spell, weld }
+import ./helpers { Listener, cards, pile, pipes, pitch_at, reading, spell, weld }
 import ./speaker { Speaker }
 
 with test_tabs, Speaker = Listener {}
@@ -102,4 +102,42 @@ test "the recording has the pitches of the pipes that were welded" {
   samples = file.body[44..].chunks(2).map(pair => F32(i16.wrap(pair.le16(0) else 0)) / 32_767.0)
   lengths = [800, 1280, 1760].map(ms => (17_640.0 / pitch_at(samples, ms)).to_fixed(1))
   expect lengths == ["69.0", "108.0", "90.0"]
+}
+
+test "birds that take over from the truck get no verdict, and the truck's next performance does" {
+  set_time_limit(120s)
+  tab = start_truck(["octave", "twice", "middle"])
+  wait(2s)
+  tab.click("Hear the tune")
+  wait(8800ms)
+  expect tab.is_visible("Hush the birds")
+  wait(1s)
+  expect tab.is_visible("Hear the tune") and tab.count(role(:dialog)) == 0
+  tab.click("Start the truck")
+  wait(9s)
+  expect tab.is_visible("Fit for a cathedral")
+}
+
+test "anagrams get the same readings and the very same recording, and another word doesn't" {
+  set_time_limit(120s)
+  tab = open_tab("/")
+  tab.set_frame_rate(1)
+  weld(tab, ["twice", "middle"])
+  for (word, card, dial) in [
+    ("CAT", "36 54 cm too short", "1586 cents sharp"),
+    ("ACT", "36 54 cm too short", "1586 cents sharp"),
+    ("COT", "50 40 cm too short", "1018 cents sharp"),
+  ] {
+    weld(tab, [word])
+    expect cards(tab)[0] == "G3 90 ±2 cm {word} {card}"
+    tab.click("Start the truck")
+    wait(9s)
+    expect tab.texts(css(".tuners li"))[0] == "G3 {word} {dial}"
+    for button in ["Save the recording", "Back to the yard", "Cut up {word} on G3"] {
+      tab.click(button)
+    }
+  }
+
+  files = tab.downloads().map(file => file.body)
+  expect files.size == 3 and files[0] == files[1] and files[0] != files[2]
 }

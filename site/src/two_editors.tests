@@ -188,3 +188,19 @@ test "Save asks about an edit that this tab hasn't heard of, as when it was froz
     expect title_and_melody(tab) == ("Steps", "B3 G3 A3 B3")
   }
 }
+
+test "Save doesn't ask about another tab's edit that has been changed back" {
+  (first, second) = open_steps_twice()
+  open_editor(second)
+  for title in ["Stairs", "Steps"] {
+    open_editor(first)
+    save_with(first, "Title", title)
+  }
+
+  for button in ["Fast", "Save"] { second.click(button) }
+  for tab in [first, second] {
+    expect question(tab) == "" and open_title(tab) == "10. Steps"
+    open_editor(tab)
+    expect tab.texts(css(".fields [aria-pressed=true]")) == ["Fast"]
+  }
+}

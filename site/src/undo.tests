@@ -111,3 +111,16 @@ test "each Undo puts back the work as it was just before its step" (moves: [Move
 
   expect tab.is_disabled("Undo")
 }
+
+test "Undo goes back 100 steps and no further" {
+  set_time_limit(120s)
+  tab = open_tab("/")
+  for _ in 0..101 { tab.click("New heap") }
+  expect tab.is_visible("Heap no. 102")
+  for _ in 0..100 {
+    expect tab.is_enabled("Undo")
+    tab.click("Undo")
+  }
+
+  expect tab.is_visible("Heap no. 2") and tab.is_disabled("Undo")
+}

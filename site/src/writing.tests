@@ -335,3 +335,14 @@ test "a save of an own tune opens with its pipes and its stars" {
   open_tune(tab, "10. Hi")
   expect pipes(tab) == ["TURTLE", "No pipe", "No pipe", "POUND"] and best_stars(tab) == 2
 }
+
+test "a tune that's taken from a link outlasts another tab's save at the same instant" {
+  tab = open_tab("/?truck=own-medium-050709-5374657073.1.bare.bare.bare")
+  tab.click("Try the same heap")
+  var other_tabs = Folder {}
+  other_tabs.save("theirs", composed("G3 A3 B3 C4", title: "Scale"))
+  tab.store(:unsent, "tunes", json.encode(other_tabs))
+  expect open_title(tab) == "11. Steps"
+  tab.reload()
+  expect own_titles(tab) == ["10. Scale", "11. Steps"]
+}
