@@ -1,13 +1,11 @@
 // The tunes that a player has written or been sent, with the work so far on each.
 import json { Json }
 import ./composition { Composition }
-import ./garage { Job }
+import ./entry { TuneId }
+import ./job { Job }
 import ./melody { notes_in }
 import ./organ { Organ }
 import ./puzzle { HeapNumber, Puzzle, own_heaps_depend_only_on_the_notes }
-
-// Titles may repeat, so a tune is known by a random id, which no other tab will have chosen.
-pub type TuneId = Text
 
 pub data OwnTune is Json { composition: Composition, job: Job = Job {} }
 

@@ -5,9 +5,11 @@ import extra/undo
 import widgets/toasts
 import ./classics { Classic }
 import ./composition { Composition }
-import ./folder { Consent, Folder, TuneId }
-import ./garage { Entry, Garage, Job }
+import ./entry { Entry, TuneId }
+import ./folder { Consent, Folder }
+import ./garage { Garage }
 import ./hints { Hint }
+import ./job { Job }
 import ./organ { Organ }
 import ./pitch { Letter, piece_length, word_length }
 import ./puzzle { HeapNumber }

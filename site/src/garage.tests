@@ -63,8 +63,6 @@ test "the heaps that have pipes can be gone back to after a reload, and a new he
   expect tab.texts(role(:menuitem)) == ["Back to heap no. 1"]
 }
 
-expect Job { heap: 999_999 }.fresh_heap() == 1
-
 test "undoing a new heap keeps what another tab has since welded in the old one" {
   tab = open_tab("/")
   weld(tab, ["octave"])

@@ -1,8 +1,8 @@
 // The menu of tunes, with the stars that each has earned.
 import icons { Icon }
 import widgets/menus
+import ./entry { Entry }
 import ./game
-import ./garage { Entry }
 import ./keys
 import ./rating { Rating }
 import ./writing

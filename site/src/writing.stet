@@ -2,7 +2,8 @@
 import widgets/dialog
 import ./composition { Composition, Speed }
 import ./draft { Draft }
-import ./folder { Consent, Question, TuneId }
+import ./entry { TuneId }
+import ./folder { Consent, Question }
 import ./game
 import ./keys
 import ./melody { Step }

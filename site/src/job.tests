@@ -1,0 +1,1 @@
+expect Job { heap: 999_999 }.fresh_heap() == 1
