@@ -83,7 +83,7 @@ view Masthead(children: view()) {
 }
 
 view QuietSwitch() {
-  live is_quiet = game.saved.value.is_quiet
+  live is_quiet = game.saves.is_quiet
 
   <button
     class="ghost icon"
@@ -91,7 +91,7 @@ view QuietSwitch() {
     data-tip="Workshop noises"
     aria-pressed={not @is_quiet}
     on.click={
-      game.set_quiet(not @is_quiet)
+      game.saves.set_quiet(not @is_quiet)
       keys.release_focus(event)
     }
   >

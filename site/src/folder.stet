@@ -2,14 +2,14 @@
 import json { Json }
 import ./composition { Composition }
 import ./entry { TuneId }
-import ./job { Job }
+import ./job { Job, KeptTune }
 import ./melody { notes_in }
 import ./organ { Organ }
 import ./puzzle { HeapNumber, Puzzle, own_heaps_depend_only_on_the_notes }
 
 pub data OwnTune is Json { composition: Composition, job: Job = Job {} }
 
-pub fn OwnTune.organ(self) -> Organ { @job.organ(:own(@composition)) }
+pub fn OwnTune.kept(self) -> KeptTune { KeptTune { tune: :own(@composition), job: @job } }
 
 fn OwnTune.has_notes_of(self, composition: Composition) -> Bool {
   notes_in(@composition.steps) == notes_in(composition.steps)
@@ -172,7 +172,7 @@ pub fn Folder.park(edit self, id: TuneId, organ: Organ) {
 
   // The next visit has the same heap and the same pipes.
   claim if @tunes.get(id) is some(own) and organ.puzzle.tune == :own(own.composition) {
-    own.organ().puzzle == organ.puzzle and own.organ().pipes == organ.pipes
+    own.kept().organ().puzzle == organ.puzzle and own.kept().organ().pipes == organ.pipes
   }
 
   if edit @tunes.get(id) is some(own) and notes_in(own.composition.steps) == organ.puzzle.notes {

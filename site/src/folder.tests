@@ -20,7 +20,7 @@ test "an edit keeps the pipes and stars just if it keeps the set of notes" {
   two_bits = composed("G3 F#3 E3 D3", title: "Two Bits", speed: :fast)
   expect not folder.would_lose_work("a", two_bits)
   folder.save("a", two_bits)
-  expect folder.tunes["a"].job == job and folder.tunes["a"].organ() == tuned(two_bits, 2)
+  expect folder.tunes["a"].job == job and folder.tunes["a"].kept().organ() == tuned(two_bits, 2)
 
   other = composed(each("G3 A3 B3", "G3 F#3 E3", "G3 F#3 E3 D3 A4"))
   expect folder.would_lose_work("a", other)

@@ -1,78 +1,31 @@
 // The organ that's being worked on, and all that a player can do to it.
-import page
-import storage
 import extra/undo
 import widgets/toasts
-import ./classics { Classic }
-import ./composition { Composition }
-import ./entry { Entry, TuneId }
-import ./folder { Consent, Folder }
-import ./garage { Garage }
+import ./entry { Entry }
 import ./hints { Hint }
-import ./job { Job }
 import ./organ { Organ }
 import ./pitch { Letter, piece_length, word_length }
 import ./puzzle { HeapNumber }
+import ./saves { in_browser }
 import ./show
 import ./speaker { Speaker }
 import ./synth { Sound }
-import ./tunes { Tune }
 import ./wording
 import ./words
 
-// Earlier versions saved here. It stands in until there's a save in the slot below.
-live old_save = storage.slot("garage", Garage {}, on.outside_change: follow_other_tab())
+pub live saves = in_browser(on.outside_change: reload_if_changed())
 
-// Only the area :unsent outlasts a browser that's killed.
-pub live saved =
-  storage.slot("garage", @old_save.value, area: :unsent, on.outside_change: follow_other_tab())
+// The tune that's open.
+pub var entry = @saves.unless_deleted(@saves.last_opened)
 
-// These have a slot of their own, since a tab that's still running a version from before there were
-// any would drop them from the garage.
-live own =
-  storage.slot("tunes", Folder {}, area: :unsent, on.outside_change: follow_other_tabs_tunes())
-
-// The folder as this tab last left it, after saving, deleting or accepting a tune.
-var last_written = Folder {}
-
-// The menu of tunes, which has the nine and then the player's own.
-pub live entries =
-  Classic.all.map(tune => Entry.classic(tune)) + @own.value.tunes.keys().map(id => Entry.own(id))
-
-// The entry that's open.
-pub var entry = unless_deleted(@saved.value.last_opened())
-
-pub var organ = saved_organ(@entry)
+pub var organ = saved_organ()
 
 // Whatever a handler does to the pipes or the heap, it saves. Every page test checks this after
 // each of its steps.
-tested claim saved_organ(@entry).pipes == @organ.pipes
-tested claim saved_organ(@entry).puzzle == @organ.puzzle
+tested claim saved_organ().pipes == @organ.pipes
+tested claim saved_organ().puzzle == @organ.puzzle
 
-fn unless_deleted(entry: Entry) -> Entry {
-  if entry is :own(id) and not @own.value.tunes.has(id) { :classic(:buns) } else { entry }
-}
-
-pub fn tune_at(entry: Entry) -> Tune {
-  match entry {
-    :classic(tune) => :classic(tune)
-    :own(id) => :own(@own.value.tunes[id].composition)
-  }
-}
-
-pub fn job_at(entry: Entry) -> Job {
-  match entry {
-    :classic(tune) => @saved.value.job(tune)
-    :own(id) => @own.value.tunes[id].job
-  }
-}
-
-fn saved_organ(entry: Entry) -> Organ {
-  match entry {
-    :classic(tune) => @saved.value.organ(tune)
-    :own(id) => @own.value.tunes[id].organ()
-  }
-}
+fn saved_organ() -> Organ { @saves.kept(@entry).organ() }
 
 // The stand that the player has chosen to work on.
 pub var stand = @organ.next_to_work_on(0)
@@ -89,7 +42,7 @@ var history = undo.History<Work>.new(max_steps: 100)
 
 fn work_in_hand() -> Work { Work { organ: @organ, stand: @stand } }
 
-pub live job = job_at(@entry)
+pub live job = @saves.kept(@entry).job
 pub live can_undo = @history.can_undo()
 pub live is_word = words.is_listed(@organ.bench)
 pub live best_stand = @organ.best_stand(@stand)
@@ -199,62 +152,17 @@ pub fn open_tune(entry: Entry) {
   if entry != @entry { open_afresh(entry) }
 }
 
-fn open_afresh(entry: Entry) {
+// Opens a tune as it was saved, with an empty bench and nothing to undo, even if it's open already.
+pub fn open_afresh(entry: Entry) {
   @entry = entry
-  load(saved_organ(entry))
-  @saved.change(it => it.open(entry))
+  load(saved_organ())
+  @saves.set_last_opened(entry)
 }
 
-pub fn add_tune(composition: Composition) {
-  random_id = page.uuid()
-  id = @own.change(it => it.add(random_id, composition))
-  @last_written = @own.value
-  open_afresh(:own(id))
-}
-
-// Fails with any question that has to be asked first. That's judged from what's in the browser's
-// storage, since this tab may not have heard of another's edit yet.
-pub fn edit_tune(id: TuneId, composition: Composition, consent: Consent) {
-  @own.change(it => it.save_edit(id, composition, consent))
-  @last_written = @own.value
-  open_afresh(:own(id))
-}
-
-pub fn delete_tune(id: TuneId) {
-  @own.change(it => it.delete(id))
-  @last_written = @own.value
-  open_afresh(:classic(:buns))
-}
-
-// Opens the tune in a friend's link, and adds it to the menu if it isn't there.
-pub fn accept_tune(tune: Tune) {
-  match tune {
-    :classic(classic) => open_tune(:classic(classic))
-    :own(composition) => {
-      random_id = page.uuid()
-      id = @own.change(it => it.accept(random_id, composition))
-      @last_written = @own.value
-      open_tune(:own(id))
-    }
-  }
-}
-
-pub fn set_quiet(is_quiet: Bool) { @saved.change(it => it.is_quiet = is_quiet) }
-
-// If the other tab has saved over this one's tunes, they're put back. But a save that's been wiped,
-// or can't be read, is left as it is.
-fn follow_other_tabs_tunes() {
-  written = copy @last_written
-  if @own.found is some(found) and found.is_behind(written) {
-    @own.change(it => it.catch_up_with(written))
-  }
-
-  follow_other_tab()
-}
-
-fn follow_other_tab() {
-  @entry = unless_deleted(@entry)
-  kept = saved_organ(@entry)
+// The bench and Undo carry on, unless it's this tune that another tab has changed.
+fn reload_if_changed() {
+  @entry = @saves.unless_deleted(@entry)
+  kept = saved_organ()
   if kept.puzzle != @organ.puzzle or kept.pipes != @organ.pipes { load(kept) }
 }
 
@@ -266,15 +174,7 @@ fn load(organ: Organ) {
 }
 
 fn after_change() {
-  changed = copy @organ
-  match copy @entry {
-    :classic(tune) => @saved.change(it => it.park(tune, changed))
-    :own(id) => {
-      @saved.change(it => it.open(:own(id)))
-      @own.change(it => it.park(id, changed))
-    }
-  }
-
+  @saves.park(@entry, @organ)
   settle()
 }
 
@@ -292,5 +192,5 @@ fn refuse(reason: Str) {
 
 // The workshop keeps quiet during a performance.
 fn make_noise(sound: Sound) {
-  if show.performer is none and not @saved.value.is_quiet { Speaker.play(sound) }
+  if show.performer is none and not @saves.is_quiet { Speaker.play(sound) }
 }

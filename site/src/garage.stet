@@ -3,7 +3,7 @@
 import json { Json }
 import ./classics { Classic }
 import ./entry { Entry, TuneId }
-import ./job { Job }
+import ./job { Job, KeptTune }
 import ./organ { Organ, could_be_pipes }
 import ./puzzle { HeapNumber, Puzzle }
 
@@ -32,15 +32,16 @@ pub fn Garage.open(edit self, entry: Entry) {
   }
 }
 
-pub fn Garage.job(self, tune: Classic) -> Job { @jobs.get(tune) else Job {} }
+fn Garage.job(self, tune: Classic) -> Job { @jobs.get(tune) else Job {} }
 
-pub fn Garage.organ(self, tune: Classic) -> Organ {
+pub fn Garage.kept(self, tune: Classic) -> KeptTune {
+  spec opened = result.organ()
   claim never panics
   claim terminates
-  claim result.puzzle == Puzzle(:classic(tune), @job(tune).heap)
-  claim if could_be_pipes(result.puzzle, @job(tune).pipes) { result.pipes == @job(tune).pipes }
+  claim opened.puzzle == Puzzle(:classic(tune), @job(tune).heap)
+  claim if could_be_pipes(opened.puzzle, @job(tune).pipes) { opened.pipes == @job(tune).pipes }
 
-  @job(tune).organ(:classic(tune))
+  KeptTune { tune: :classic(tune), job: @job(tune) }
 }
 
 pub fn Garage.park(edit self, tune: Classic, organ: Organ) {
@@ -48,7 +49,7 @@ pub fn Garage.park(edit self, tune: Classic, organ: Organ) {
 
   // The next visit opens this tune, with the same heap and the same pipes.
   claim @last_opened() == :classic(tune)
-  claim @organ(tune).puzzle == organ.puzzle and @organ(tune).pipes == organ.pipes
+  claim @kept(tune).organ().puzzle == organ.puzzle and @kept(tune).organ().pipes == organ.pipes
   claim @job(tune).best == max((old self).job(tune).best, organ.stars())
   claim @is_quiet == old @is_quiet
 

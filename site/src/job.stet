@@ -83,3 +83,13 @@ pub fn Job.park(edit self, organ: Organ) {
   proof is_dealt_again(organ.puzzle)
   prove could_be_pipes(organ.puzzle, organ.pipes)
 }
+
+// A tune in the menu, with the work so far on it.
+pub data KeptTune { tune: Tune, job: Job }
+
+pub fn KeptTune.organ(self) -> Organ {
+  claim never panics
+  claim terminates
+
+  @job.organ(@tune)
+}

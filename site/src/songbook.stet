@@ -21,17 +21,17 @@ pub view Songbook() {
     on.keydown={keys.press_letter(event)}
   >
     view label() {
-      at = game.entries.find(game.entry) else return
+      at = game.saves.entries.find(game.entry) else return
       <span class="current">"{at + 1}. {game.organ.puzzle.tune.title()}"</span>
     }
-    for at, entry in game.entries key entry {
-      tune = game.tune_at(entry)
+    for at, entry in game.saves.entries key entry {
+      kept = game.saves.kept(entry)
       <menus.Option class="tune" selected={entry == game.entry} on.click={pick(entry)}>
         <span class="entry">
-          <span class="title">"{at + 1}. {tune.title()}"</span>
+          <span class="title">"{at + 1}. {kept.tune.title()}"</span>
           " "
-          <small>"{tune.notes().size} pipes"</small>
-          <Rating stars={game.job_at(entry).best}/>
+          <small>"{kept.tune.notes().size} pipes"</small>
+          <Rating stars={kept.job.best}/>
         </span>
       </menus.Option>
     }

@@ -129,7 +129,7 @@ const deeds: List<Deed> = Edit.all.map(change => Deed.save(change)) + [:weld, :n
 fn do_elsewhere(tab: BrowserTab, deed: Deed, is_heard: Bool = true) {
   var folder = saved_folder(tab)
   tune = saved_tune(tab) else return
-  puzzle = tune.organ().puzzle
+  puzzle = tune.kept().organ().puzzle
   match deed {
     :save(change) => folder.save("steps", edited(tune.composition, change))
     :weld => folder.park("steps", Organ.rebuilt(puzzle, puzzle.answer))

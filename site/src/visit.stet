@@ -7,6 +7,7 @@ import ./keys
 import ./links
 import ./organ { Organ }
 import ./rating { Rating }
+import ./repertoire
 import ./show
 import ./tuners { Tuners }
 import ./wording
@@ -54,7 +55,7 @@ pub view Visit(organ: Organ) {
 }
 
 fn try_heap(organ: Organ) {
-  game.accept_tune(organ.puzzle.tune)
+  repertoire.accept(organ.puzzle.tune)
   game.take_heap(organ.puzzle.number)
   leave()
 }

@@ -7,6 +7,7 @@ import ./folder { Consent, Question }
 import ./game
 import ./keys
 import ./melody { Step }
+import ./repertoire
 import ./score
 import ./show
 import ./speaker { Speaker }
@@ -97,14 +98,14 @@ pub action save() {
   }
 
   tune = copy @edited else {
-    game.add_tune(written)
+    repertoire.add(written)
     return close()
   }
 
   // Another tab can go on working while a question is open, so each yes is followed by a fresh try.
   var consent = Consent { tune: tune.composition }
   loop {
-    game.edit_tune(tune.id, written, consent) catch question {
+    repertoire.save_edit(tune.id, written, consent) catch question {
       if not await ask(question) { return }
       match question {
         :replace(theirs) => consent.tune = theirs
@@ -148,6 +149,6 @@ pub action delete() {
     is_destructive: true,
   )
   if not is_sure { return }
-  game.delete_tune(tune.id)
+  repertoire.delete(tune.id)
   close()
 }
