@@ -1,6 +1,7 @@
 import test_tabs { BrowserTab, css, open_tab }
-import ./helpers { Listener, open_tune, reading, weld }
 import ./speaker { Speaker }
+import ./support/driving { open_tune, reading, weld }
+import ./support/listening { Listener }
 
 with test_tabs, Speaker = Listener {}
 

@@ -1,8 +1,9 @@
 // The first heap has the pieces of OCTAVE, TWICE and MIDDLE, and A, N, O, O, S, S, U and U.
 import test_tabs { css, open_tab }
-import ./helpers {
-  bench, cards, haircut, open_editor, open_tune, pile, pipes, reading, spell, weld, write_tune,
+import ./support/driving {
+  cards, laid_out, open_editor, open_tune, pile, pipes, reading, spell, weld, write_tune,
 }
+import ./support/samples { haircut }
 
 with test_tabs
 
@@ -26,31 +27,31 @@ test "typed and clicked pieces move to the bench, which measures them" {
   tab = open_tab("/")
   spell(tab, "ca")
   tab.click(pile("T"))
-  expect bench(tab) == "CAT" and tab.is_visible("That's a word")
+  expect laid_out(tab) == "CAT" and tab.is_visible("That's a word")
   expect reading(tab) == "36 cm is 54 cm too short for G3."
   expect tab.is_visible("22 loose") and tab.name_of(pile("T")) == "T, 24 cm, 1 loose"
 
   tab.click("Put back piece 2, A")
-  expect bench(tab) == "CT" and tab.is_visible("Not a word yet")
+  expect laid_out(tab) == "CT" and tab.is_visible("Not a word yet")
   tab.press("backspace")
-  expect bench(tab) == "C"
+  expect laid_out(tab) == "C"
   tab.press("escape")
   tab.press("backspace")
-  expect bench(tab) == "" and tab.is_visible("25 loose")
+  expect laid_out(tab) == "" and tab.is_visible("25 loose")
 }
 
 test "Enter after a click welds, and doesn't take another piece" {
   tab = open_tab("/")
   for letter in ["C", "A", "T"] { tab.click(pile(letter)) }
   tab.press("enter")
-  expect pipes(tab) == ["CAT", "No pipe", "No pipe"] and bench(tab) == ""
+  expect pipes(tab) == ["CAT", "No pipe", "No pipe"] and laid_out(tab) == ""
 }
 
 test "Enter presses a button that was reached by the keyboard" {
   tab = open_tab("/")
   spell(tab, "cat")
   tab.press_in(pile("S"), "enter")
-  expect bench(tab) == "CATS" and tab.is_focused(pile("S"))
+  expect laid_out(tab) == "CATS" and tab.is_focused(pile("S"))
 }
 
 test "the pieces that would bring the bench into tune are lit" {
@@ -94,7 +95,7 @@ test "the page says why a piece or a word is refused" {
   spell(tab, "w")
   expect reading(tab) == "There's no loose W. Cut up COW to free one."
   spell(tab, "aaddeeeiis")
-  expect reading(tab) == "The bench holds only 9 pieces." and bench(tab) == "AADDEEEII"
+  expect reading(tab) == "The bench holds only 9 pieces." and laid_out(tab) == "AADDEEEII"
 }
 
 test "a pipe can be cut up or replaced, and both can be undone" {
@@ -110,7 +111,7 @@ test "a pipe can be cut up or replaced, and both can be undone" {
   tab.click("Undo")
   expect pipes(tab)[0] == "SUN"
   tab.press("ctrl+z")
-  expect pipes(tab)[0] == "COW" and bench(tab) == "SUN"
+  expect pipes(tab)[0] == "COW" and laid_out(tab) == "SUN"
 }
 
 test "a note is chosen by its card or by the arrows, which wrap around" {
@@ -127,7 +128,7 @@ test "a note is chosen by its card or by the arrows, which wrap around" {
 test "capitals pick up pieces, and the browser's own shortcuts don't" {
   tab = open_tab("/")
   for key in ["shift+c", "ctrl+a", "alt+d", "7"] { tab.press(key) }
-  expect bench(tab) == "C"
+  expect laid_out(tab) == "C"
 }
 
 test "the largest organ fits a phone" {

@@ -1,9 +1,7 @@
-import ./helpers { piano_key }
 import ./melody { Note }
-import ./pitch
+import ./support/listening { piano_key }
+import ./support/samples { nine }
 import ./tunes { Tune }
-
-const nine: List<Tune> = Classic.all.map(classic => Tune.classic(classic))
 
 test "Hot Cross Buns begins with three long notes and a rest" {
   beats = Tune.classic(:buns).beats()

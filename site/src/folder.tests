@@ -1,4 +1,5 @@
-import ./helpers { Sketch, composed, haircut }
+import ./support/samples { composed, haircut }
+import ./support/sketches { Sketch }
 
 fn tuned(composition: Composition, heap: HeapNumber) -> Organ {
   puzzle = Puzzle(:own(composition), heap)

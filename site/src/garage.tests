@@ -1,6 +1,8 @@
 import test_tabs { css, open_blank_tab, open_tab, role }
-import ./helpers { Listener, bench, cards, old_trucks, open_tune, pipes, reading, spell, weld }
 import ./speaker { Speaker }
+import ./support/driving { cards, laid_out, open_tune, pipes, reading, spell, weld }
+import ./support/listening { Listener }
+import ./support/pinned { old_trucks }
 
 with test_tabs, Speaker = Listener {}
 
@@ -83,7 +85,7 @@ test "keys that are pressed in the menu of tunes don't reach the bench" {
   tab.click("Tune")
   tab.press("t")
   tab.press("escape")
-  expect bench(tab) == "CO"
+  expect laid_out(tab) == "CO"
 }
 
 test "two tabs share a tune's pipes, and neither can undo the other's work" {
@@ -96,7 +98,7 @@ test "two tabs share a tune's pipes, and neither can undo the other's work" {
   spell(first, "mod")
   open_tune(second, "Little Lamb")
   weld(second, ["broad"])
-  expect bench(first) == "MOD" and pipes(first).size == 3
+  expect laid_out(first) == "MOD" and pipes(first).size == 3
 }
 
 test "a saved game that was edited can't put a piece in two pipes" {

@@ -1,5 +1,6 @@
 import test_tabs { BrowserTab, css, open_tab }
-import ./helpers { bench, screen_widths, spell }
+import ./support/driving { laid_out, spell }
+import ./support/samples { screen_widths }
 
 test "the help's examples are measured, and its keys don't reach the bench" with test_tabs {
   tab = open_tab("/")
@@ -9,7 +10,7 @@ test "the help's examples are measured, and its keys don't reach the bench" with
   spell(tab, "a")
   tab.press("escape")
   spell(tab, "w")
-  expect bench(tab) == "COW" and tab.count(css(".measure")) == 0
+  expect laid_out(tab) == "COW" and tab.count(css(".measure")) == 0
 }
 
 test "the help says how to write a tune, and fits its box" with test_tabs {

@@ -1,9 +1,8 @@
 import random
 import ./classics { Classic }
-import ./helpers { Sketch, own_tune }
 import ./puzzle { HeapNumber, Puzzle }
-
-fn buns(pipes: [Text]) -> Organ { Organ.rebuilt(Puzzle(:classic(:buns), 1), pipes) }
+import ./support/samples { buns, own_tune }
+import ./support/sketches { Sketch }
 
 test "a clue has blanks for the letters that are still secret" {
   hint = for_stand(buns([]), 1)

@@ -1,6 +1,8 @@
 import test_tabs { BrowserTab, css, open_tab }
-import ./helpers { Listener, haircut, open_title, start_writing }
 import ./speaker { Speaker }
+import ./support/driving { open_title, start_writing }
+import ./support/listening { Listener }
+import ./support/samples { haircut }
 
 with test_tabs, Speaker = Listener {}
 

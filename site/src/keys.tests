@@ -1,6 +1,7 @@
 import test_tabs { open_tab, role }
-import ./helpers { Listener, bench, pipes, spell, weld }
 import ./speaker { Speaker }
+import ./support/driving { laid_out, pipes, spell, weld }
+import ./support/listening { Listener }
 
 with test_tabs, Speaker = Listener {}
 
@@ -42,7 +43,7 @@ test "a letter reaches the bench from wherever Tab can go" {
     tab.focus("Tune")
     for _ in 0..stop { tab.press("tab") }
     tab.press("n")
-    expect bench(tab) == "SON" and tab.count(role(:option)) + tab.count(role(:menuitem)) == 0
+    expect laid_out(tab) == "SON" and tab.count(role(:option)) + tab.count(role(:menuitem)) == 0
     tab.press("backspace")
   }
 }

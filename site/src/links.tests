@@ -1,4 +1,5 @@
-import ./helpers { Sketch, answer_without, composed, haircut, odd_title }
+import ./support/samples { answer_without, composed, haircut, odd_title }
+import ./support/sketches { Sketch }
 
 test "an organ reads back from its link" (
   tune: Classic,

@@ -1,4 +1,4 @@
-import ./helpers { piano_key }
+import ./support/listening { piano_key }
 
 test "each note's length is the nearest to its pitch on a piano" {
   expect Note.all.size == 20

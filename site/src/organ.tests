@@ -1,10 +1,6 @@
 import ./classics { Classic }
-import ./helpers { Sketch }
-import ./puzzle { HeapNumber }
-
-// This heap has the pieces of OCTAVE, TWICE and MIDDLE, and A, N, O, O, S, S, U and U. Its notes
-// are 90, 80 and 71 cm long.
-fn buns(pipes: [Text]) -> Organ { Organ.rebuilt(Puzzle(:classic(:buns), 1), pipes) }
+import ./support/samples { buns }
+import ./support/sketches { Sketch }
 
 test "a piece can't be picked up once it's in a pipe, until that's cut up" {
   var organ = buns(["", "TWICE"])

@@ -5,14 +5,16 @@ import ./classics { Classic }
 import ./composition { Composition }
 import ./folder { Folder }
 import ./garage { Garage }
-import ./helpers {
-  Listener, bench, cards, chosen_note, composed, copied_address, haircut, open_title, open_tune,
-  piles, spell, weld,
-}
 import ./links
 import ./organ { Organ }
 import ./puzzle { HeapNumber, Puzzle }
 import ./speaker { Speaker }
+import ./support/driving {
+  cards, chosen_note, copied_address, laid_out, open_title, open_tune, pile, piles, spell, weld,
+  write_tune,
+}
+import ./support/listening { Listener }
+import ./support/samples { composed, haircut }
 
 with test_tabs, Speaker = Listener {}
 
@@ -74,7 +76,7 @@ test "so it does with 21 piles, whether the bench is empty or full" {
   tab = open_on_phone(:king, 55)
   expect tab.count(css(".pile")) == 21 and out_of_sight(tab) == []
   spell(tab, "ywuuttsss")
-  expect bench(tab).size == 9 and out_of_sight(tab) == []
+  expect laid_out(tab).size == 9 and out_of_sight(tab) == []
 }
 
 test "the chosen note's card comes into view after a weld, or a tap on the truck" {
@@ -193,7 +195,7 @@ test "a notice covers no pile or button" {
 test "a tap copies a link, and both ends of it fit a phone" {
   tab = open_on_phone(:king, 1)
   tab.tap(css(".mount .label", text: "A4"))
-  for letter in ["A", "S", "H"] { tab.tap(helpers.pile(letter)) }
+  for letter in ["A", "S", "H"] { tab.tap(pile(letter)) }
   for target in ["Weld onto A4", "Copy a link"] { tab.tap(target) }
   expect tab.is_visible(css(".toast")) and out_of_sight(tab) == []
 
@@ -314,7 +316,7 @@ test "a tune that's tapped in is the same as one that's typed, and the keys stay
   expect open_title(tab) == "10. Haircut" and out_of_sight(tab) == []
   tapped = (cards(tab), piles(tab), tab.bounding_boxes(css(".bird")))
 
-  helpers.write_tune(tab, "Haircut", "g3 - d3 D3  e3 - d3 - . . Gb3 - G3 - - -")
+  write_tune(tab, "Haircut", "g3 - d3 D3  e3 - d3 - . . Gb3 - G3 - - -")
   expect open_title(tab) == "11. Haircut"
   expect (cards(tab), piles(tab), tab.bounding_boxes(css(".bird"))) == tapped
 }

@@ -1,6 +1,7 @@
 import test_tabs { css, open_tab }
-import ./helpers { Listener, reading, spell, weld }
 import ./speaker { Speaker }
+import ./support/driving { reading, spell, weld }
+import ./support/listening { Listener }
 
 with test_tabs, Speaker = Listener {}
 

@@ -1,10 +1,12 @@
 // Music in one tab, while another tab works.
 import test_tabs { BrowserTab, open_tab, wait }
-import ./helpers {
-  Listener, bench, copied_address, delete_tune, edit_melody, open_editor, open_saved_steps,
-  open_title, open_tune, pipes, spell, start_writing, weld, write_tune,
-}
 import ./speaker { Speaker }
+import ./support/driving {
+  copied_address, delete_tune, edit_melody, laid_out, open_editor, open_title, open_tune, pipes,
+  spell, start_writing, weld, write_tune,
+}
+import ./support/listening { Listener }
+import ./support/planting { open_saved_steps }
 
 with test_tabs, Speaker = Listener {}
 
@@ -130,12 +132,12 @@ test "another tab's new title stops the truck and clears the bench and Undo, but
   weld(first, ["locket"])
   spell(first, "wi")
   first.click("Start the truck")
-  expect is_playing(first) and bench(first) == "WI" and first.is_enabled("Undo")
+  expect is_playing(first) and laid_out(first) == "WI" and first.is_enabled("Undo")
   open_tune(second, "Steps")
   open_editor(second)
   second.type("Title", "Stairs")
   second.click("Save")
   expect not is_playing(first) and Speaker.heard.last() == "stop"
   expect open_title(first) == "10. Stairs" and pipes(first) == ["LOCKET", "No pipe", "No pipe"]
-  expect bench(first) == "" and first.is_disabled("Undo")
+  expect laid_out(first) == "" and first.is_disabled("Undo")
 }

@@ -2,9 +2,8 @@ import codec
 import sha256
 import ./classics { Classic }
 import ./composition
-import ./helpers { Sketch, haircut, own_tune }
-
-const nine: List<Tune> = Classic.all.map(classic => Tune.classic(classic))
+import ./support/samples { haircut, nine, own_tune }
+import ./support/sketches { Sketch }
 
 // This is a plain model of the heap, which takes the pieces out one at a time.
 fn left_after(heap: Str, pipes: [Text]) -> List<u8>? {

@@ -1,6 +1,7 @@
 import test_tabs { BrowserTab, css, open_tab, role, wait }
-import ./helpers { Listener, cards, pile, pipes, pitch_at, reading, spell, weld }
 import ./speaker { Speaker }
+import ./support/driving { cards, pile, pipes, reading, spell, weld }
+import ./support/listening { Listener, pitch_at }
 
 with test_tabs, Speaker = Listener {}
 

@@ -1,6 +1,7 @@
 import ./composition { Speed }
-import ./helpers { Sketch, composed, haircut }
 import ./puzzle { Puzzle }
+import ./support/samples { composed, haircut }
+import ./support/sketches { Sketch }
 
 test "the score has the pipes as they are, and the ideal has them as they should be" {
   organ = Organ.rebuilt(Puzzle(:classic(:buns), 1), ["COW", "", "MODEL"])

@@ -1,9 +1,10 @@
 import test_tabs { BrowserTab, css, open_tab, role, wait }
-import ./helpers {
-  Listener, bench, chosen_note, copied_address, haircut, open_title, own_titles, piles, pipes,
-  spell, weld, write_tune,
+import ./support/driving {
+  chosen_note, copied_address, laid_out, open_title, own_titles, piles, pipes, spell, weld,
+  write_tune,
 }
-import ./speaker { Speaker }
+import ./support/listening { Listener }
+import ./support/samples { haircut }
 
 with test_tabs, Speaker = Listener {}
 
@@ -47,7 +48,7 @@ test "copying leaves the bench, the chosen note, a hint and Undo as they were" {
   tab.click("Hint")
   before = (tab.texts(css("main")), tab.stored(:unsent, "garage"))
   friend = send(tab)
-  expect bench(tab) == "FL" and chosen_note(tab) == "A3" and tab.is_visible(css(".clue"))
+  expect laid_out(tab) == "FL" and chosen_note(tab) == "A3" and tab.is_visible(css(".clue"))
   expect (tab.texts(css("main")), tab.stored(:unsent, "garage")) == before
   tab.click("Undo")
   expect pipes(tab) == ["SPUR", "No pipe", "No pipe"]
@@ -121,7 +122,7 @@ test "the keyboard alone copies a link, and doesn't weld the word on the bench" 
   for _ in 0..4 { tab.press("tab") }
   expect tab.is_focused("Copy a link")
   tab.press(each("enter", "space"))
-  expect copied_address(tab) == "/?truck=buns.1.OCTAVE.bare.bare" and bench(tab) == "SUN"
+  expect copied_address(tab) == "/?truck=buns.1.OCTAVE.bare.bare" and laid_out(tab) == "SUN"
   weld(tab, ["s"])
   expect pipes(tab) == ["OCTAVE", "SUNS", "No pipe"]
 }

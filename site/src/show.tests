@@ -1,5 +1,6 @@
 import test_tabs { css, open_tab, wait }
-import ./helpers { Listener, open_tune, spell, weld }
+import ./support/driving { open_tune, spell, weld }
+import ./support/listening { Listener }
 
 with test_tabs, Speaker = Listener {}
 

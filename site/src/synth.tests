@@ -1,8 +1,9 @@
 import ./classics { Classic }
 import ./composition { Speed }
-import ./helpers { composed, pitch_at }
 import ./organ { Organ }
 import ./puzzle { Puzzle }
+import ./support/listening { pitch_at }
+import ./support/samples { composed }
 
 // A tenth of a percent is under two cents.
 fn is_near(measured: F64, hertz: F64) -> Bool { (measured / hertz - 1.0).abs() < 0.001 }

@@ -1,8 +1,10 @@
 // The dials, in a verdict and on a friend's page. These tests need a layout, so they run in
 // Chromium.
 import test_tabs { BoundingBox, BrowserTab, css, open_tab }
-import ./helpers { Listener, play_to_verdict, screen_widths, widest_truck }
 import ./speaker { Speaker }
+import ./support/listening { Listener }
+import ./support/planting { play_to_verdict }
+import ./support/samples { screen_widths, widest_truck }
 
 with test_tabs, Speaker = Listener {}
 

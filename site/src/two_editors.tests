@@ -3,12 +3,13 @@ import json
 import test_tabs { BrowserTab, css, open_tab }
 import ./composition { Composition }
 import ./folder { Folder, OwnTune }
-import ./helpers {
-  Listener, composed, open_editor, open_saved_steps, open_title, pipes, weld, write_tune,
-}
 import ./organ { Organ }
 import ./puzzle { Puzzle }
 import ./speaker { Speaker }
+import ./support/driving { open_editor, open_title, pipes, weld, write_tune }
+import ./support/listening { Listener }
+import ./support/planting { open_saved_steps }
+import ./support/samples { composed }
 
 with test_tabs, Speaker = Listener {}
 

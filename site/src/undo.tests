@@ -1,6 +1,7 @@
 import test_tabs { BrowserTab, css, open_tab, role }
-import ./helpers { Listener, bench, chosen_note, pipes, reading, spell, weld }
 import ./speaker { Speaker }
+import ./support/driving { chosen_note, laid_out, pipes, reading, spell, weld }
+import ./support/listening { Listener }
 
 with test_tabs, Speaker = Listener {}
 
@@ -8,10 +9,10 @@ test "undoing welds goes back through the notes that they were for" {
   tab = open_tab("/")
   weld(tab, ["cat", "sun"])
   tab.click("Undo")
-  expect bench(tab) == "SUN" and chosen_note(tab) == "A3"
+  expect laid_out(tab) == "SUN" and chosen_note(tab) == "A3"
   expect reading(tab) == "66 cm is 14 cm too short for A3."
   tab.press("ctrl+z")
-  expect bench(tab) == "CAT" and chosen_note(tab) == "G3"
+  expect laid_out(tab) == "CAT" and chosen_note(tab) == "G3"
   expect reading(tab) == "36 cm is 54 cm too short for G3."
   tab.press("enter")
   expect pipes(tab) == ["CAT", "No pipe", "No pipe"]
@@ -53,7 +54,7 @@ type Move =
 
 // Every pipe, piece and figure that a player is working with, and the note that's chosen.
 fn work_in_hand(tab: BrowserTab) -> List<Text> {
-  [chosen_note(tab), bench(tab)] + tab.texts(css(".stand .note, .tools, .heap h2, .pile .tag"))
+  [chosen_note(tab), laid_out(tab)] + tab.texts(css(".stand .note, .tools, .heap h2, .pile .tag"))
 }
 
 // Makes the move if it can be made. For one that Undo takes back, returns the work from just

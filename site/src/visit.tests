@@ -1,12 +1,12 @@
 import sim
 import test_tabs { BrowserTab, css, open_tab, role, wait }
 import ./classics { Classic }
-import ./helpers {
-  Listener, bench, composed, haircut, haircut_pipes, odd_title, old_trucks, open_title, own_titles,
-  piles, pipes, spell, weld,
-}
 import ./puzzle { HeapNumber, Puzzle }
 import ./speaker { Speaker }
+import ./support/driving { laid_out, open_title, own_titles, pipes, spell, weld }
+import ./support/listening { Listener }
+import ./support/pinned { old_trucks }
+import ./support/samples { composed, haircut, haircut_pipes, odd_title }
 
 with test_tabs, Speaker = Listener {}
 
@@ -27,7 +27,7 @@ test "a friend who opens the copied link gets the same truck, and none of its st
   wait(9s)
   spell(friend, "sun")
   friend.click("Go to my own truck")
-  expect pipes(friend) == ["No pipe", "No pipe", "No pipe"] and bench(friend) == ""
+  expect pipes(friend) == ["No pipe", "No pipe", "No pipe"] and laid_out(friend) == ""
   expect friend.count(role(:dialog)) == 0 and friend.stored(:unsent, "garage") is none
 }
 

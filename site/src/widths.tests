@@ -2,11 +2,12 @@
 import json
 import test_tabs { BrowserTab, css }
 import ./folder { Folder }
-import ./helpers {
-  Listener, composed, edit_melody, old_trucks, open_editor, open_saved_steps, play_to_verdict,
-  screen_widths, widest_truck, write_tune,
-}
 import ./speaker { Speaker }
+import ./support/driving { edit_melody, open_editor, write_tune }
+import ./support/listening { Listener }
+import ./support/pinned { old_trucks }
+import ./support/planting { open_saved_steps, play_to_verdict }
+import ./support/samples { composed, screen_widths, widest_truck }
 
 with test_tabs, Speaker = Listener {}
 

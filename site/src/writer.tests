@@ -1,11 +1,12 @@
 import test_tabs { BrowserTab, css, open_tab, role, wait }
-import ./helpers {
-  Listener, bench, haircut, haircut_pipes, open_title, open_tune, own_titles, piles, pipes, spell,
-  start_writing, weld, write_tune,
-}
 import ./melody { Note }
 import ./puzzle { Puzzle }
 import ./speaker { Speaker }
+import ./support/driving {
+  laid_out, open_title, open_tune, own_titles, piles, pipes, spell, start_writing, weld, write_tune,
+}
+import ./support/listening { Listener }
+import ./support/samples { haircut, haircut_pipes }
 
 with test_tabs, Speaker = Listener {}
 
@@ -69,10 +70,10 @@ test "typing picks up no pieces, and Cancel changes nothing" {
   tab.press("ctrl+z")
   tab.type("Melody", haircut)
   tab.click("Cancel")
-  expect bench(tab) == "TW" and own_titles(tab) == []
+  expect laid_out(tab) == "TW" and own_titles(tab) == []
   expect tab.stored(:unsent, "garage") == saved and tab.stored(:unsent, "tunes") is none
   tab.click("Undo")
-  expect bench(tab) == "OCTAVE"
+  expect laid_out(tab) == "OCTAVE"
 
   start_writing(tab)
   expect tab.value("Title") == "" and tab.value("Melody") == ""

@@ -3,14 +3,15 @@ import json
 import test_tabs { BrowserTab, css, open_tab, role, wait }
 import ./folder { Folder }
 import ./garage { Garage }
-import ./helpers {
-  Listener, composed, delete_tune, edit_melody, haircut, haircut_pipes, odd_title, open_title,
-  open_tune, own_titles, piles, pipes, open_editor, weld, write_tune,
-}
 import ./links
 import ./organ { Organ }
 import ./puzzle { Puzzle }
-import ./speaker { Speaker }
+import ./support/driving {
+  delete_tune, edit_melody, open_editor, open_title, open_tune, own_titles, piles, pipes, weld,
+  write_tune,
+}
+import ./support/listening { Listener }
+import ./support/samples { composed, haircut, haircut_pipes, odd_title }
 
 with test_tabs, Speaker = Listener {}
 
