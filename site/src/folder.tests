@@ -1,10 +1,5 @@
-import ./support/samples { composed, haircut }
+import ./support/samples { composed, haircut, solved }
 import ./support/sketches { Sketch }
-
-fn tuned(composition: Composition, heap: HeapNumber) -> Organ {
-  puzzle = Puzzle(:own(composition), heap)
-  Organ.rebuilt(puzzle, puzzle.answer)
-}
 
 fn with_haircut() -> Folder {
   var folder = Folder {}
@@ -14,14 +9,18 @@ fn with_haircut() -> Folder {
 
 test "an edit keeps the pipes and stars just if it keeps the set of notes" {
   var folder = with_haircut()
-  for heap in 1..=2 { folder.park("a", tuned(composed(haircut), heap)) }
+  for heap in 1..=2 {
+    folder.park("a", solved(Puzzle(:own(composed(haircut)), heap)))
+  }
+
   job = copy folder.tunes["a"].job
   expect job.heap == 2 and job.best == 3 and job.shelved_heaps() == [1]
 
   two_bits = composed("G3 F#3 E3 D3", title: "Two Bits", speed: :fast)
   expect not folder.would_lose_work("a", two_bits)
   folder.save("a", two_bits)
-  expect folder.tunes["a"].job == job and folder.tunes["a"].kept().organ() == tuned(two_bits, 2)
+  expect folder.tunes["a"].job == job
+    and folder.tunes["a"].kept().organ() == solved(Puzzle(:own(two_bits), 2))
 
   other = composed(each("G3 A3 B3", "G3 F#3 E3", "G3 F#3 E3 D3 A4"))
   expect folder.would_lose_work("a", other)
@@ -73,7 +72,7 @@ test "work on a tune that's been deleted, or has other notes now, is left out" {
   var folder = with_haircut()
   if each(true, false) { folder.delete("a") } else { folder.save("a", composed("G3 A3 B3")) }
   before = copy folder
-  folder.park("a", tuned(composed(haircut), 2))
+  folder.park("a", solved(Puzzle(:own(composed(haircut)), 2)))
   expect folder == before
 }
 

@@ -3,6 +3,8 @@ import ./speaker { Speaker }
 import ./support/driving { cards, laid_out, open_tune, pipes, reading, spell, weld }
 import ./support/listening { Listener }
 import ./support/pinned { old_trucks }
+import ./support/planting { store_garage }
+import ./support/samples { buns }
 
 with test_tabs, Speaker = Listener {}
 
@@ -72,9 +74,9 @@ test "undoing a new heap keeps what another tab has since welded in the old one"
 
   // A tab that was asleep hears only the last save, by when the other was back at heap 2.
   var garage = Garage {}
-  garage.park(:buns, Organ.rebuilt(Puzzle(:classic(:buns), 1), ["OCTAVE", "TWICE"]))
+  garage.park(:buns, buns(["OCTAVE", "TWICE"]))
   garage.park(:buns, Organ(Puzzle(:classic(:buns), 2)))
-  tab.store(:unsent, "garage", json.encode(garage))
+  store_garage(tab, garage)
   tab.click("Undo")
   expect pipes(tab) == ["OCTAVE", "TWICE", "No pipe"] and tab.is_disabled("Undo")
 }

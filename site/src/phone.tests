@@ -1,10 +1,7 @@
 // The page on a phone. These tests need a layout, so they run in Chromium.
-import json
 import test_tabs { BoundingBox, BrowserTab, css, open_blank_tab }
 import ./classics { Classic }
 import ./composition { Composition }
-import ./folder { Folder }
-import ./garage { Garage }
 import ./links
 import ./organ { Organ }
 import ./puzzle { HeapNumber, Puzzle }
@@ -14,29 +11,25 @@ import ./support/driving {
   write_tune,
 }
 import ./support/listening { Listener }
-import ./support/samples { composed, haircut }
+import ./support/planting { plant }
+import ./support/samples { composed, haircut, solved }
+import ./tunes { Tune }
 
 with test_tabs, Speaker = Listener {}
 
 // `has_other_heaps` leaves pipes in the tune's first heap, which adds a menu to the page.
 fn open_on_phone(
-  tune: Classic,
+  tune: Tune,
   heap: HeapNumber,
   has_other_heaps: Bool = false,
   is_touched: Bool = true,
 ) -> BrowserTab {
-  var garage = Garage {}
-  if has_other_heaps {
-    garage.park(tune, Organ.rebuilt(Puzzle(:classic(tune), 1), Puzzle(:classic(tune), 1).answer))
-  }
-
-  garage.park(tune, Organ(Puzzle(:classic(tune), heap)))
-
   tab = open_blank_tab()
   if is_touched { tab.add_touch_screen() }
   tab.resize(390, 800)
-  tab.store(:local, "garage", json.encode(garage))
   tab.visit("/")
+  earlier: List<Organ> = if has_other_heaps { [solved(Puzzle(tune, 1))] } else { [] }
+  plant(tab, earlier + [Organ(Puzzle(tune, heap))])
   tab
 }
 
@@ -68,19 +61,19 @@ fn out_of_sight(tab: BrowserTab, width: F64 = 390.0, height: F64 = 800.0) -> Lis
 }
 
 test "a phone's first screen has all that's needed to play" {
-  tab = open_on_phone(:buns, 1)
+  tab = open_on_phone(:classic(:buns), 1)
   expect tab.count(css(".pile")) == 14 and out_of_sight(tab) == []
 }
 
 test "so it does with 21 piles, whether the bench is empty or full" {
-  tab = open_on_phone(:king, 55)
+  tab = open_on_phone(:classic(:king), 55)
   expect tab.count(css(".pile")) == 21 and out_of_sight(tab) == []
   spell(tab, "ywuuttsss")
   expect laid_out(tab).size == 9 and out_of_sight(tab) == []
 }
 
 test "the chosen note's card comes into view after a weld, or a tap on the truck" {
-  tab = open_on_phone(:king, 1)
+  tab = open_on_phone(:classic(:king), 1)
   weld(tab, ["hotel", "over", "shear", "were"])
   expect chosen_note(tab) == "D4" and is_on_screen(tab.bounding_box(css(chosen_card)))
   tab.tap(css(".mount .label", text: "A4"))
@@ -135,7 +128,7 @@ fn play_badly(tab: BrowserTab, puzzle: Puzzle, look: fn()) {
 test "in every tune, all that's needed stays on a phone's screen" {
   set_time_limit(120s)
   (tune, heap, pile_count) = each(crowded_heaps)
-  tab = open_on_phone(tune, heap, has_other_heaps: true)
+  tab = open_on_phone(:classic(tune), heap, has_other_heaps: true)
   expect tab.count(css(".pile")) == pile_count
   play_badly(tab, Puzzle(:classic(tune), heap), () => {
     expect out_of_sight(tab) == [] and not tab.overflows_horizontally(css("html"))
@@ -144,7 +137,7 @@ test "in every tune, all that's needed stays on a phone's screen" {
 }
 
 test "each pile is large enough to touch, and its figures to read" {
-  tab = open_on_phone(:king, 55, is_touched: each(true, false))
+  tab = open_on_phone(:classic(:king), 55, is_touched: each(true, false))
   expect out_of_sight(tab) == []
   piles = tab.bounding_boxes(css(".pile"))
   tags = tab.bounding_boxes(css(".pile .tag"))
@@ -156,7 +149,7 @@ test "each pile is large enough to touch, and its figures to read" {
 }
 
 test "the chosen card comes into view in another tune, or when the screen gets narrower" {
-  tab = open_on_phone(:king, 1)
+  tab = open_on_phone(:classic(:king), 1)
   tab.resize(1280, 800)
   tab.press("left")
   tab.resize(390, 800)
@@ -173,7 +166,7 @@ test "the chosen card comes into view in another tune, or when the screen gets n
 test "a smaller screen, or a heap of more letters, never scrolls sideways" {
   set_time_limit(120s)
   puzzle = Puzzle(:classic(:king), 997_868)
-  tab = open_on_phone(:king, puzzle.number, has_other_heaps: true)
+  tab = open_on_phone(:classic(:king), puzzle.number, has_other_heaps: true)
   expect tab.count(css(".pile")) == 22
   tab.resize(each(280, 320, 390), 568)
   play_badly(tab, puzzle, () => { expect not tab.overflows_horizontally(css("html")) })
@@ -184,7 +177,7 @@ test "a smaller screen, or a heap of more letters, never scrolls sideways" {
 }
 
 test "a notice covers no pile or button" {
-  tab = open_on_phone(:king, 55)
+  tab = open_on_phone(:classic(:king), 55)
   tab.visit("/?truck=bun")
   notice = tab.bounding_box(css(".toast"))
   expect is_on_screen(notice) and out_of_sight(tab) == []
@@ -193,7 +186,7 @@ test "a notice covers no pile or button" {
 }
 
 test "a tap copies a link, and both ends of it fit a phone" {
-  tab = open_on_phone(:king, 1)
+  tab = open_on_phone(:classic(:king), 1)
   tab.tap(css(".mount .label", text: "A4"))
   for letter in ["A", "S", "H"] { tab.tap(pile(letter)) }
   for target in ["Weld onto A4", "Copy a link"] { tab.tap(target) }
@@ -208,7 +201,7 @@ test "a tap copies a link, and both ends of it fit a phone" {
 }
 
 test "the button for a link takes no row of its own, on a phone or a wide screen" {
-  tab = open_own_on_phone(1)
+  tab = open_on_phone(:own(crowded_tune()), 1, has_other_heaps: true)
   for width in [360, 390, 768, 1001, 1101, 1280] {
     tab.resize(width, 800)
     expect tab.bounding_box(css(".masthead")).height <= if width <= 860 { 85.0 } else { 61.0 }
@@ -219,7 +212,7 @@ test "the button for a link takes no row of its own, on a phone or a wide screen
 }
 
 test "coming home from the foot of a friend's page leaves nothing scrolled away" {
-  tab = open_on_phone(:king, 1)
+  tab = open_on_phone(:classic(:king), 1)
   weld(tab, ["hotel"])
   tab.visit("/?truck=king.55.{Puzzle(:classic(:king), 55).answer.join(".")}")
   tab.click("Try the same heap")
@@ -227,7 +220,7 @@ test "coming home from the foot of a friend's page leaves nothing scrolled away"
 }
 
 test "an upright tablet has it all on one screen too" {
-  tab = open_on_phone(:king, 55)
+  tab = open_on_phone(:classic(:king), 55)
   tab.resize(768, 1024)
   tab.press("left")
   expect out_of_sight(tab, width: 768.0, height: 1024.0) == []
@@ -240,23 +233,10 @@ fn crowded_tune() -> Composition {
   composed("{"{lowest_nine} ".repeat(7)}Bb3", title: "W".repeat(30))
 }
 
-fn open_own_on_phone(heap: HeapNumber) -> BrowserTab {
-  var folder = Folder {}
-  folder.save("mine", crowded_tune())
-  first = Puzzle(:own(crowded_tune()), 1)
-  folder.park("mine", Organ.rebuilt(first, first.answer))
-  folder.park("mine", Organ(Puzzle(first.tune, heap)))
-
-  tab = open_on_phone(:buns, 1)
-  tab.store(:unsent, "tunes", json.encode(folder))
-  open_tune(tab, "WWW")
-  tab
-}
-
 test "an own tune is played on one screen too, even with 24 piles" {
   set_time_limit(240s)
   (heap, pile_count) = each<(HeapNumber, Int)>((999_984, 21), (963_759, 24))
-  tab = open_own_on_phone(heap)
+  tab = open_on_phone(:own(crowded_tune()), heap, has_other_heaps: true)
   boxes = tab.bounding_boxes(css(".pile"))
   expect boxes.size == pile_count and boxes.all(box => box.width >= 40.0 and box.height >= 40.0)
   expect tab.bounding_boxes(css(".pile .tag"))
@@ -273,7 +253,7 @@ fn are_large_enough(tab: BrowserTab, controls: Str) -> Bool {
 
 test "writing never scrolls sideways, and its buttons are large enough to touch" {
   set_time_limit(120s)
-  tab = open_own_on_phone(1)
+  tab = open_on_phone(:own(crowded_tune()), 1, has_other_heaps: true)
   tab.resize(each(280, 390), 800)
   expect are_large_enough(tab, ".edit")
   tab.tap("Tune")
@@ -295,7 +275,7 @@ test "writing never scrolls sideways, and its buttons are large enough to touch"
 
 test "a tune that's tapped in is the same as one that's typed, and the keys stay where they are" {
   set_time_limit(120s)
-  tab = open_on_phone(:buns, 1)
+  tab = open_on_phone(:classic(:buns), 1)
   for button in ["Tune", "Write a tune"] { tab.tap(button) }
   tab.type("Title", "Haircut")
   tab.tap("Dot, for a rest")

@@ -1,6 +1,6 @@
 import ./composition { Speed }
 import ./puzzle { Puzzle }
-import ./support/samples { composed, haircut }
+import ./support/samples { composed, haircut, solved }
 import ./support/sketches { Sketch }
 
 test "the score has the pipes as they are, and the ideal has them as they should be" {
@@ -14,7 +14,7 @@ test "the score has the pipes as they are, and the ideal has them as they should
 test "an own tune is played as it was written, at its speed" {
   (speed, step_ms) = each<(Speed, Int)>((:slow, 400), (:medium, 300), (:fast, 200))
   puzzle = Puzzle(:own(composed(haircut, speed: speed)), 1)
-  music = of(Organ.rebuilt(puzzle, puzzle.answer))
+  music = of(solved(puzzle))
   expect music.toots.map(toot => toot.length else 0) == [90, 120, 120, 107, 120, 95, 90]
   expect music.toots.map(toot => toot.start_ms - 700)
     == [0, 2, 3, 4, 6, 10, 12].map(n => n * step_ms)

@@ -3,7 +3,7 @@ import ./composition { Speed }
 import ./organ { Organ }
 import ./puzzle { Puzzle }
 import ./support/listening { pitch_at }
-import ./support/samples { composed }
+import ./support/samples { composed, solved }
 
 // A tenth of a percent is under two cents.
 fn is_near(measured: F64, hertz: F64) -> Bool { (measured / hertz - 1.0).abs() < 0.001 }
@@ -56,7 +56,7 @@ fn is_audible_and_unclipped(sound: Sound) -> Bool {
 
 test "every tune is audible, and never clips" {
   puzzle = Puzzle(:classic(each(Classic.all)), 1)
-  organ = Organ.rebuilt(puzzle, puzzle.answer)
+  organ = solved(puzzle)
   expect is_audible_and_unclipped(:truck(score.of(organ)))
   expect is_audible_and_unclipped(:birds(score.ideal(organ)))
 }
@@ -65,7 +65,7 @@ test "so is the longest own tune, and the quickest" {
   (typed, speed) =
     each<(Text, Speed)>(("D3 A4 Eb3{" -".repeat(61)}", :slow), ("D3 D3 A4 Eb3 ".repeat(16), :fast))
   puzzle = Puzzle(:own(composed(typed, speed: speed)), 1)
-  organ = Organ.rebuilt(puzzle, puzzle.answer)
+  organ = solved(puzzle)
   expect is_audible_and_unclipped(:truck(score.of(organ)))
   expect is_audible_and_unclipped(:birds(score.ideal(organ)))
 }

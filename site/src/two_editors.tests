@@ -1,24 +1,20 @@
 // One tune's editor, open in two tabs at once.
-import json
 import test_tabs { BrowserTab, css, open_tab }
 import ./composition { Composition }
-import ./folder { Folder, OwnTune }
+import ./folder { OwnTune }
 import ./organ { Organ }
 import ./puzzle { Puzzle }
 import ./speaker { Speaker }
-import ./support/driving { open_editor, open_title, pipes, weld, write_tune }
+import ./support/driving { open_editor, open_title, pipes, question, weld, write_tune }
 import ./support/listening { Listener }
-import ./support/planting { open_saved_steps }
-import ./support/samples { composed }
+import ./support/planting { open_saved_steps, planted_id, store_folder, stored_folder }
+import ./support/samples { composed, solved }
 
 with test_tabs, Speaker = Listener {}
 
 const replace_it = "Another tab has changed this tune. Replace it?"
 const start_again = "Start this tune again?"
 const no_pipes: List<Text> = ["No pipe", "No pipe", "No pipe"]
-
-// What the page is asking, or "" if nothing.
-fn question(tab: BrowserTab) -> Text { tab.texts(css("dialog.confirm h2")).join("") }
 
 fn open_steps_twice() -> (BrowserTab, BrowserTab) {
   first = open_tab("/")
@@ -98,11 +94,7 @@ test "Save asks about both another tab's edit and its pipes, before anything cha
   }
 }
 
-fn saved_folder(tab: BrowserTab) -> Folder {
-  json.decode<Folder>(tab.stored(:unsent, "tunes") else "")
-}
-
-fn saved_tune(tab: BrowserTab) -> OwnTune? { saved_folder(tab).tunes.get("steps") }
+fn saved_tune(tab: BrowserTab) -> OwnTune? { stored_folder(tab).tunes.get(planted_id) }
 
 fn melody_of(tune: Composition) -> Text { tune.steps.map(step => step.label()).join(" ") }
 
@@ -128,24 +120,24 @@ const deeds: List<Deed> = Edit.all.map(change => Deed.save(change)) + [:weld, :n
 
 // Stores what another tab would, which is much quicker than clicking through one.
 fn do_elsewhere(tab: BrowserTab, deed: Deed, is_heard: Bool = true) {
-  var folder = saved_folder(tab)
+  var folder = stored_folder(tab)
   tune = saved_tune(tab) else return
   puzzle = tune.kept().organ().puzzle
   match deed {
-    :save(change) => folder.save("steps", edited(tune.composition, change))
-    :weld => folder.park("steps", Organ.rebuilt(puzzle, puzzle.answer))
-    :new_heap => folder.park("steps", Organ(Puzzle(puzzle.tune, tune.job.fresh_heap())))
-    :delete => folder.delete("steps")
+    :save(change) => folder.save(planted_id, edited(tune.composition, change))
+    :weld => folder.park(planted_id, solved(puzzle))
+    :new_heap => folder.park(planted_id, Organ(Puzzle(puzzle.tune, tune.job.fresh_heap())))
+    :delete => folder.delete(planted_id)
   }
 
-  tab.store(:unsent, "tunes", json.encode(folder), is_heard: is_heard)
+  store_folder(tab, folder, is_heard: is_heard)
 }
 
 // A question can stay open for as long as one likes, so the other tab works during one too.
 test "whatever another tab does, Save replaces only what was opened or asked about" {
   set_time_limit(120s)
   tab = open_saved_steps()
-  opened = saved_folder(tab).tunes["steps"].composition
+  opened = stored_folder(tab).tunes[planted_id].composition
   draft = edited(opened, each(Edit.all))
   open_editor(tab)
   if draft.title != opened.title { tab.type("Title", draft.title) }
@@ -178,9 +170,9 @@ test "Save asks about an edit that this tab hasn't heard of, as when it was froz
   tab = open_saved_steps()
   open_editor(tab)
   do_elsewhere(tab, :save(:order), is_heard: false)
-  theirs = saved_folder(tab)
+  theirs = stored_folder(tab)
   save_with(tab, "Title", "Stairs")
-  expect question(tab) == replace_it and saved_folder(tab) == theirs
+  expect question(tab) == replace_it and stored_folder(tab) == theirs
   if each(true, false) {
     tab.click("Replace it")
     expect title_and_melody(tab) == ("Stairs", "G3 A3 B3")

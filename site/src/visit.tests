@@ -6,7 +6,7 @@ import ./speaker { Speaker }
 import ./support/driving { laid_out, open_title, own_titles, pipes, spell, weld }
 import ./support/listening { Listener }
 import ./support/pinned { old_trucks }
-import ./support/samples { composed, haircut, haircut_pipes, odd_title }
+import ./support/samples { composed, haircut, haircut_pipes, odd_title, solved }
 
 with test_tabs, Speaker = Listener {}
 
@@ -64,7 +64,7 @@ test "trying the heap that one has already keeps one's pipes" {
 
 fn odd_link(heap: HeapNumber = 1) -> Text {
   puzzle = Puzzle(:own(composed(haircut, title: odd_title)), heap)
-  "/?truck={links.write(Organ.rebuilt(puzzle, puzzle.answer))}"
+  "/?truck={links.write(solved(puzzle))}"
 }
 
 test "a link to an own tune shows it, and adds nothing to the menu" {
@@ -209,7 +209,7 @@ test "a link is called damaged just when it lacks a pipe, and never changes one'
   weld(tab, ["so", "on", "us"])
   own_save = tab.stored(:unsent, "garage")
   puzzle = Puzzle(:classic(tune), number)
-  link = links.write(Organ.rebuilt(puzzle, puzzle.answer))
+  link = links.write(solved(puzzle))
   tab.visit("/?truck={after_mishap(link, mishap, Sim.below(link.size))}")
 
   is_own_truck = tab.count(css(".visit")) == 0

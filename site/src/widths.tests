@@ -1,12 +1,11 @@
 // Every page and dialog, at every width. These tests need a layout, so they run in Chromium.
-import json
 import test_tabs { BrowserTab, css }
 import ./folder { Folder }
 import ./speaker { Speaker }
 import ./support/driving { edit_melody, open_editor, write_tune }
 import ./support/listening { Listener }
 import ./support/pinned { old_trucks }
-import ./support/planting { open_saved_steps, play_to_verdict }
+import ./support/planting { open_saved_steps, planted_id, play_to_verdict, store_folder }
 import ./support/samples { composed, screen_widths, widest_truck }
 
 with test_tabs, Speaker = Listener {}
@@ -54,8 +53,8 @@ fn open(screen: Screen) -> BrowserTab {
     :replace_question => {
       open_editor(tab)
       var theirs = Folder {}
-      theirs.save("steps", composed("B3 A3 G3"))
-      tab.store(:unsent, "tunes", json.encode(theirs))
+      theirs.save(planted_id, composed("B3 A3 G3"))
+      store_folder(tab, theirs)
       tab.click("Save")
     }
     :start_again_question => edit_melody(tab, "G3 A3 C4")

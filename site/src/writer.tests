@@ -3,7 +3,8 @@ import ./melody { Note }
 import ./puzzle { Puzzle }
 import ./speaker { Speaker }
 import ./support/driving {
-  laid_out, open_title, open_tune, own_titles, piles, pipes, spell, start_writing, weld, write_tune,
+  laid_out, open_title, open_tune, own_titles, piles, pipes, spell, start_writing, weld,
+  weld_a_hint, write_tune,
 }
 import ./support/listening { Listener }
 import ./support/samples { haircut, haircut_pipes }
@@ -11,13 +12,6 @@ import ./support/samples { haircut, haircut_pipes }
 with test_tabs, Speaker = Listener {}
 
 fn refusal(tab: BrowserTab) -> Text { tab.texts(css(".refusal")).join("") }
-
-fn follow_hints(tab: BrowserTab) {
-  for _ in pipes(tab) {
-    while tab.is_enabled(css(".advice button")) { tab.click(css(".advice button")) }
-    weld(tab, [tab.texts(css(".clue"))[0]])
-  }
-}
 
 test "a tune that's typed and saved is tenth in the menu, and plays like the nine" {
   set_time_limit(120s)
@@ -30,7 +24,7 @@ test "a tune that's typed and saved is tenth in the menu, and plays like the nin
     == ["D3 120 ±2 cm", "E3 107 ±2 cm", "F♯3 95 ±1 cm", "G3 90 ±1 cm"]
   expect tab.count(css(".bird")) == 7 and tab.is_disabled("Undo")
 
-  follow_hints(tab)
+  for _ in pipes(tab) { weld_a_hint(tab) }
   tab.click("Start the truck")
   wait(7s)
   expect tab.name_of(css(".review .rating")) == "3 of 3 stars"

@@ -1,17 +1,16 @@
 // Editing and deleting a tune, in one tab or two.
-import json
 import test_tabs { BrowserTab, css, open_tab, role, wait }
 import ./folder { Folder }
-import ./garage { Garage }
 import ./links
 import ./organ { Organ }
 import ./puzzle { Puzzle }
 import ./support/driving {
-  delete_tune, edit_melody, open_editor, open_title, open_tune, own_titles, piles, pipes, weld,
-  write_tune,
+  delete_tune, edit_melody, open_editor, open_title, open_tune, own_titles, piles, pipes, question,
+  weld, weld_a_hint, write_tune,
 }
 import ./support/listening { Listener }
-import ./support/samples { composed, haircut, haircut_pipes, odd_title }
+import ./support/planting { open_with, store_folder, stored_folder, stored_garage }
+import ./support/samples { buns, composed, haircut, haircut_pipes, odd_title, solved }
 
 with test_tabs, Speaker = Listener {}
 
@@ -21,8 +20,6 @@ fn best_stars(tab: BrowserTab) -> Int {
   tab.press("escape")
   stars
 }
-
-fn is_asking(tab: BrowserTab) -> Bool { tab.count(css("dialog.confirm")) == 1 }
 
 // Haircut is open at heap no. 2, which has one pipe, and heap no. 1 is dead on.
 fn well_into_haircut() -> BrowserTab {
@@ -54,7 +51,7 @@ test "an edit with the same set of notes keeps the heaps, pipes and stars, and a
   tab.click("Fast")
   tab.type("Melody", "G3 F#3 E3 D3")
   tab.click("Save")
-  expect not is_asking(tab) and open_title(tab) == "10. Two Bits" and tab.count(css(".bird")) == 4
+  expect question(tab) == "" and open_title(tab) == "10. Two Bits" and tab.count(css(".bird")) == 4
   expect tab.is_visible("Heap no. 2") and piles(tab) == before and pipes(tab)[0] == "FAR"
   expect best_stars(tab) == 3 and tab.is_disabled("Undo")
   for button in ["Other heaps", "Back to heap no. 1"] { tab.click(button) }
@@ -67,7 +64,7 @@ test "an edit with other notes asks first, and a no keeps the saved tune and the
   tab = well_into_haircut()
   saved = tab.stored(:unsent, "tunes")
   edit_melody(tab, "G3 A3 B3")
-  expect is_asking(tab)
+  expect question(tab) == "Start this tune again?"
   if each(true, false) { tab.click("Keep writing") } else { tab.press("escape") }
   expect tab.value("Melody") == "G3 A3 B3" and tab.stored(:unsent, "tunes") == saved
   tab.click("Cancel")
@@ -85,7 +82,7 @@ test "a yes starts again at heap no. 1 with nothing, and then there's nothing to
   expect best_stars(tab) == 0
   tab.click("New heap")
   edit_melody(tab, haircut)
-  expect not is_asking(tab) and tab.is_visible("Heap no. 1") and pipes(tab)[0] == "No pipe"
+  expect question(tab) == "" and tab.is_visible("Heap no. 1") and pipes(tab)[0] == "No pipe"
 }
 
 test "deleting always asks, and then opens Hot Cross Buns" {
@@ -175,7 +172,7 @@ test "an edit asks about a pipe that another tab has welded meanwhile" {
   first.type("Melody", "G3 A3 B3")
   weld(open_tab("/"), ["turtle"])
   first.click("Save")
-  expect is_asking(first)
+  expect question(first) == "Start this tune again?"
 }
 
 test "a draft outlasts another tab's deleting its tune, and Save adds it again" {
@@ -190,7 +187,7 @@ test "a draft outlasts another tab's deleting its tune, and Save adds it again" 
 test "a save, an edit or a deletion outlasts another tab's save at the same instant" {
   tab = open_tab("/")
   write_tune(tab, "Haircut", haircut)
-  var other_tabs = json.decode<Folder>(tab.stored(:unsent, "tunes") else "")
+  var other_tabs = stored_folder(tab)
   other_tabs.save("theirs", composed("G3 A3 B3 C4", title: "Scale"))
   titles: List<Text> = match each(0..3) {
     0 => {
@@ -210,7 +207,7 @@ test "a save, an edit or a deletion outlasts another tab's save at the same inst
   }
 
   was_open = open_title(tab).cut(' ').1 else ""
-  tab.store(:unsent, "tunes", json.encode(other_tabs))
+  store_folder(tab, other_tabs)
   expect open_title(tab).ends_with(was_open)
   tab.reload()
   expect own_titles(tab) == titles
@@ -243,38 +240,14 @@ table Melody | typed: Str {
 
 type Deed = write(Melody) | rewrite(Melody) | accept(Melody) | delete | open(u8) | work | new_heap
 
-fn folder_in(tab: BrowserTab) -> Folder {
-  json.decode<Folder>(tab.stored(:unsent, "tunes") else "")
-}
-
-fn garage_in(tab: BrowserTab) -> Garage {
-  json.decode<Garage>(tab.stored(:unsent, "garage") else "")
-}
-
 fn open_place(tab: BrowserTab) -> Int {
   open_title(tab).cut('.').0.to_int() else panic("it has no number")
 }
 
-fn weld_a_hint(tab: BrowserTab) {
-  while tab.is_enabled(css(".advice button")) { tab.click(css(".advice button")) }
-  weld(tab, tab.texts(css(".clue")).map(word => word[..]))
-}
-
 // Hot Cross Buns and an own tune both have stars, and the own tune is open.
 fn open_with_work() -> BrowserTab {
-  var garage = Garage {}, folder = Folder {}
-  garage.park(:buns, Organ.rebuilt(Puzzle(:classic(:buns), 1), ["OCTAVE", "TWICE", "MODEL"]))
-  tune = composed(Melody.scale.typed, title: "Same")
-  id = folder.add("mine", tune)
-  puzzle = Puzzle(:own(tune), 1)
-  folder.park(id, Organ.rebuilt(puzzle, puzzle.answer))
-  garage.open(:own(id))
-
-  tab = open_tab("/")
-  tab.store(:unsent, "garage", json.encode(garage))
-  tab.store(:unsent, "tunes", json.encode(folder))
-  tab.reload()
-  tab
+  own = Puzzle(:own(composed(Melody.scale.typed, title: "Same")), 1)
+  open_with([buns(["OCTAVE", "TWICE", "MODEL"]), solved(own)])
 }
 
 fn carry_out(tab: BrowserTab, deed: Deed, tune_count: Int) {
@@ -283,7 +256,7 @@ fn carry_out(tab: BrowserTab, deed: Deed, tune_count: Int) {
     :write(melody) => write_tune(tab, "Same", melody.typed)
     :rewrite(melody) if is_own => {
       edit_melody(tab, melody.typed)
-      if is_asking(tab) { tab.click("Start again") }
+      if question(tab) != "" { tab.click("Start again") }
     }
     :accept(melody) => {
       tab.visit(
@@ -306,15 +279,15 @@ test "whatever is done to one tune, in either of two tabs, the others stay as th
   (first, second) = (open_with_work(), open_tab("/"))
   for (is_first, deed) in deeds {
     tab = if is_first { first } else { second }
-    (folder, garage, place_before) = (folder_in(tab), garage_in(tab), open_place(tab))
+    (folder, garage, place_before) = (stored_folder(tab), stored_garage(tab), open_place(tab))
     carry_out(tab, deed, folder.tunes.size)
 
     place = if deed == :delete { place_before } else { open_place(tab) }
     for at, id in folder.tunes.keys() {
-      if 10 + at != place { expect folder_in(tab).tunes.get(id) == folder.tunes[id] }
+      if 10 + at != place { expect stored_folder(tab).tunes.get(id) == folder.tunes[id] }
     }
 
-    if place > 9 { expect garage_in(tab).jobs == garage.jobs }
+    if place > 9 { expect stored_garage(tab).jobs == garage.jobs }
   }
 }
 
@@ -342,7 +315,7 @@ test "a tune that's taken from a link outlasts another tab's save at the same in
   tab.click("Try the same heap")
   var other_tabs = Folder {}
   other_tabs.save("theirs", composed("G3 A3 B3 C4", title: "Scale"))
-  tab.store(:unsent, "tunes", json.encode(other_tabs))
+  store_folder(tab, other_tabs)
   expect open_title(tab) == "11. Steps"
   tab.reload()
   expect own_titles(tab) == ["10. Scale", "11. Steps"]

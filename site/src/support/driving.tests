@@ -67,3 +67,12 @@ pub fn own_titles(tab: BrowserTab) -> List<Text> {
 pub fn open_title(tab: BrowserTab) -> Text { tab.texts(css(".current")).join("") }
 
 pub fn piles(tab: BrowserTab) -> List<Text> { tab.texts(css(".pile")) }
+
+// What the page is asking, or "" if nothing.
+pub fn question(tab: BrowserTab) -> Text { tab.texts(css("dialog.confirm h2")).join("") }
+
+// Asks for the whole of a hint and welds it, if the mechanic has one to give.
+pub fn weld_a_hint(tab: BrowserTab) {
+  while tab.is_enabled(css(".advice button")) { tab.click(css(".advice button")) }
+  weld(tab, tab.texts(css(".clue")).map(word => word[..]))
+}

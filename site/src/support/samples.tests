@@ -23,6 +23,9 @@ pub fn composed(typed: Str, title: Str = "Haircut", speed: Speed = :medium) -> C
 
 pub fn own_tune(typed: Str) -> Tune { :own(composed(typed)) }
 
+// The organ that has the heap's own answer for its pipes.
+pub fn solved(puzzle: Puzzle) -> Organ { Organ.rebuilt(puzzle, puzzle.answer) }
+
 // The pipes of an organ that may be unfinished.
 pub fn answer_without(puzzle: Puzzle, is_left_out: [Bool]) -> List<Text> {
   List.filled_by(puzzle.answer.size, i => if is_left_out[i] { "" } else { puzzle.answer[i] })
