@@ -3,7 +3,6 @@
 import os
 import signal
 import sys
-import time
 
 sys.dont_write_bytecode = True
 from support import chromium
@@ -23,16 +22,11 @@ SLOW = """
 
 
 def wait_for(tab, script):
-    deadline = time.monotonic() + 20
-    while not (value := tab.evaluate(script)):
-        assert time.monotonic() < deadline, f"{script} never came true"
-        time.sleep(0.05)
-    return value
+    chromium.wait_until(lambda: tab.evaluate(script), lambda: f"{script} never came true")
 
 
 def notices(tab):
-    wait_for(tab, "Boolean(document.querySelector('.toast'))")
-    texts = tab.evaluate("[...document.querySelectorAll('.toast')].map(it => it.textContent)")
+    texts = chromium.wait_until(lambda: tab.texts(".toast"), lambda: "no notice came")
     return [text.removesuffix("×") for text in texts]
 
 
@@ -56,8 +50,9 @@ def check_refusal(browser, site):
 def check_slow_copy(browser, site):
     """A second press, after a weld, isn't lost while the first is waiting."""
     tab = chromium.Tab(browser, site, SLOW)
-    for label in ["Copy a link", "C, ", "O, ", "W, ", "Weld onto", "Copy a link"]:
-        tab.click(label)
+    tab.click("Copy a link")
+    tab.weld("COW")
+    tab.click("Copy a link")
     written = tab.evaluate("writes.map(write => write.text)")
     assert written == [f"{site}/?truck=buns.1.{first}.bare.bare" for first in ("bare", "COW")], written
     tab.evaluate("writes.forEach(write => write.finish())")

@@ -13,7 +13,7 @@ WORDS = ["OCTAVE", "TWICE", "MIDDLE"]
 
 
 def pipes(tab):
-    return tab.evaluate("[...document.querySelectorAll('.stand .word')].map(it => it.textContent)")
+    return tab.texts(".stand .word")
 
 
 def main():
@@ -25,9 +25,7 @@ def main():
         with chromium.running(profile) as browser:
             tab = chromium.Tab(browser, site, is_private=False)
             for word in WORDS:
-                for letter in word:
-                    tab.click(f"{letter}, ")
-                tab.click("Weld onto")
+                tab.weld(word)
 
                 # This is ample for a save that goes straight to disk, even on a slow machine.
                 time.sleep(4)
@@ -35,10 +33,9 @@ def main():
 
         with chromium.running(profile) as browser:
             tab = chromium.Tab(browser, site, is_private=False)
-            deadline = time.monotonic() + 20
-            while pipes(tab) != WORDS and time.monotonic() < deadline:
-                time.sleep(0.1)
-            assert pipes(tab) == WORDS, f"the pipes came back as {pipes(tab)}"
+            chromium.wait_until(
+                lambda: pipes(tab) == WORDS, lambda: f"the pipes came back as {pipes(tab)}"
+            )
 
 
 main()

@@ -5,7 +5,6 @@ import pathlib
 import signal
 import sys
 import tempfile
-import time
 
 sys.dont_write_bytecode = True
 from support import chromium
@@ -21,21 +20,20 @@ def play_to_verdict(tab, title):
     tab.draft_tune(title)
     tab.click("Save")
     for word in ["LOCKET", "RECIPE", "WIRE"]:
-        for letter in word:
-            tab.click(f"{letter}, ")
-        tab.click("Weld onto")
+        tab.weld(word)
     tab.click("Start the truck")
 
 
 def save_recording(tab, folder):
     """Gives the one file that arrives."""
     before = set(folder.glob("*.wav"))
+
+    def arrived():
+        files = set(folder.glob("*.wav")) - before
+        return set() if any(folder.glob("*.crdownload")) else files
+
     tab.click("Save the recording")
-    deadline = time.monotonic() + 20
-    while not (arrived := set(folder.glob("*.wav")) - before) or any(folder.glob("*.crdownload")):
-        assert time.monotonic() < deadline, "no file arrived"
-        time.sleep(0.05)
-    [file] = arrived
+    [file] = chromium.wait_until(arrived, lambda: "no file arrived")
     return file
 
 

@@ -21,9 +21,14 @@ def save_at(tab, moment):
 
 def own_titles(tab):
     tab.click("Tune")
-    titles = tab.evaluate("[...document.querySelectorAll('.tune .title')].map(it => it.textContent)")
+    titles = tab.texts(".tune .title")
     tab.click("Tune")
     return [title.partition(". ")[2] for title in titles[9:]]
+
+
+def both_have(tabs, titles):
+    first, second = map(own_titles, tabs)
+    return first == second and sorted(first) == titles
 
 
 def main():
@@ -40,13 +45,10 @@ def main():
                 save_at(tab, moment)
 
             # The tabs hear of each other's saves a moment later.
-            deadline = time.monotonic() + 20
-            while True:
-                first, second = map(own_titles, tabs)
-                if first == second and sorted(first) == saved:
-                    break
-                assert time.monotonic() < deadline, f"of {saved}, they have {first} and {second}"
-                time.sleep(0.1)
+            chromium.wait_until(
+                lambda: both_have(tabs, saved),
+                lambda: f"of {saved}, they have {[own_titles(tab) for tab in tabs]}",
+            )
 
 
 main()

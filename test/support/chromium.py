@@ -12,6 +12,15 @@ import threading
 import time
 
 
+def wait_until(check, complaint, seconds=20):
+    """Gives the first true value of `check()`, or fails with `complaint()` if none comes in time."""
+    deadline = time.monotonic() + seconds
+    while not (value := check()):
+        assert time.monotonic() < deadline, complaint()
+        time.sleep(0.02)
+    return value
+
+
 class QuietHandler(http.server.SimpleHTTPRequestHandler):
     def log_message(self, *_):
         pass
@@ -125,12 +134,22 @@ class Tab:
         """Clicks the button whose label starts this way, once there is one."""
         button = f"""[...document.querySelectorAll("button:enabled")].find(
             button => (button.ariaLabel ?? button.textContent).startsWith({json.dumps(label)}))"""
-        deadline = time.monotonic() + 60
-        while not self.evaluate(f"Boolean({button})"):
-            if time.monotonic() > deadline:
-                raise TimeoutError(f"no button is labeled {label}")
-            time.sleep(0.02)
+        wait_until(
+            lambda: self.evaluate(f"Boolean({button})"),
+            lambda: f"no button is labeled {label}",
+            seconds=60,
+        )
         self.evaluate(f"{button}.click(), new Promise(done => setTimeout(done))")
+
+    def texts(self, selector):
+        return self.evaluate(
+            f"[...document.querySelectorAll({json.dumps(selector)})].map(it => it.textContent)"
+        )
+
+    def weld(self, word):
+        for letter in word:
+            self.click(f"{letter}, ")
+        self.click("Weld onto")
 
     def draft_tune(self, title):
         """Writes G3 A3 B3 under this title, and leaves it to be saved."""
