@@ -3,8 +3,6 @@ import ./speaker { Speaker }
 import ./support/driving { cards, laid_out, open_tune, pipes, reading, spell, weld }
 import ./support/listening { Listener }
 import ./support/pinned { old_trucks }
-import ./support/planting { store_garage }
-import ./support/samples { buns }
 
 with test_tabs, Speaker = Listener {}
 
@@ -67,20 +65,6 @@ test "the heaps that have pipes can be gone back to after a reload, and a new he
   expect tab.texts(role(:menuitem)) == ["Back to heap no. 1"]
 }
 
-test "undoing a new heap keeps what another tab has since welded in the old one" {
-  tab = open_tab("/")
-  weld(tab, ["octave"])
-  tab.click("New heap")
-
-  // A tab that was asleep hears only the last save, by when the other was back at heap 2.
-  var garage = Garage {}
-  garage.park(:buns, buns(["OCTAVE", "TWICE"]))
-  garage.park(:buns, Organ(Puzzle(:classic(:buns), 2)))
-  store_garage(tab, garage)
-  tab.click("Undo")
-  expect pipes(tab) == ["OCTAVE", "TWICE", "No pipe"] and tab.is_disabled("Undo")
-}
-
 test "keys that are pressed in the menu of tunes don't reach the bench" {
   tab = open_tab("/")
   spell(tab, "co")
@@ -88,19 +72,6 @@ test "keys that are pressed in the menu of tunes don't reach the bench" {
   tab.press("t")
   tab.press("escape")
   expect laid_out(tab) == "CO"
-}
-
-test "two tabs share a tune's pipes, and neither can undo the other's work" {
-  first = open_tab("/")
-  second = open_tab("/")
-  weld(first, ["octave"])
-  weld(second, ["twice"])
-  expect pipes(first) == ["OCTAVE", "TWICE", "No pipe"] and first.is_disabled("Undo")
-
-  spell(first, "mod")
-  open_tune(second, "Little Lamb")
-  weld(second, ["broad"])
-  expect laid_out(first) == "MOD" and pipes(first).size == 3
 }
 
 test "a saved game that was edited can't put a piece in two pipes" {
@@ -170,16 +141,4 @@ test "a new heap after the last goes round to the first that has no pipes" {
   expect tab.texts(role(:menuitem)) == ["Back to heap no. 1"]
   tab.click("Back to heap no. 1")
   expect pipes(tab) == ["OCTAVE", "No pipe", "No pipe"]
-}
-
-test "turning the noises off in one tab quiets another's workshop, but not its editor's notes" {
-  (first, second) = (open_tab("/"), open_tab("/"))
-  expect second.attribute("Workshop noises", "aria-pressed") == "true"
-  first.click("Workshop noises")
-  expect second.attribute("Workshop noises", "aria-pressed") == "false"
-  weld(second, ["octave"])
-  expect pipes(second)[0] == "OCTAVE" and Speaker.heard == []
-  open_tune(second, "Write a tune")
-  for key in ["G3", "Dash, to hold the note", "Dot, for a rest"] { second.click(key) }
-  expect Speaker.heard == ["toot 90"]
 }

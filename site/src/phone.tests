@@ -6,10 +6,7 @@ import ./links
 import ./organ { Organ }
 import ./puzzle { HeapNumber, Puzzle }
 import ./speaker { Speaker }
-import ./support/driving {
-  cards, chosen_note, copied_address, laid_out, open_title, open_tune, pile, piles, spell, weld,
-  write_tune,
-}
+import ./support/driving { cards, chosen_note, copied_address, laid_out, open_title, open_tune, pile, piles, spell, weld, write_tune }
 import ./support/listening { Listener }
 import ./support/planting { plant }
 import ./support/samples { composed, haircut, solved }

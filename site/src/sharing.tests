@@ -1,8 +1,5 @@
 import test_tabs { BrowserTab, css, open_tab, role, wait }
-import ./support/driving {
-  chosen_note, copied_address, laid_out, open_title, own_titles, piles, pipes, spell, weld,
-  write_tune,
-}
+import ./support/driving { chosen_note, copied_address, laid_out, open_title, own_titles, piles, pipes, spell, weld, write_tune }
 import ./support/listening { Listener }
 import ./support/samples { haircut }
 

@@ -2,10 +2,7 @@ import test_tabs { BrowserTab, css, open_tab, role, wait }
 import ./melody { Note }
 import ./puzzle { Puzzle }
 import ./speaker { Speaker }
-import ./support/driving {
-  laid_out, open_title, open_tune, own_titles, piles, pipes, spell, start_writing, weld,
-  weld_a_hint, write_tune,
-}
+import ./support/driving { laid_out, open_title, open_tune, own_titles, piles, pipes, spell, start_writing, weld, weld_a_hint, write_tune }
 import ./support/listening { Listener }
 import ./support/samples { haircut, haircut_pipes }
 

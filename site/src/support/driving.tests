@@ -1,5 +1,6 @@
 // Working the page as a player would, and reading what it shows.
-import test_tabs { BrowserTab, css }
+import test_tabs { BrowserTab, css, open_tab }
+import ./samples { haircut, haircut_pipes }
 
 pub fn spell(tab: BrowserTab, word: Str) {
   for letter in word.lower_ascii().chars { tab.press("{letter}") }
@@ -75,4 +76,21 @@ pub fn question(tab: BrowserTab) -> Text { tab.texts(css("dialog.confirm h2")).j
 pub fn weld_a_hint(tab: BrowserTab) {
   while tab.is_enabled(css(".advice button")) { tab.click(css(".advice button")) }
   weld(tab, tab.texts(css(".clue")).map(word => word[..]))
+}
+
+pub fn best_stars(tab: BrowserTab) -> Int {
+  tab.click("Tune")
+  stars = tab.count(css("[aria-selected=true] .earned"))
+  tab.press("escape")
+  stars
+}
+
+// Haircut is open at heap no. 2, which has one pipe, and heap no. 1 is dead on.
+pub fn well_into_haircut() -> BrowserTab {
+  tab = open_tab("/")
+  write_tune(tab, "Haircut", haircut)
+  weld(tab, haircut_pipes.map(word => word[..]))
+  tab.click("New heap")
+  weld(tab, ["far"])
+  tab
 }

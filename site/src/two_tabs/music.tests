@@ -1,12 +1,12 @@
 // Music in one tab, while another tab works.
 import test_tabs { BrowserTab, open_tab, wait }
-import ./speaker { Speaker }
-import ./support/driving {
+import ../speaker { Speaker }
+import ../support/driving {
   copied_address, delete_tune, edit_melody, laid_out, open_editor, open_title, open_tune, pipes,
   spell, start_writing, weld, write_tune,
 }
-import ./support/listening { Listener }
-import ./support/planting { open_saved_steps }
+import ../support/listening { Listener }
+import ../support/planting { open_saved_steps }
 
 with test_tabs, Speaker = Listener {}
 
@@ -29,7 +29,7 @@ test "a friend's truck and birds play on while another tab works on one's own" {
   for button in ["Start the truck", "Hear the tune"] {
     friend.click(button)
     if button == "Start the truck" { weld(own, ["octave"]) }
-    for deed in ["New heap", "Undo"] { own.click(deed) }
+    for step in ["New heap", "Undo"] { own.click(step) }
     expect is_playing(friend)
     expect_to_last(friend, 700ms + 200ms * 64 + 500ms)
   }
@@ -84,21 +84,21 @@ fn start(tab: BrowserTab, music: Music) {
   tab.click(music.button)
 }
 
-table Deed      | changes_own_truck: Bool {
-  weld          | true
-  cut           | true
-  new_heap      | true
-  rewrite       | true
-  delete        | true
-  lay_out       | false
-  save_as_it_is | false
-  hush_noises   | false
-  weld_another  | false
-  write_another | false
+table Interruption | changes_own_truck: Bool {
+  weld             | true
+  cut              | true
+  new_heap         | true
+  rewrite          | true
+  delete           | true
+  lay_out          | false
+  save_as_it_is    | false
+  hush_noises      | false
+  weld_another     | false
+  write_another    | false
 }
 
-fn carry_out(tab: BrowserTab, deed: Deed) {
-  match deed {
+fn carry_out(tab: BrowserTab, interruption: Interruption) {
+  match interruption {
     :weld => weld(tab, ["wire"])
     :cut => tab.click("Cut up LOCKET on G3")
     :new_heap => tab.click("New heap")
@@ -117,11 +117,11 @@ fn carry_out(tab: BrowserTab, deed: Deed) {
 
 test "another tab stops the music just when it changes the truck that's playing" {
   set_time_limit(120s)
-  (music, deed) = (each(Music.all), each(Deed.all))
+  (music, interruption) = (each(Music.all), each(Interruption.all))
   (listening, working) = (open_saved_steps(), open_tab("/"))
   start(listening, music)
-  carry_out(working, deed)
-  is_stopped = music.is_own_truck and deed.changes_own_truck
+  carry_out(working, interruption)
+  is_stopped = music.is_own_truck and interruption.changes_own_truck
   expect is_playing(listening) != is_stopped and Speaker.heard.has("stop") == is_stopped
   if not is_stopped { expect_to_last(listening, 700ms + 300ms * 3 + 500ms) }
 }

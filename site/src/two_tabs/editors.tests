@@ -1,14 +1,17 @@
-// One tune's editor, open in two tabs at once.
+// Saving in the editor, while another tab works on the same tune.
 import test_tabs { BrowserTab, css, open_tab }
-import ./composition { Composition }
-import ./folder { OwnTune }
-import ./organ { Organ }
-import ./puzzle { Puzzle }
-import ./speaker { Speaker }
-import ./support/driving { open_editor, open_title, pipes, question, weld, write_tune }
-import ./support/listening { Listener }
-import ./support/planting { open_saved_steps, planted_id, store_folder, stored_folder }
-import ./support/samples { composed, solved }
+import ../composition { Composition }
+import ../folder { OwnTune }
+import ../organ { Organ }
+import ../puzzle { Puzzle }
+import ../speaker { Speaker }
+import ../support/driving {
+  delete_tune, open_editor, open_title, own_titles, pipes, question, weld, well_into_haircut,
+  write_tune,
+}
+import ../support/listening { Listener }
+import ../support/planting { open_saved_steps, planted_id, store_folder, stored_folder }
+import ../support/samples { composed, haircut, solved }
 
 with test_tabs, Speaker = Listener {}
 
@@ -94,6 +97,25 @@ test "Save asks about both another tab's edit and its pipes, before anything cha
   }
 }
 
+test "an edit asks about a pipe that another tab has welded meanwhile" {
+  first = open_tab("/")
+  write_tune(first, "Haircut", haircut)
+  open_editor(first)
+  first.type("Melody", "G3 A3 B3")
+  weld(open_tab("/"), ["turtle"])
+  first.click("Save")
+  expect question(first) == start_again
+}
+
+test "a draft outlasts another tab's deleting its tune, and Save adds it again" {
+  (first, second) = (well_into_haircut(), open_tab("/"))
+  open_editor(first)
+  first.type("Title", "Two Bits")
+  delete_tune(second)
+  first.click("Save")
+  expect own_titles(second) == ["10. Two Bits"] and pipes(first)[0] == "No pipe"
+}
+
 fn saved_tune(tab: BrowserTab) -> OwnTune? { stored_folder(tab).tunes.get(planted_id) }
 
 fn melody_of(tune: Composition) -> Text { tune.steps.map(step => step.label()).join(" ") }
@@ -114,16 +136,17 @@ fn edited(tune: Composition, change: Edit) -> Composition {
   )
 }
 
-type Deed = save(Edit) | weld | new_heap | delete
+type OtherSave = save(Edit) | weld | new_heap | delete
 
-const deeds: List<Deed> = Edit.all.map(change => Deed.save(change)) + [:weld, :new_heap, :delete]
+const other_saves: List<OtherSave> =
+  Edit.all.map(change => OtherSave.save(change)) + [:weld, :new_heap, :delete]
 
 // Stores what another tab would, which is much quicker than clicking through one.
-fn do_elsewhere(tab: BrowserTab, deed: Deed, is_heard: Bool = true) {
+fn do_elsewhere(tab: BrowserTab, other_save: OtherSave, is_heard: Bool = true) {
   var folder = stored_folder(tab)
   tune = saved_tune(tab) else return
   puzzle = tune.kept().organ().puzzle
-  match deed {
+  match other_save {
     :save(change) => folder.save(planted_id, edited(tune.composition, change))
     :weld => folder.park(planted_id, solved(puzzle))
     :new_heap => folder.park(planted_id, Organ(Puzzle(puzzle.tune, tune.job.fresh_heap())))
@@ -143,7 +166,7 @@ test "whatever another tab does, Save replaces only what was opened or asked abo
   if draft.title != opened.title { tab.type("Title", draft.title) }
   if draft.speed != opened.speed { tab.click(draft.speed.label) }
   if draft.steps != opened.steps { tab.type("Melody", melody_of(draft)) }
-  do_elsewhere(tab, each(deeds))
+  do_elsewhere(tab, each(other_saves))
 
   var replaced = saved_tune(tab), asked_about = List<Composition>(), was_warned = false
   tab.click("Save")
@@ -152,7 +175,7 @@ test "whatever another tab does, Save replaces only what was opened or asked abo
     expect saved_tune(tab) == replaced
     is_warning = question(tab) == start_again
     if is_warning { was_warned = true } else { asked_about.push(replaced?.composition else draft) }
-    if turn == 0 { do_elsewhere(tab, each(deeds)) }
+    if turn == 0 { do_elsewhere(tab, each(other_saves)) }
     replaced = saved_tune(tab)
     tab.click(if is_warning { "Start again" } else { "Replace it" })
   }
