@@ -1,6 +1,8 @@
 // The first heap has the pieces of OCTAVE, TWICE and MIDDLE, and A, N, O, O, S, S, U and U.
 import test_tabs { css, open_tab }
-import ./support/driving { cards, laid_out, open_editor, open_tune, pile, pipes, reading, spell, weld, write_tune }
+import ./support/driving {
+  cards, laid_out, open_editor, open_tune, pile, pipes, reading, spell, weld, write_tune,
+}
 import ./support/samples { haircut }
 
 with test_tabs
@@ -127,15 +129,6 @@ test "capitals pick up pieces, and the browser's own shortcuts don't" {
   tab = open_tab("/")
   for key in ["shift+c", "ctrl+a", "alt+d", "7"] { tab.press(key) }
   expect laid_out(tab) == "C"
-}
-
-test "the largest organ fits a phone" {
-  tab = open_tab("/")
-  tab.resize(360, 740)
-  open_tune(tab, "Mountain King")
-  weld(tab, ["hotel", "over", "shear"])
-  spell(tab, "ash")
-  expect tab.is_visible("C4 anyway") and not tab.overflows_horizontally(css("html"))
 }
 
 test "the ruler draws the pieces and the mark to one scale" {

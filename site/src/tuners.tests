@@ -4,7 +4,7 @@ import test_tabs { BoundingBox, BrowserTab, css, open_tab }
 import ./speaker { Speaker }
 import ./support/listening { Listener }
 import ./support/planting { play_to_verdict }
-import ./support/samples { screen_widths, widest_truck }
+import ./support/screens { screen_widths, widest_truck }
 
 with test_tabs, Speaker = Listener {}
 

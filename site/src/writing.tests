@@ -1,9 +1,6 @@
 // Editing and deleting a tune, in one tab or two.
 import test_tabs { css, open_tab, role, wait }
-import ./support/driving {
-  best_stars, delete_tune, edit_melody, open_editor, open_title, open_tune, own_titles, piles,
-  pipes, question, weld, well_into_haircut, write_tune,
-}
+import ./support/driving { best_stars, delete_tune, edit_melody, open_editor, open_title, open_tune, own_titles, piles, pipes, question, weld, well_into_haircut, write_tune }
 import ./support/listening { Listener }
 import ./support/samples { haircut, haircut_pipes, odd_title }
 

@@ -1,4 +1,4 @@
-// The tunes, organs and screens that many tests use.
+// The tunes and organs that many tests use.
 import ../classics { Classic }
 import ../composition { Composition, Speed }
 import ../organ { Organ }
@@ -30,10 +30,3 @@ pub fn solved(puzzle: Puzzle) -> Organ { Organ.rebuilt(puzzle, puzzle.answer) }
 pub fn answer_without(puzzle: Puzzle, is_left_out: [Bool]) -> List<Text> {
   List.filled_by(puzzle.answer.size, i => if is_left_out[i] { "" } else { puzzle.answer[i] })
 }
-
-// A whole organ with the list's widest word, and figures of four digits.
-pub const widest_truck = "king.55.AH.COMMANDED.IS.SO.UP.US.AN.AT.IF"
-
-// From the narrowest screen up, with both sides of each width at which the layout changes.
-pub const screen_widths: List<Int> =
-  List.filled_by(23, i => 280 + 10 * i) + [341, 481, 560, 561, 640, 641, 860, 861, 1000, 1001, 1280]

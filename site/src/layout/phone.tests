@@ -1,34 +1,18 @@
-// The page on a phone. These tests need a layout, so they run in Chromium.
-import test_tabs { BoundingBox, BrowserTab, css, open_blank_tab }
-import ./classics { Classic }
-import ./composition { Composition }
-import ./links
-import ./organ { Organ }
-import ./puzzle { HeapNumber, Puzzle }
-import ./speaker { Speaker }
-import ./support/driving { cards, chosen_note, copied_address, laid_out, open_title, open_tune, pile, piles, spell, weld, write_tune }
-import ./support/listening { Listener }
-import ./support/planting { plant }
-import ./support/samples { composed, haircut, solved }
-import ./tunes { Tune }
+// On a phone, all that's needed is on one screen and large enough to touch. These tests need a
+// layout, so they run in Chromium.
+import test_tabs { BrowserTab, css, open_blank_tab }
+import ../classics { Classic }
+import ../puzzle { HeapNumber, Puzzle }
+import ../speaker { Speaker }
+import ../support/driving {
+  cards, chosen_note, copied_address, laid_out, open_title, open_tune, pile, piles, spell, weld,
+  write_tune,
+}
+import ../support/listening { Listener }
+import ../support/samples { haircut }
+import ../support/screens { crowded_tune, is_on_screen, open_on_phone, play_badly, write_badly }
 
 with test_tabs, Speaker = Listener {}
-
-// `has_other_heaps` leaves pipes in the tune's first heap, which adds a menu to the page.
-fn open_on_phone(
-  tune: Tune,
-  heap: HeapNumber,
-  has_other_heaps: Bool = false,
-  is_touched: Bool = true,
-) -> BrowserTab {
-  tab = open_blank_tab()
-  if is_touched { tab.add_touch_screen() }
-  tab.resize(390, 800)
-  tab.visit("/")
-  earlier: List<Organ> = if has_other_heaps { [solved(Puzzle(tune, 1))] } else { [] }
-  plant(tab, earlier + [Organ(Puzzle(tune, heap))])
-  tab
-}
 
 const chosen_card = ".stand:has([aria-pressed=true])"
 
@@ -44,10 +28,6 @@ const needed_for_play: List<Text> = [
   ".heap header button",
   ".pile",
 ]
-
-fn is_on_screen(box: BoundingBox, width: F64 = 390.0, height: F64 = 800.0) -> Bool {
-  box.x >= 0.0 and box.y >= 0.0 and box.x + box.width <= width and box.y + box.height <= height
-}
 
 // The parts that a player needs, and that are missing or not wholly on the screen.
 fn out_of_sight(tab: BrowserTab, width: F64 = 390.0, height: F64 = 800.0) -> List<Text> {
@@ -93,35 +73,6 @@ const crowded_heaps: List<(Classic, HeapNumber, Int)> = [
 
 expect crowded_heaps.map(heap => heap.0) == Classic.all
 
-// Goes through the wordiest and widest states of the page, and looks at each.
-fn play_badly(tab: BrowserTab, puzzle: Puzzle, look: fn()) {
-  look()
-  spell(tab, puzzle.heap.bytes.sorted().reversed()[..10].utf8_lossy())
-  look()  // The bench has the nine longest pieces, and refuses a tenth.
-  tab.press("escape")
-
-  // Each word of the answer goes onto the note before its own.
-  for stand in 0..puzzle.answer.size {
-    spell(tab, puzzle.answer[(stand + 1) % puzzle.answer.size])
-    look()
-    tab.click(css(".tools .ghost"))
-    look()
-  }
-
-  for key in ["left", "right", "ctrl+z", "enter"] {
-    tab.press(key)
-    look()
-  }
-
-  for button in ["Hint", "Start the truck", "Copy a link", "Stop the truck"] {
-    tab.click(button)
-    look()
-  }
-
-  tab.reload()
-  look()
-}
-
 test "in every tune, all that's needed stays on a phone's screen" {
   set_time_limit(120s)
   (tune, heap, pile_count) = each(crowded_heaps)
@@ -158,19 +109,6 @@ test "the chosen card comes into view in another tune, or when the screen gets n
   expect out_of_sight(tab) == [chosen_card]
   open_tune(tab, "Happy Birthday")
   expect out_of_sight(tab) == []
-}
-
-test "a smaller screen, or a heap of more letters, never scrolls sideways" {
-  set_time_limit(120s)
-  puzzle = Puzzle(:classic(:king), 997_868)
-  tab = open_on_phone(:classic(:king), puzzle.number, has_other_heaps: true)
-  expect tab.count(css(".pile")) == 22
-  tab.resize(each(280, 320, 390), 568)
-  play_badly(tab, puzzle, () => { expect not tab.overflows_horizontally(css("html")) })
-  for pipe_count in [1, 9] {
-    tab.visit("/?truck=king.{puzzle.number}.{puzzle.answer[..pipe_count].join(".")}")
-    expect not tab.overflows_horizontally(css("html"))
-  }
 }
 
 test "a notice covers no pile or button" {
@@ -223,13 +161,6 @@ test "an upright tablet has it all on one screen too" {
   expect out_of_sight(tab, width: 768.0, height: 1024.0) == []
 }
 
-const lowest_nine = "D3 Eb3 E3 F3 F#3 G3 Ab3 A3 Bb3"
-
-// The most birds, the longest pipes and the widest title that an own tune can have.
-fn crowded_tune() -> Composition {
-  composed("{"{lowest_nine} ".repeat(7)}Bb3", title: "W".repeat(30))
-}
-
 test "an own tune is played on one screen too, even with 24 piles" {
   set_time_limit(240s)
   (heap, pile_count) = each<(HeapNumber, Int)>((999_984, 21), (963_759, 24))
@@ -248,26 +179,17 @@ fn are_large_enough(tab: BrowserTab, controls: Str) -> Bool {
   not boxes.is_empty() and boxes.all(box => box.width >= 40.0 and box.height >= 40.0)
 }
 
-test "writing never scrolls sideways, and its buttons are large enough to touch" {
+test "the editor's buttons are large enough to touch, and its question is on the screen" {
   set_time_limit(120s)
   tab = open_on_phone(:own(crowded_tune()), 1, has_other_heaps: true)
   tab.resize(each(280, 390), 800)
   expect are_large_enough(tab, ".edit")
   tab.tap("Tune")
-  expect are_large_enough(tab, ".write") and not tab.overflows_horizontally(css("[role=listbox]"))
+  expect are_large_enough(tab, ".write")
   tab.press("escape")
 
-  tab.tap("Edit or delete this tune")
-  tab.type("Melody", "{lowest_nine} {"W".repeat(90)} ".repeat(7))
-  for button in ["Save", "Step 70, {"W".repeat(90)}", "Insert before", "Hear the tune", "Delete"] {
-    tab.tap(button)
-    expect are_large_enough(tab, "button, input") and not tab.overflows_horizontally(css("html"))
-  }
-
+  write_badly(tab, () => { expect are_large_enough(tab, "button, input") })
   expect is_on_screen(tab.bounding_box(css("dialog")))
-    and not tab.overflows_horizontally(css("dialog"))
-  tab.visit("/?truck={links.write(Organ(Puzzle(:own(crowded_tune()), 1)))}")
-  expect tab.is_visible("W".repeat(30)) and not tab.overflows_horizontally(css("html"))
 }
 
 test "a tune that's tapped in is the same as one that's typed, and the keys stay where they are" {
