@@ -1,8 +1,6 @@
 // The first heap has the pieces of OCTAVE, TWICE and MIDDLE, and A, N, O, O, S, S, U and U.
 import test_tabs { css, open_tab }
-import ./support/driving {
-  cards, laid_out, open_editor, open_tune, pile, pipes, reading, spell, weld, write_tune,
-}
+import ./support/driving { cards, laid_out, open_editor, open_tune, pile, pipes, reading, spell, weld, write_tune }
 import ./support/samples { haircut }
 
 with test_tabs

@@ -47,3 +47,12 @@ test "a letter reaches the bench from wherever Tab can go" {
     tab.press("backspace")
   }
 }
+
+test "keys that are pressed in the menu of tunes don't reach the bench" {
+  tab = open_tab("/")
+  spell(tab, "co")
+  tab.click("Tune")
+  tab.press("t")
+  tab.press("escape")
+  expect laid_out(tab) == "CO"
+}

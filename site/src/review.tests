@@ -1,7 +1,9 @@
 import test_tabs { BrowserTab, css, open_tab, role, wait }
+import ./puzzle { Puzzle }
 import ./speaker { Speaker }
-import ./support/driving { cards, pile, pipes, reading, spell, weld }
+import ./support/driving { cards, open_tune, pile, pipes, reading, spell, weld, write_tune }
 import ./support/listening { Listener, pitch_at }
+import ./support/samples { haircut }
 
 with test_tabs, Speaker = Listener {}
 
@@ -141,4 +143,15 @@ test "anagrams get the same readings and the very same recording, and another wo
 
   files = tab.downloads().map(file => file.body)
   expect files.size == 3 and files[0] == files[1] and files[0] != files[2]
+}
+
+test "the Mountain King doesn't lead on to an own tune" {
+  tab = open_tab("/")
+  tab.set_frame_rate(4)
+  write_tune(tab, "Haircut", haircut)
+  open_tune(tab, "Mountain King")
+  for word in Puzzle(:classic(:king), 1).answer { weld(tab, [word]) }
+  tab.click("Start the truck")
+  wait(10s)
+  expect tab.texts(css(".review footer button")) == ["Back to the yard"]
 }

@@ -1,7 +1,10 @@
 import test_tabs { BrowserTab, css, open_tab, role, wait }
-import ./support/driving { chosen_note, copied_address, laid_out, open_title, own_titles, piles, pipes, spell, weld, write_tune }
+import ./support/driving {
+  chosen_note, copied_address, delete_tune, laid_out, open_title, own_titles, piles, pipes, spell,
+  weld, write_tune,
+}
 import ./support/listening { Listener }
-import ./support/samples { haircut }
+import ./support/samples { haircut, haircut_pipes, odd_title }
 
 with test_tabs, Speaker = Listener {}
 
@@ -130,4 +133,43 @@ test "the keys still reach the bench once the notice has been dismissed" {
   for button in ["Copy a link", "Dismiss"] { tab.click(button) }
   weld(tab, ["e"])
   expect pipes(tab)[0] == "OCTAVE" and not tab.is_visible(copied_notice)
+}
+
+test "a copied link outlasts its tune, and brings it back" {
+  set_time_limit(120s)
+  tab = open_tab("/")
+  tab.set_frame_rate(4)
+  write_tune(tab, odd_title, haircut)
+  before = piles(tab)
+  weld(tab, haircut_pipes.map(word => word[..]))
+  tab.click("Start the truck")
+  wait(7s)
+  for button in ["Copy a link for a friend", "Save the recording", "Back to the yard"] {
+    tab.click(button)
+  }
+
+  expect tab.downloads()[0].body.size == 44 + 2 * 24 * (700 + 16 * 300 + 500)
+  link = copied_address(tab)
+  delete_tune(tab)
+
+  tab.visit(link)
+  expect tab.texts(css(".visit .title")) == [odd_title]
+    and tab.texts(css(".tuners b")) == haircut_pipes
+  tab.click("Start the truck")
+  wait(500ms)
+  for note in [
+    "G3", "G3", "D3", "D3", "E3", "E3", "D3", "D3", "", "", "F♯3", "F♯3", "G3", "G3", "G3", "G3",
+    "",
+  ] {
+    wait(300ms)
+    expect tab.texts(css(".blowing .label")).join("") == note
+  }
+
+  tab.click("Go to my own truck")
+  expect own_titles(tab) == []
+  for _ in 0..2 {
+    tab.visit(link)
+    tab.click("Try the same heap")
+    expect own_titles(tab) == ["10. {odd_title}"] and piles(tab) == before
+  }
 }

@@ -1,6 +1,7 @@
-import test_tabs { css, open_tab, wait }
-import ./support/driving { open_tune, spell, weld }
+import test_tabs { css, open_tab, role, wait }
+import ./support/driving { open_tune, spell, start_writing, weld }
 import ./support/listening { Listener }
+import ./support/samples { haircut }
 
 with test_tabs, Speaker = Listener {}
 
@@ -98,4 +99,50 @@ test "each bird sits on its note's wire, in the order of the tune" {
     expect wires[stand].y - 2.0 < feet < wires[stand].y + wires[stand].height + 2.0
     expect birds[beat].x < birds[beat + 1].x
   }
+}
+
+test "they whistle it in time when asked, even with too few notes" {
+  tab = open_tab("/")
+  start_writing(tab)
+  tab.type("Melody", "A4 - . D3")
+  tab.click("Slow")
+  tab.click("Hear the tune")
+  expect Speaker.heard == ["birds 40 120"]
+  for singer in ["", "A4", "A4", "", "D3"] {
+    wait(400ms)
+    expect tab.count(css(".singing")) == tab.count(css(".singing[data-note='{singer}']"))
+    expect tab.count(css(".singing")) == if singer == "" { 0 } else { 1 }
+  }
+
+  wait(1s)
+  expect tab.is_visible("Hear the tune") and Speaker.heard.last() == "stop"
+}
+
+test "the whistling stops if it's hushed, or the draft changes or is left" {
+  tab = open_tab("/")
+  start_writing(tab)
+  tab.type("Title", "Haircut")
+  tab.type("Melody", haircut)
+  tab.click("Hear the tune")
+  wait(1s)
+  if each(true, false) {
+    tab.click(each("Hush the birds", "Fast", "Cancel", "Save"))
+  } else {
+    tab.type("Melody", "G3")
+  }
+
+  wait(400ms)
+  expect Speaker.heard == ["birds 90 120 120", "stop"] and tab.count(css(".singing")) == 0
+}
+
+test "a truck that's playing stops for the writing, and gives no verdict" {
+  tab = open_tab("/")
+  tab.set_frame_rate(4)
+  weld(tab, ["octave", "twice", "model"])
+  tab.click("Start the truck")
+  start_writing(tab)
+  expect Speaker.heard.last() == "stop"
+  wait(9s)
+  tab.click("Cancel")
+  expect tab.count(role(:dialog)) == 0
 }

@@ -1,8 +1,10 @@
 import test_tabs { BrowserTab, css, open_tab, role, wait }
 import ./melody { Note }
-import ./puzzle { Puzzle }
 import ./speaker { Speaker }
-import ./support/driving { laid_out, open_title, open_tune, own_titles, piles, pipes, spell, start_writing, weld, weld_a_hint, write_tune }
+import ./support/driving {
+  laid_out, open_title, open_tune, own_titles, piles, pipes, spell, start_writing, weld,
+  weld_a_hint, write_tune,
+}
 import ./support/listening { Listener }
 import ./support/samples { haircut, haircut_pipes }
 
@@ -36,17 +38,6 @@ test "a tune that's typed and saved is tenth in the menu, and plays like the nin
   open_tune(tab, "Hot Cross Buns")
   tab.reload()
   expect pipes(tab) == ["OCTAVE", "No pipe", "No pipe"]
-}
-
-test "the Mountain King doesn't lead on to an own tune" {
-  tab = open_tab("/")
-  tab.set_frame_rate(4)
-  write_tune(tab, "Haircut", haircut)
-  open_tune(tab, "Mountain King")
-  for word in Puzzle(:classic(:king), 1).answer { weld(tab, [word]) }
-  tab.click("Start the truck")
-  wait(10s)
-  expect tab.texts(css(".review footer button")) == ["Back to the yard"]
 }
 
 test "typing picks up no pieces, and Cancel changes nothing" {
@@ -131,50 +122,4 @@ test "birds show the melody as it's written, whatever is wrong with it" {
   expect tab.count(css(".bird")) == 3 and tab.count(css(".bird[data-note=A4]")) == 2
   tab.type("Melody", Note.all.map(note => "{note.label} ").join("").repeat(4))
   expect tab.count(css(".bird")) == 80 and tab.count(css(".wire")) == 20
-}
-
-test "they whistle it in time when asked, even with too few notes" {
-  tab = open_tab("/")
-  start_writing(tab)
-  tab.type("Melody", "A4 - . D3")
-  tab.click("Slow")
-  tab.click("Hear the tune")
-  expect Speaker.heard == ["birds 40 120"]
-  for singer in ["", "A4", "A4", "", "D3"] {
-    wait(400ms)
-    expect tab.count(css(".singing")) == tab.count(css(".singing[data-note='{singer}']"))
-    expect tab.count(css(".singing")) == if singer == "" { 0 } else { 1 }
-  }
-
-  wait(1s)
-  expect tab.is_visible("Hear the tune") and Speaker.heard.last() == "stop"
-}
-
-test "the whistling stops if it's hushed, or the draft changes or is left" {
-  tab = open_tab("/")
-  start_writing(tab)
-  tab.type("Title", "Haircut")
-  tab.type("Melody", haircut)
-  tab.click("Hear the tune")
-  wait(1s)
-  if each(true, false) {
-    tab.click(each("Hush the birds", "Fast", "Cancel", "Save"))
-  } else {
-    tab.type("Melody", "G3")
-  }
-
-  wait(400ms)
-  expect Speaker.heard == ["birds 90 120 120", "stop"] and tab.count(css(".singing")) == 0
-}
-
-test "a truck that's playing stops for the writing, and gives no verdict" {
-  tab = open_tab("/")
-  tab.set_frame_rate(4)
-  weld(tab, ["octave", "twice", "model"])
-  tab.click("Start the truck")
-  start_writing(tab)
-  expect Speaker.heard.last() == "stop"
-  wait(9s)
-  tab.click("Cancel")
-  expect tab.count(role(:dialog)) == 0
 }

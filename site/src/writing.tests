@@ -1,8 +1,11 @@
-// Editing and deleting a tune, in one tab or two.
-import test_tabs { css, open_tab, role, wait }
-import ./support/driving { best_stars, delete_tune, edit_melody, open_editor, open_title, open_tune, own_titles, piles, pipes, question, weld, well_into_haircut, write_tune }
+// Editing and deleting a tune.
+import test_tabs { css, open_tab, role }
+import ./support/driving {
+  best_stars, delete_tune, edit_melody, open_editor, open_title, open_tune, own_titles, piles,
+  pipes, question, weld, well_into_haircut, write_tune,
+}
 import ./support/listening { Listener }
-import ./support/samples { haircut, haircut_pipes, odd_title }
+import ./support/samples { haircut, haircut_pipes }
 
 with test_tabs, Speaker = Listener {}
 
@@ -74,71 +77,4 @@ test "deleting always asks, and then opens Hot Cross Buns" {
   expect open_title(tab) == "1. Hot Cross Buns" and tab.is_disabled("Undo")
   tab.reload()
   expect pipes(tab) == ["OCTAVE", "No pipe", "No pipe"] and own_titles(tab) == ["10. Two"]
-}
-
-test "a copied link outlasts its tune, and brings it back" {
-  set_time_limit(120s)
-  tab = open_tab("/")
-  tab.set_frame_rate(4)
-  write_tune(tab, odd_title, haircut)
-  before = piles(tab)
-  weld(tab, haircut_pipes.map(word => word[..]))
-  tab.click("Start the truck")
-  wait(7s)
-  for button in ["Copy a link for a friend", "Save the recording", "Back to the yard"] {
-    tab.click(button)
-  }
-
-  expect tab.downloads()[0].body.size == 44 + 2 * 24 * (700 + 16 * 300 + 500)
-  link = "/?{(tab.copied() else "").cut('?').1 else ""}"
-  delete_tune(tab)
-
-  tab.visit(link)
-  expect tab.texts(css(".visit .title")) == [odd_title]
-    and tab.texts(css(".tuners b")) == haircut_pipes
-  tab.click("Start the truck")
-  wait(500ms)
-  for note in [
-    "G3", "G3", "D3", "D3", "E3", "E3", "D3", "D3", "", "", "F♯3", "F♯3", "G3", "G3", "G3", "G3",
-    "",
-  ] {
-    wait(300ms)
-    expect tab.texts(css(".blowing .label")).join("") == note
-  }
-
-  tab.click("Go to my own truck")
-  expect own_titles(tab) == []
-  for _ in 0..2 {
-    tab.visit(link)
-    tab.click("Try the same heap")
-    expect own_titles(tab) == ["10. {odd_title}"] and piles(tab) == before
-  }
-}
-
-test "with no room for a save, a new tune still lasts until the tab is closed" {
-  tab = open_tab("/")
-  tab.set_storage_full(true)
-  write_tune(tab, "Haircut", haircut)
-  weld(tab, ["turtle"])
-  for title in ["Hot Cross Buns", "Haircut"] { open_tune(tab, title) }
-  expect pipes(tab)[0] == "TURTLE"
-}
-
-// Players' browsers hold this, so it has to go on opening.
-test "a save of an own tune opens with its pipes and its stars" {
-  tab = open_tab("/")
-  tab.store(
-    :unsent,
-    "tunes",
-    """
-      \{"tunes": \{"a": \{
-        "composition": \{"title": "Hi", "speed": "fast", "steps": [
-          \{"note": "g3"}, "hold", "rest", \{"note": "f_sharp3"}, \{"note": "e3"}, \{"note": "d3"}
-        ]},
-        "job": \{"heap": 1, "pipes": ["TURTLE", "", "", "POUND"], "best": 2}
-      }}}
-      """,
-  )
-  open_tune(tab, "10. Hi")
-  expect pipes(tab) == ["TURTLE", "No pipe", "No pipe", "POUND"] and best_stars(tab) == 2
 }

@@ -4,10 +4,7 @@ import test_tabs { BrowserTab, css, open_blank_tab }
 import ../classics { Classic }
 import ../puzzle { HeapNumber, Puzzle }
 import ../speaker { Speaker }
-import ../support/driving {
-  cards, chosen_note, copied_address, laid_out, open_title, open_tune, pile, piles, spell, weld,
-  write_tune,
-}
+import ../support/driving { cards, chosen_note, copied_address, laid_out, open_title, open_tune, pile, piles, spell, weld, write_tune }
 import ../support/listening { Listener }
 import ../support/samples { haircut }
 import ../support/screens { crowded_tune, is_on_screen, open_on_phone, play_badly, write_badly }
