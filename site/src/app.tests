@@ -1,6 +1,8 @@
 // The first heap has the pieces of OCTAVE, TWICE and MIDDLE, and A, N, O, O, S, S, U and U.
 import test_tabs { css, open_tab }
-import ./support/driving { cards, laid_out, open_editor, open_tune, pile, pipes, reading, spell, weld, write_tune }
+import ./support/driving {
+  cards, laid_out, open_editor, open_tune, pile, pipes, reading, spell, weld, write_tune,
+}
 import ./support/samples { haircut }
 
 with test_tabs
@@ -149,7 +151,7 @@ test "no mix of clicks and keys breaks the page" {
   tab.run_random_steps(80)
 }
 
-test "nor does any in the writing, or in an own tune" {
+test "no mix of clicks and keys breaks the editor, or an own tune's yard" {
   set_time_limit(240s)
   tab = open_tab("/")
   write_tune(tab, "Haircut", haircut)

@@ -1,13 +1,14 @@
 import ./wording
 
-fn verdict_on(title: Str, typed: Str) -> Text {
+fn answer_to_save(title: Str, typed: Str) -> Text {
   _ = from_typing(title, :medium, typed) catch refusal { return wording.why_not_saved(refusal) }
   "saved"
 }
 
 test "a bad title comes before anything that's wrong with the melody" {
   title = each("", "   ", "\u{a0}\u{3000}", "a".repeat(31), "🎺".repeat(31))
-  expect verdict_on(title, each("G3 A3 B3", "- H3")) == "Give it a title of up to 30 characters."
+  expect answer_to_save(title, each("G3 A3 B3", "- H3"))
+    == "Give it a title of up to 30 characters."
 }
 
 test "a title may have 30 characters of any kind, once it's trimmed" {
@@ -15,7 +16,7 @@ test "a title may have 30 characters of any kind, once it's trimmed" {
   expect from_typing("  {title} ", :slow, "G3 A3 B3").title == title
 }
 
-test "a bad melody gets the first sentence that applies" {
+test "a bad melody is refused with the first sentence that applies" {
   ten_notes = "D3 E3 F3 G3 A3 B3 C4 D4 E4 F4"
   (typed, sentence) = each<(Text, Text)>(
     ("- G3 H3 C5", `"H3" isn't a note from D3 to A4.`),
@@ -32,7 +33,7 @@ test "a bad melody gets the first sentence that applies" {
     (ten_notes, "A tune needs 3 to 9 different notes, and this has 10."),
     (ten_notes.replace("F4", "D3"), "saved"),
   )
-  expect verdict_on("Haircut", typed) == sentence
+  expect answer_to_save("Haircut", typed) == sentence
 }
 
 test "case, spacing and a black key's name make no difference" {

@@ -65,7 +65,7 @@ fn follow_hints(take organ: Organ) -> Organ {
   organ
 }
 
-test "following the hints tunes any organ, with at most one for each note" (
+test "following the hints tunes any organ of the nine, with at most one for each note" (
   tune: Classic,
   number: HeapNumber,
   seed: u16,
@@ -74,12 +74,16 @@ test "following the hints tunes any organ, with at most one for each note" (
   expect follow_hints(muddle_through(Puzzle(:classic(tune), number), seed)).stars() >= 2
 }
 
-test "that goes for an own tune too" (sketch: Sketch, number: HeapNumber, seed: u16) {
+test "following the hints tunes any own tune's organ, with at most one for each note" (
+  sketch: Sketch,
+  number: HeapNumber,
+  seed: u16,
+) {
   set_time_limit(120s)
   expect follow_hints(muddle_through(Puzzle(sketch.tune(), number), seed)).stars() >= 2
 }
 
-test "and for the lowest nine notes and the highest, from the start or from a muddle" {
+test "following the hints tunes the lowest nine notes and the highest, from the start or a muddle" {
   tune = own_tune(each("D3 Eb3 E3 F3 F#3 G3 Ab3 A3 Bb3", "A4 G#4 G4 F#4 F4 E4 D#4 D4 Db4"))
   puzzle = Puzzle(tune, each(1, 2, 3))
   expect follow_hints(Organ(puzzle)).stars() == 3

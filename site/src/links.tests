@@ -76,12 +76,15 @@ test "a link that's cut short is damaged, unless its last pipe is still a word" 
   cut_at_every_place(puzzle, puzzle.answer)
 }
 
-test "so is the link of any own tune" (sketch: Sketch, number: HeapNumber) {
+test "any own tune's link that's cut short is damaged, unless its last pipe is still a word" (
+  sketch: Sketch,
+  number: HeapNumber,
+) {
   puzzle = Puzzle(sketch.tune(), number)
   cut_at_every_place(puzzle, puzzle.answer)
 }
 
-test "so is the link of an unfinished truck" (
+test "an unfinished truck's link that's cut short is damaged, unless its last pipe is still a word" (
   tune: Classic,
   number: HeapNumber,
   is_left_out: [Bool; 9],

@@ -31,7 +31,7 @@ test "a note is read by either name, with either sign, in either case" {
   }
 }
 
-test "nothing else is a step" {
+test "a word that's near to a note, a dash or a dot isn't a step" {
   word =
     each("H3", "C5", "Db3", "C#3", "A#4", "Cb4", "E#3", "♭3", "♭♭3", "G", "G33", "G3-", "--", "")
   expect step_named(word) is none

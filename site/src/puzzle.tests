@@ -57,13 +57,13 @@ fn fingerprint(texts: [Text]) -> Text { codec.hex(sha256.sha256(texts.join(" "))
 
 // If this or the next test fails, players would lose their pipes. Undo the change, and don't just
 // write in the new fingerprint. A new word belongs in further.txt.
-test "so do 200 more heaps of every tune, from all over the range" {
+test "200 heaps of every tune, from all over the range, have the pieces that they've always had" {
   numbers = List.filled_by(100, i => 1 + i) + List.filled_by(100, i => 101 + i * 10_007)
   heaps = nine.flat_map(tune => numbers.map(number => Puzzle(tune, number).heap))
   expect fingerprint(heaps) == "78fe5acdee7ae7fb"
 }
 
-test "and so do those of a player's own tunes" {
+test "the heaps of a player's own tunes have the pieces that they've always had" {
   tunes = [
     own_tune(haircut),
     own_tune("D3 Eb3 E3 F3 F#3 G3 Ab3 A3 Bb3"),

@@ -101,7 +101,7 @@ test "each bird sits on its note's wire, in the order of the tune" {
   }
 }
 
-test "they whistle it in time when asked, even with too few notes" {
+test "the birds whistle a draft in time when asked, even with too few notes" {
   tab = open_tab("/")
   start_writing(tab)
   tab.type("Melody", "A4 - . D3")
@@ -118,7 +118,7 @@ test "they whistle it in time when asked, even with too few notes" {
   expect tab.is_visible("Hear the tune") and Speaker.heard.last() == "stop"
 }
 
-test "the whistling stops if it's hushed, or the draft changes or is left" {
+test "a draft's whistling stops if it's hushed, or the draft changes or is left" {
   tab = open_tab("/")
   start_writing(tab)
   tab.type("Title", "Haircut")

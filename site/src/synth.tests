@@ -22,7 +22,7 @@ test "a single pipe sounds at its own pitch" {
   expect is_near(pitch_at(render(:weld(length)), 500), 17_640.0 / F64(length))
 }
 
-test "so does every length from the shortest word, AD, to the longest, TRUSTIEST" {
+test "every length sounds at its own pitch, from the shortest word, AD, to the longest, TRUSTIEST" {
   set_time_limit(120s)
   for length in 13..=187 {
     expect is_near(pitch_at(render(:toot(length)), 100), 17_640.0 / F64(length))
@@ -61,7 +61,7 @@ test "every tune is audible, and never clips" {
   expect is_audible_and_unclipped(:birds(score.ideal(organ)))
 }
 
-test "so is the longest own tune, and the quickest" {
+test "the longest own tune and the quickest are audible, and never clip" {
   (typed, speed) =
     each<(Text, Speed)>(("D3 A4 Eb3{" -".repeat(61)}", :slow), ("D3 D3 A4 Eb3 ".repeat(16), :fast))
   puzzle = Puzzle(:own(composed(typed, speed: speed)), 1)
@@ -70,6 +70,6 @@ test "so is the longest own tune, and the quickest" {
   expect is_audible_and_unclipped(:birds(score.ideal(organ)))
 }
 
-test "so is every noise of the workshop" {
+test "every noise of the workshop is audible, and never clips" {
   expect is_audible_and_unclipped(each(:clank(5), :clank(30), :thud, :cut, :weld(11), :toot(270)))
 }

@@ -94,7 +94,7 @@ test "two tunes that are alike have the same pieces, and pipes of their own" {
   expect pipes(tab) == ["TURTLE", "No pipe", "No pipe", "No pipe"]
 }
 
-test "the notes' cards have the lengths that the ticket gives" {
+test "the cards of the lowest nine notes and the highest show their lengths" {
   (typed, wanted) = each(
     (
       "D3 Eb3 E3 F3 F#3 G3 Ab3 A3 Bb3",
@@ -111,7 +111,7 @@ test "the notes' cards have the lengths that the ticket gives" {
   expect cards.map(card => card.words().list()[..2].join(" ")).join(", ") == wanted
 }
 
-test "birds show the melody as it's written, whatever is wrong with it" {
+test "birds show a draft's melody as it's written, whatever is wrong with it" {
   tab = open_tab("/")
   start_writing(tab)
   expect tab.count(css(".bird")) == 0 and tab.is_disabled("Hear the tune")

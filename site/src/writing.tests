@@ -49,7 +49,7 @@ test "an edit with other notes asks first, and a no keeps the saved tune and the
   expect pipes(tab) == ["FAR", "No pipe", "No pipe", "No pipe"] and tab.is_enabled("Undo")
 }
 
-test "a yes starts again at heap no. 1 with nothing, and then there's nothing to ask about" {
+test "an agreed edit with other notes starts again at heap no. 1, and the next asks nothing" {
   tab = well_into_haircut()
   edit_melody(tab, "G3 A3 B3")
   tab.click("Start again")

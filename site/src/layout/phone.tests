@@ -4,7 +4,10 @@ import test_tabs { BrowserTab, css, open_blank_tab }
 import ../classics { Classic }
 import ../puzzle { HeapNumber, Puzzle }
 import ../speaker { Speaker }
-import ../support/driving { cards, chosen_note, copied_address, laid_out, open_title, open_tune, pile, piles, spell, weld, write_tune }
+import ../support/driving {
+  cards, chosen_note, copied_address, laid_out, open_title, open_tune, pile, piles, spell, weld,
+  write_tune,
+}
 import ../support/listening { Listener }
 import ../support/samples { haircut }
 import ../support/screens { crowded_tune, is_on_screen, open_on_phone, play_badly, write_badly }
@@ -39,7 +42,7 @@ test "a phone's first screen has all that's needed to play" {
   expect tab.count(css(".pile")) == 14 and out_of_sight(tab) == []
 }
 
-test "so it does with 21 piles, whether the bench is empty or full" {
+test "a phone's screen has all that's needed with 21 piles, whether the bench is empty or full" {
   tab = open_on_phone(:classic(:king), 55)
   expect tab.count(css(".pile")) == 21 and out_of_sight(tab) == []
   spell(tab, "ywuuttsss")
@@ -108,7 +111,7 @@ test "the chosen card comes into view in another tune, or when the screen gets n
   expect out_of_sight(tab) == []
 }
 
-test "a notice covers no pile or button" {
+test "on a phone, a notice covers no pile or button" {
   tab = open_on_phone(:classic(:king), 55)
   tab.visit("/?truck=bun")
   notice = tab.bounding_box(css(".toast"))
@@ -151,14 +154,14 @@ test "coming home from the foot of a friend's page leaves nothing scrolled away"
   expect tab.is_visible(css(".toast")) and out_of_sight(tab) == []
 }
 
-test "an upright tablet has it all on one screen too" {
+test "an upright tablet has all that's needed to play on one screen" {
   tab = open_on_phone(:classic(:king), 55)
   tab.resize(768, 1024)
   tab.press("left")
   expect out_of_sight(tab, width: 768.0, height: 1024.0) == []
 }
 
-test "an own tune is played on one screen too, even with 24 piles" {
+test "an own tune is played on a phone's one screen, even with 24 piles" {
   set_time_limit(240s)
   (heap, pile_count) = each<(HeapNumber, Int)>((999_984, 21), (963_759, 24))
   tab = open_on_phone(:own(crowded_tune()), heap, has_other_heaps: true)

@@ -11,7 +11,9 @@ import ../support/listening { Listener }
 import ../support/pinned { old_trucks }
 import ../support/planting { open_saved_steps, planted_id, play_to_verdict, store_folder }
 import ../support/samples { composed }
-import ../support/screens { crowded_tune, open_on_phone, play_badly, screen_widths, widest_truck, write_badly }
+import ../support/screens {
+  crowded_tune, open_on_phone, play_badly, screen_widths, widest_truck, write_badly,
+}
 
 with test_tabs, Speaker = Listener {}
 

@@ -5,7 +5,10 @@ import ../folder { OwnTune }
 import ../organ { Organ }
 import ../puzzle { Puzzle }
 import ../speaker { Speaker }
-import ../support/driving { delete_tune, open_editor, open_title, own_titles, pipes, question, weld, well_into_haircut, write_tune }
+import ../support/driving {
+  delete_tune, open_editor, open_title, own_titles, pipes, question, weld, well_into_haircut,
+  write_tune,
+}
 import ../support/listening { Listener }
 import ../support/planting { open_saved_steps, planted_id, store_folder, stored_folder }
 import ../support/samples { composed, haircut, solved }

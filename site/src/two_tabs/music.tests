@@ -1,7 +1,10 @@
 // Music in one tab, while another tab works.
 import test_tabs { BrowserTab, open_tab, wait }
 import ../speaker { Speaker }
-import ../support/driving { copied_address, delete_tune, edit_melody, laid_out, open_editor, open_title, open_tune, pipes, spell, start_writing, weld, write_tune }
+import ../support/driving {
+  copied_address, delete_tune, edit_melody, laid_out, open_editor, open_title, open_tune, pipes,
+  spell, start_writing, weld, write_tune,
+}
 import ../support/listening { Listener }
 import ../support/planting { open_saved_steps }
 

@@ -5,7 +5,10 @@ import ../links
 import ../organ { Organ }
 import ../puzzle { Puzzle }
 import ../speaker { Speaker }
-import ../support/driving { best_stars, delete_tune, edit_melody, open_editor, open_title, open_tune, own_titles, pipes, question, weld, weld_a_hint, well_into_haircut, write_tune }
+import ../support/driving {
+  best_stars, delete_tune, edit_melody, open_editor, open_title, open_tune, own_titles, pipes,
+  question, weld, weld_a_hint, well_into_haircut, write_tune,
+}
 import ../support/listening { Listener }
 import ../support/planting { open_with, store_folder, stored_folder, stored_garage }
 import ../support/samples { buns, composed, haircut, solved }
