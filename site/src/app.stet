@@ -48,7 +48,7 @@ view Page() {
 view OwnTruck() {
   <Masthead>
     <Songbook/>
-    <Transport organ={game.organ} is_own={true}/>
+    <Transport organ={game.organ} owner={:player}/>
     <sharing.CopyButton/>
     <QuietSwitch/>
     <Help/>
@@ -68,7 +68,7 @@ view OwnTruck() {
 }
 
 view FriendsTruck(organ: Organ) {
-  <Masthead><Transport organ={organ} is_own={false}/></Masthead>
+  <Masthead><Transport organ={organ} owner={:friend}/></Masthead>
   <main>
     <div class="truck-side"><Stage organ={organ} chosen={none}/></div>
     <div class="workshop"><visit.Visit organ={organ}/></div>

@@ -88,7 +88,7 @@ pub fn clear_bench() {
 
 fn turn_to_bench() {
   @refusal = ""
-  show.skip_review()
+  show.note_use_of_bench()
 }
 
 pub fn weld(stand: Size) {

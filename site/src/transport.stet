@@ -2,11 +2,11 @@
 import icons { Icon }
 import ./keys
 import ./organ { Organ }
-import ./show
+import ./show { Owner }
 
-pub view Transport(organ: Organ, is_own: Bool) {
+pub view Transport(organ: Organ, owner: Owner) {
   <div class="transport" role="presentation" on.click={keys.release_focus(event)}>
-    <button class="birds" on.click={show.toggle(:birds, organ, is_own)}>
+    <button class="birds" on.click={show.toggle(:birds(organ, owner))}>
       if show.performer == :birds {
         <Icon name={icons.square}/>
         <span>"Hush the birds"</span>
@@ -15,7 +15,7 @@ pub view Transport(organ: Organ, is_own: Bool) {
         <span>"Hear the tune"</span>
       }
     </button>
-    <button class.primary={organ.stars() > 0} on.click={show.toggle(:truck, organ, is_own)}>
+    <button class.primary={organ.stars() > 0} on.click={show.toggle(:truck(organ, owner))}>
       if show.performer == :truck {
         <Icon name={icons.square}/>
         "Stop the truck"

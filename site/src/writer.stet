@@ -83,7 +83,7 @@ view Sky() {
     <button
       type="button"
       disabled={@notes.is_empty()}
-      on.click={show.toggle_whistling(writing.music)}
+      on.click={show.toggle(:draft(writing.music))}
     >
       <Icon name={if show.performer is none { icons.bird } else { icons.square }}/>
       if show.performer is none { "Hear the tune" } else { "Hush the birds" }
