@@ -1,6 +1,6 @@
 // What the truck plays: the tune's rhythm, on whatever pipes have been welded.
 import ./composition { Composition }
-import ./melody { Beat, Step }
+import ./melody { Beat, Note, Step }
 import ./organ { Organ }
 import ./pitch { word_length }
 
@@ -45,11 +45,12 @@ pub fn of(organ: Organ) -> Score {
   }
 
   tune = organ.puzzle.tune
-  Score {
-    toots: tune.beats().map(beat => toot_for(organ, beat)),
-    step_ms: tune.step_ms(),
-    duration_ms: lead_in_ms + tune.step_count() * tune.step_ms() + lead_out_ms,
-  }
+  arrange(tune.steps(), tune.step_ms(), organ.puzzle.notes, stand => pipe_length(organ, stand))
+}
+
+fn pipe_length(organ: Organ, stand: Size) -> Int? {
+  word = organ.pipes[stand]
+  if word == "" { none } else { word_length(word) }
 }
 
 // The truck plays just the melody that was written, at its speed, on the pipes that were built.
@@ -76,18 +77,6 @@ pub proof fn an_own_tune_is_played_as_written(organ: Organ, written: Composition
   }
 }
 
-fn toot_for(organ: Organ, beat: Beat) -> Toot {
-  stand = organ.puzzle.notes.find(beat.note) else panic("every note of a tune has a stand")
-  word = organ.pipes[stand]
-  step_ms = organ.puzzle.tune.step_ms()
-  Toot {
-    stand,
-    length: if word == "" { none } else { word_length(word) },
-    start_ms: lead_in_ms + beat.start * step_ms,
-    duration_ms: beat.steps * step_ms,
-  }
-}
-
 // The tune as it ought to sound.
 pub fn ideal(organ: Organ) -> Score {
   spec played = of(organ)
@@ -105,11 +94,19 @@ pub fn ideal(organ: Organ) -> Score {
 // How some steps ought to sound, though they may not make a tune yet.
 pub fn of_steps(steps: [Step], step_ms: Size) -> Score {
   notes = melody.notes_in(steps)
-  toots = melody.beats_in(steps).map(beat => Toot {
-    stand: notes.find(beat.note) else panic("a beat's note is in its melody"),
-    length: beat.note.length,
-    start_ms: lead_in_ms + beat.start * step_ms,
-    duration_ms: beat.steps * step_ms,
+  arrange(steps, step_ms, notes, stand => notes[stand].length)
+}
+
+// Sets a melody out in time. There's a stand for each of its `notes`.
+fn arrange(steps: [Step], step_ms: Size, notes: [Note], length_on: fn(Size) -> Int?) -> Score {
+  toots = melody.beats_in(steps).map(beat => {
+    stand = notes.find(beat.note) else panic("every note of a melody has a stand")
+    Toot {
+      stand,
+      length: length_on(stand),
+      start_ms: lead_in_ms + beat.start * step_ms,
+      duration_ms: beat.steps * step_ms,
+    }
   })
 
   Score { toots, step_ms, duration_ms: lead_in_ms + steps.size * step_ms + lead_out_ms }

@@ -38,8 +38,8 @@ pub fn Tune.steps(self) -> List<Step> {
   }
 }
 
+// These two serve only the claims and tests of a score.
 pub fn Tune.beats(self) -> List<Beat> { melody.beats_in(@steps()) }
-
 pub fn Tune.step_count(self) -> Int { @steps().size }
 
 // The different notes in the tune, from low to high. Each of them needs a pipe.
