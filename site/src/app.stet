@@ -5,12 +5,13 @@ import widgets/toasts
 import widgets/tooltips
 import ./advice { Advice }
 import ./bench { Bench }
+import ./editor
+import ./editor_view { Editor }
 import ./game
 import ./heap { Heap }
 import ./help { Help }
 import ./keys
 import ./organ { Organ }
-import ./review { Review }
 import ./sharing
 import ./show
 import ./songbook { Songbook }
@@ -18,9 +19,8 @@ import ./speaker { Speaker, WebAudio }
 import ./stage { Stage }
 import ./stands { Stands }
 import ./transport { Transport }
+import ./verdict { Verdict }
 import ./visit
-import ./writer { Writer }
-import ./writing
 
 with Speaker = WebAudio {}
 
@@ -29,13 +29,13 @@ view Page() {
     id="yard"
     class="yard dark"
     tabindex="-1"
-    on.keydown={if visit.visitor is none and not writing.is_open { keys.press(event) }}
+    on.keydown={if visit.visitor is none and not editor.is_open { keys.press(event) }}
   >
     if visit.visitor is some(organ) {
       <FriendsTruck organ={organ}/>
-    } else if writing.is_open {
+    } else if editor.is_open {
       <Masthead></Masthead>
-      <Writer/>
+      <Editor/>
     } else {
       <OwnTruck/>
     }
@@ -64,7 +64,7 @@ view OwnTruck() {
       <Heap/>
     </div>
   </main>
-  if show.reviewed is some(organ) { <Review organ={organ}/> }
+  if show.verdict_on is some(organ) { <Verdict organ={organ}/> }
 }
 
 view FriendsTruck(organ: Organ) {

@@ -1,8 +1,8 @@
 // The draft's steps in a row, and the keys that tap them in.
 import icons { Icon }
 import ./composition { most_steps }
+import ./editor
 import ./melody { Note }
-import ./writing
 
 pub view Keypad() {
   <div class="keypad">
@@ -13,10 +13,10 @@ pub view Keypad() {
       <Octave notes={Note.all[Int(Note.c4)..]}/>
     </div>
     <div class="pauses">
-      <button type="button" aria-label="Dash, to hold the note" on.click={writing.tap(:hold)}>
+      <button type="button" aria-label="Dash, to hold the note" on.click={editor.tap(:hold)}>
         <b>"-"</b>"Hold"
       </button>
-      <button type="button" aria-label="Dot, for a rest" on.click={writing.tap(:rest)}>
+      <button type="button" aria-label="Dot, for a rest" on.click={editor.tap(:rest)}>
         <b>"."</b>"Rest"
       </button>
     </div>
@@ -25,12 +25,12 @@ pub view Keypad() {
 
 // These are radio buttons, so that Tab passes them all at once and the arrows go along them.
 view Steps() {
-  live words = writing.draft.words()
-  live chosen = writing.draft.chosen else @words.size
+  live words = editor.draft.words()
+  live chosen = editor.draft.chosen else @words.size
 
   <div
     class="steps"
-    class.inserting={writing.draft.is_inserting}
+    class.inserting={editor.draft.is_inserting}
     role="radiogroup"
     aria-label="Steps"
   >
@@ -47,7 +47,7 @@ view Steps() {
           name="step"
           aria-label="Step {at + 1}, {name}"
           checked={at == @chosen}
-          on.change={writing.choose(at)}
+          on.change={editor.choose(at)}
         />
         <span>{name}</span>
       </label>
@@ -58,7 +58,7 @@ view Steps() {
         name="step"
         aria-label="Add at the end"
         checked={@chosen == @words.size}
-        on.change={writing.choose(@words.size)}
+        on.change={editor.choose(@words.size)}
       />
       <Icon name={icons.plus}/>
     </label>
@@ -66,22 +66,22 @@ view Steps() {
 }
 
 view StepTools() {
-  live count = writing.draft.words().size
+  live count = editor.draft.words().size
 
   <div class="step-tools">
-    if writing.draft.chosen is some(at) {
+    if editor.draft.chosen is some(at) {
       <div class="segmented" role="group" aria-label="What a key does to step {at + 1}">
         <button
           type="button"
-          aria-pressed={not writing.draft.is_inserting}
-          on.click={writing.set_inserting(false)}
+          aria-pressed={not editor.draft.is_inserting}
+          on.click={editor.set_inserting(false)}
         >
           "Change"
         </button>
         <button
           type="button"
-          aria-pressed={writing.draft.is_inserting}
-          on.click={writing.set_inserting(true)}
+          aria-pressed={editor.draft.is_inserting}
+          on.click={editor.set_inserting(true)}
         >
           "Insert before"
         </button>
@@ -95,9 +95,9 @@ view StepTools() {
         }
       </p>
     }
-    <button type="button" disabled={@count == 0} on.click={writing.remove_step()}>
+    <button type="button" disabled={@count == 0} on.click={editor.remove_step()}>
       <Icon name={icons.delete}/>
-      if writing.draft.chosen is none { "Remove last" } else { "Remove" }
+      if editor.draft.chosen is none { "Remove last" } else { "Remove" }
     </button>
   </div>
 }
@@ -112,7 +112,7 @@ view Octave(notes: [Note]) {
         class="key"
         class.black={note.is_black()}
         style.--column={2 * whites_below + if note.is_black() { 0 } else { 1 }}
-        on.click={writing.tap(:note(note))}
+        on.click={editor.tap(:note(note))}
       >
         {note.label}
       </button>

@@ -2,7 +2,7 @@
 //
 // A performance stops at its end, when its button is pressed again, or when another starts. It's
 // also stopped when what it's of changes or leaves the screen: by game.stet for the player's truck,
-// by visit.stet for a friend's, and by writing.stet for a draft.
+// by visit.stet for a friend's, and by editor.stet for a draft.
 //
 // A verdict follows when a truck with a pipe on every note plays to its end, unless the player has
 // used the bench meanwhile.
@@ -37,7 +37,7 @@ pub var is_sounding = false
 
 // The organ that has just played its tune to the end, while the verdict on it is showing. Only the
 // player's own yard draws one.
-pub var reviewed: Organ? = none
+pub var verdict_on: Organ? = none
 
 // A note looks as if it ends this much early, so that a repeated one is seen twice.
 const gap_ms = 80
@@ -67,7 +67,7 @@ pub fn note_use_of_bench() {
   if edit @playing is some(playing) { playing.was_bench_used = true }
 }
 
-pub fn close_review() { @reviewed = none }
+pub fn close_verdict() { @verdict_on = none }
 
 action perform(performance: Performance) {
   restart if running
@@ -91,7 +91,7 @@ action perform(performance: Performance) {
   @playing = Playing { performance }
   await keep_time(music)
   if performance is :truck(organ, _) and organ.stars() > 0 and @playing?.was_bench_used == false {
-    @reviewed = organ
+    @verdict_on = organ
   }
 
   finish()

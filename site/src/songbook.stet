@@ -1,11 +1,11 @@
 // The menu of tunes, with the stars that each has earned.
 import icons { Icon }
 import widgets/menus
+import ./editor
 import ./entry { Entry }
 import ./game
 import ./keys
 import ./rating { Rating }
-import ./writing
 
 // The menu's button would keep the focus, and take the next word that's typed for a search.
 fn pick(entry: Entry) {
@@ -35,7 +35,7 @@ pub view Songbook() {
         </span>
       </menus.Option>
     }
-    <menus.Option class="write" selected={false} on.click={writing.start_new()}>
+    <menus.Option class="write" selected={false} on.click={editor.start_new()}>
       <Icon name={icons.plus}/>
       "Write a tune"
     </menus.Option>
@@ -45,7 +45,7 @@ pub view Songbook() {
       class="ghost icon edit"
       aria-label="Edit or delete this tune"
       data-tip="Edit or delete this tune"
-      on.click={writing.start_editing()}
+      on.click={editor.start_editing()}
     >
       <Icon name={icons.pencil}/>
     </button>

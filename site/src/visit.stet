@@ -62,7 +62,7 @@ fn try_heap(organ: Organ) {
 
 fn leave() {
   show.stop()
-  show.close_review()
+  show.close_verdict()
   router.replace("?")
   keys.focus_page()
 }

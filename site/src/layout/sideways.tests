@@ -25,9 +25,9 @@ table Screen           | shown: Str {
   tunes                | "[role=listbox]"
   other_heaps          | "[role=menu]"
   help                 | ".help"
-  sour_verdict         | ".review"
-  tuned_verdict        | ".review"
-  editor               | ".writer"
+  sour_verdict         | ".verdict"
+  tuned_verdict        | ".verdict"
+  editor               | ".editor"
   delete_question      | ".confirm"
   replace_question     | ".confirm"
   start_again_question | ".confirm"

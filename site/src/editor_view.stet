@@ -1,16 +1,16 @@
-// The screen where a tune is written.
+// The editor's screen, where a tune is written.
 import icons { Icon }
 import ./composition { Speed }
+import ./editor
 import ./keypad { Keypad }
 import ./melody
 import ./scenery { Mechanic, Scenery }
 import ./show
 import ./wires { Wires }
-import ./writing
 
-pub view Writer() {
-  <main class="writer">
-    <form aria-label="Your tune" novalidate on.submit={writing.save()}>
+pub view Editor() {
+  <main class="editor">
+    <form aria-label="Your tune" novalidate on.submit={editor.save()}>
       <Fields/>
       <Sky/>
       <Keypad/>
@@ -22,23 +22,23 @@ pub view Writer() {
 view Fields() {
   <div class="fields">
     <h2>
-      if writing.edited is none { "Write a tune" } else { "Edit your tune" }
+      if editor.edited is none { "Write a tune" } else { "Edit your tune" }
     </h2>
     <label>
       "Title"
       <input
         autofocus
         autocomplete="off"
-        value={writing.draft.title}
-        on.input={writing.set_title(value)}
+        value={editor.draft.title}
+        on.input={editor.set_title(value)}
       />
     </label>
     <div class="segmented" role="group" aria-label="Speed">
       for speed in Speed.all {
         <button
           type="button"
-          aria-pressed={speed == writing.draft.speed}
-          on.click={writing.set_speed(speed)}
+          aria-pressed={speed == editor.draft.speed}
+          on.click={editor.set_speed(speed)}
         >
           {speed.label}
         </button>
@@ -54,9 +54,9 @@ view Fields() {
         autocomplete="off"
         autocorrect="off"
         spellcheck="false"
-        value={writing.draft.typed}
-        on.input={writing.set_typed(value)}
-        on.keydown.enter.prevent={writing.save()}
+        value={editor.draft.typed}
+        on.input={editor.set_typed(value)}
+        on.keydown.enter.prevent={editor.save()}
       ></textarea>
       <small id="notation">
         "Notes go from D3 to A4. A dash holds a note, and a dot is a rest."
@@ -66,7 +66,7 @@ view Fields() {
 }
 
 view Sky() {
-  live notes = melody.notes_in(writing.draft.steps())
+  live notes = melody.notes_in(editor.draft.steps())
 
   <div class="sky">
     <svg
@@ -76,15 +76,11 @@ view Sky() {
       aria-label="The melody, as birds on wires"
     >
       <Scenery/>
-      <Wires notes={@notes} tunings={@notes.map(_ => none)} music={writing.music} room={200.0}/>
+      <Wires notes={@notes} tunings={@notes.map(_ => none)} music={editor.music} room={200.0}/>
       <Mechanic/>
     </svg>
     if @notes.is_empty() { <p>"Write a note, and a bird will land here."</p> }
-    <button
-      type="button"
-      disabled={@notes.is_empty()}
-      on.click={show.toggle(:draft(writing.music))}
-    >
+    <button type="button" disabled={@notes.is_empty()} on.click={show.toggle(:draft(editor.music))}>
       <Icon name={if show.performer is none { icons.bird } else { icons.square }}/>
       if show.performer is none { "Hear the tune" } else { "Hush the birds" }
     </button>
@@ -93,13 +89,13 @@ view Sky() {
 
 view Choices() {
   <div class="choices">
-    <p id="refusal" class="refusal" role="alert">{writing.refusal}</p>
-    if writing.edited is not none {
-      <button type="button" class="ghost delete" on.click={writing.delete()}>
+    <p id="refusal" class="refusal" role="alert">{editor.refusal}</p>
+    if editor.edited is not none {
+      <button type="button" class="ghost delete" on.click={editor.delete()}>
         <Icon name={icons.trash_2}/>"Delete"
       </button>
     }
-    <button type="button" class="cancel" on.click={writing.close()}>"Cancel"</button>
+    <button type="button" class="cancel" on.click={editor.close()}>"Cancel"</button>
     <button class="primary">"Save"</button>
   </div>
 }

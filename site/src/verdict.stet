@@ -15,9 +15,9 @@ import ./tape
 import ./tuners { Tuners }
 import ./wording
 
-pub view Review(organ: Organ) {
-  <dialog.Dialog class="review" aria-label="The verdict" on.close={close()}>
-    <div class="verdict">
+pub view Verdict(organ: Organ) {
+  <dialog.Dialog class="verdict" aria-label="The verdict" on.close={close()}>
+    <div class="outcome">
       <div class="stars"><Rating stars={organ.stars()}/></div>
       <h2>{wording.verdict(organ)}</h2>
       <p>{wording.verdict_detail(organ)}</p>
@@ -43,7 +43,7 @@ pub view Review(organ: Organ) {
 }
 
 fn close() {
-  show.close_review()
+  show.close_verdict()
   keys.focus_page()
 }
 

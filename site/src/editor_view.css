@@ -1,4 +1,4 @@
-.writer { display: flex; }
+.editor { display: flex; }
 
 /* The columns are the same as the game's, with the yard on the left. */
 form {

@@ -24,8 +24,8 @@ fn perform(words: [Str]) -> BrowserTab {
 test "the verdict measures each pipe, and names the sour ones" {
   set_time_limit(120s)
   tab = perform(["octave", "suits", "model"])
-  expect tab.name_of(css(".review .rating")) == "1 of 3 stars"
-  expect tab.has_text(css(".verdict"), "It was sour on A3.")
+  expect tab.name_of(css(".verdict .rating")) == "1 of 3 stars"
+  expect tab.has_text(css(".outcome"), "It was sour on A3.")
   expect tab.texts(css(".tuners li"))
     == ["G3 OCTAVE dead on", "A3 SUITS 520 cents flat", "B3 MODEL 49 cents sharp"]
   needles = tab.bounding_boxes(css(".needle"))
@@ -39,7 +39,7 @@ test "the verdict measures each pipe, and names the sour ones" {
 
 test "an organ that's in tune leads on to the next tune" {
   tab = perform(["octave", "twice", "model"])
-  expect tab.name_of(css(".review .rating")) == "2 of 3 stars"
+  expect tab.name_of(css(".verdict .rating")) == "2 of 3 stars"
   tab.click("Next: Mary Had a Little Lamb")
   expect tab.count(role(:dialog)) == 0 and pipes(tab).size == 4
   spell(tab, "jury")
@@ -48,8 +48,8 @@ test "an organ that's in tune leads on to the next tune" {
 
 test "an organ that's dead on gets all three stars" {
   tab = perform(["octave", "twice", "middle"])
-  expect tab.name_of(css(".review .rating")) == "3 of 3 stars"
-  expect tab.texts(css(".verdict h2, .verdict p"))
+  expect tab.name_of(css(".verdict .rating")) == "3 of 3 stars"
+  expect tab.texts(css(".outcome h2, .outcome p"))
     == ["Fit for a cathedral", "Every pipe was right to the centimeter."]
 }
 
@@ -153,5 +153,5 @@ test "the Mountain King doesn't lead on to an own tune" {
   for word in Puzzle(:classic(:king), 1).answer { weld(tab, [word]) }
   tab.click("Start the truck")
   wait(10s)
-  expect tab.texts(css(".review footer button")) == ["Back to the yard"]
+  expect tab.texts(css(".verdict footer button")) == ["Back to the yard"]
 }

@@ -1,4 +1,4 @@
-// The tune that's being written. Nothing else changes until it's saved.
+// The editor's state, which editor_view.stet draws. Nothing else changes until its tune is saved.
 import widgets/dialog
 import ./composition { Composition, Speed }
 import ./draft { Draft }
