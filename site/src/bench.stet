@@ -73,7 +73,7 @@ view Reading() {
 }
 
 view Tools() {
-  live is_bare = game.organ.bench.is_empty()
+  live is_empty = game.organ.bench.is_empty()
 
   <div class="tools">
     <button class="primary" disabled={not game.is_word} on.click={game.weld(game.best_stand)}>
@@ -90,7 +90,7 @@ view Tools() {
       aria-label="Put back the last piece"
       data-tip="Put back the last piece"
       data-tip-keys="Backspace"
-      disabled={@is_bare}
+      disabled={@is_empty}
       on.click={game.put_back_last()}
     >
       <Icon name={icons.delete}/>
@@ -100,7 +100,7 @@ view Tools() {
       aria-label="Clear the bench"
       data-tip="Clear the bench"
       data-tip-keys="Esc"
-      disabled={@is_bare}
+      disabled={@is_empty}
       on.click={game.clear_bench()}
     >
       <Icon name={icons.x}/>

@@ -43,6 +43,18 @@ pub type Refusal =
   | too_many_steps(Int)
   | wrong_note_count(Int)
 
+// What the editor says when Save refuses a draft.
+pub fn Refusal.sentence(self) -> Text {
+  match self {
+    :bad_title => "Give it a title of up to {longest_title} characters."
+    :unknown_step(word) => "\"{word}\" isn't a note from D3 to A4."
+    :stray_dash => "A dash must hold a note."
+    :too_many_steps(count) => "A tune has at most {most_steps} steps, and this has {count}."
+    :wrong_note_count(count) =>
+      "A tune needs {fewest_notes} to {most_notes} different notes, and this has {count}."
+  }
+}
+
 pub fn Composition.new(title: Str, speed: Speed, steps: [Step]) -> Composition {
   spec note_count = notes_in(steps).size
   claim succeeds

@@ -1,7 +1,5 @@
-import ./wording
-
 fn answer_to_save(title: Str, typed: Str) -> Text {
-  _ = from_typing(title, :medium, typed) catch refusal { return wording.why_not_saved(refusal) }
+  _ = from_typing(title, :medium, typed) catch refusal { return refusal.sentence() }
   "saved"
 }
 

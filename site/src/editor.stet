@@ -11,7 +11,6 @@ import ./repertoire
 import ./score
 import ./show
 import ./speaker { Speaker }
-import ./wording
 
 pub var is_open = false
 
@@ -93,7 +92,7 @@ pub action save() {
   skip if running
 
   written = composition.from_typing(@draft.title, @draft.speed, @draft.typed) catch reason {
-    @refusal = wording.why_not_saved(reason)
+    @refusal = reason.sentence()
     return Window.scroll_into_view("refusal")
   }
 

@@ -85,15 +85,7 @@ pub fn is_damaged(text: Str) -> Bool {
 
   opened = read(text) else return true
   parts = text.split('.').list()
-  bare_stands(opened).any(stand => parts.get(stand + 2) != bare_mark)
-}
-
-// The stands that a link has left without a pipe, from the lowest note to the highest.
-pub fn bare_stands(opened: Organ) -> List<Size> {
-  claim every stand: Size { result.has(stand) == (opened.pipes.get(stand) == "") }
-  claim every i in 1..result.size { result[i - 1] < result[i] }
-
-  opened.stands().filter(stand => opened.pipes[stand] == "")
+  opened.bare_stands().any(stand => parts.get(stand + 2) != bare_mark)
 }
 
 proof fn a_name_reads_back(tune: Tune) {
@@ -175,7 +167,7 @@ pub proof fn a_true_link_is_not_damaged(organ: Organ) {
 pub proof fn no_pipe_is_lost_in_silence(text: Str, stand: Size) {
   claim if read(text) is some(opened) and stand < opened.puzzle.notes.size {
     written = text.bytes.parts('.').get(stand + 2)
-    if bare_stands(opened).has(stand) {
+    if opened.bare_stands().has(stand) {
       is_damaged(text) or written == bare_mark.bytes
     } else {
       words.is_listed(opened.pipes[stand]) and written == opened.pipes[stand].bytes
@@ -203,7 +195,7 @@ pub proof fn a_cut_link_has_no_other_tune(organ: Organ, cut: Str) {
 pub proof fn a_cut_link_never_looks_unfinished(organ: Organ, cut: Str, stand: Size) {
   require cut.bytes.is_prefix_of(write(organ).bytes)
   require stand < organ.pipes.size and organ.pipes[stand] != ""
-  claim if read(cut) is some(opened) and bare_stands(opened).has(stand) { is_damaged(cut) }
+  claim if read(cut) is some(opened) and opened.bare_stands().has(stand) { is_damaged(cut) }
 
   // What's left of the note's field is the start of its word, and no word starts with the mark.
   a_link_comes_apart(organ)

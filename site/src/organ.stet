@@ -129,6 +129,14 @@ pub proof fn the_mark_is_what_is_in_tune(organ: Organ, stand: Size, word: Str) {
 
 pub fn Organ.stands(self) -> List<Size> { List.filled_by(@pipes.size, stand => stand) }
 
+// The stands that have no pipe, from the lowest note to the highest.
+pub fn Organ.bare_stands(self) -> List<Size> {
+  claim every stand: Size { result.has(stand) == (@pipes.get(stand) == "") }
+  claim every i in 1..result.size { result[i - 1] < result[i] }
+
+  @stands().filter(stand => @pipes[stand] == "")
+}
+
 pub type Stars = Int where 0 <= it <= 3
 
 // One star is for a pipe on every stand, two for all of them in tune, and three for all dead on.

@@ -7,11 +7,9 @@ import ./game
 import ./keys
 import ./organ { Organ }
 import ./rating { Rating }
-import ./score
+import ./recording
 import ./sharing
 import ./show
-import ./synth
-import ./tape
 import ./tuners { Tuners }
 import ./wording
 
@@ -53,12 +51,6 @@ fn go_on_to(tune: Classic) {
 }
 
 fn save_recording(organ: Organ) {
-  recording = tape.wav(synth.render(:truck(score.of(organ))))
-  Files.download(
-    File(
-      [Uint8Array(recording)],
-      wording.recording_name(organ.puzzle.tune.title()),
-      type: "audio/wav",
-    )
-  )
+  name = recording.file_name(organ.puzzle.tune.title())
+  Files.download(File([Uint8Array(recording.wav(organ))], name, type: "audio/wav"))
 }

@@ -22,7 +22,7 @@ task explain_missing_truck {
 }
 
 pub view Visit(organ: Organ) {
-  live bare = links.bare_stands(organ)
+  live bare = organ.bare_stands()
   live has_pipes = @bare.size < organ.pipes.size
   live is_damaged = links.is_damaged(@truck_query else "")
 

@@ -1,6 +1,4 @@
 // The sentences that the page builds from the organ's state.
-import unicode
-import ./composition { Refusal, fewest_notes, longest_title, most_notes, most_steps }
 import ./organ { Organ }
 import ./pitch { Letter, word_length }
 import ./words
@@ -48,17 +46,6 @@ pub fn why_not_picked_up(organ: Organ, letter: Letter) -> Text {
 
 pub fn why_not_welded(bench: Str) -> Text {
   if bench.is_empty() { "Lay out a word first." } else { "{bench} isn't in the word list." }
-}
-
-pub fn why_not_saved(refusal: Refusal) -> Text {
-  match refusal {
-    :bad_title => "Give it a title of up to {longest_title} characters."
-    :unknown_step(word) => "\"{word}\" isn't a note from D3 to A4."
-    :stray_dash => "A dash must hold a note."
-    :too_many_steps(count) => "A tune has at most {most_steps} steps, and this has {count}."
-    :wrong_note_count(count) =>
-      "A tune needs {fewest_notes} to {most_notes} different notes, and this has {count}."
-  }
 }
 
 // What the mechanic says about the job as it stands.
@@ -117,18 +104,4 @@ pub fn verdict_detail(organ: Organ) -> Text {
     2 => "Every pipe was in tune. This heap can play it dead on, too."
     else => "Every pipe was right to the centimeter."
   }
-}
-
-const most_title_bytes = 217
-
-// The name of the file that a tune's recording is saved as. One character can have any number of
-// bytes, so a title may lose its last few characters, or all of them.
-pub fn recording_name(title: Str) -> Text {
-  // A disk takes 255 bytes. A browser may add a copy's number, and a mark until the file is whole.
-  claim result.size + " (100)".size + ".crdownload".size <= 255
-  claim result.ends_with("on exhaust pipes.wav")
-  claim if 1 <= title.size <= 217 { result == "{title} on exhaust pipes.wav" }
-
-  kept = title[..unicode.grapheme_start(title, most_title_bytes)]
-  if kept.is_empty() { "on exhaust pipes.wav" } else { "{kept} on exhaust pipes.wav" }
 }

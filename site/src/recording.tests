@@ -1,6 +1,6 @@
-expect recording_name("Steps") == "Steps on exhaust pipes.wav"
-expect recording_name("🇫🇷".repeat(30)) == "{"🇫🇷".repeat(27)} on exhaust pipes.wav"
-expect recording_name("e{"\u{301}".repeat(300)}") == "on exhaust pipes.wav"
+expect file_name("Steps") == "Steps on exhaust pipes.wav"
+expect file_name("🇫🇷".repeat(30)) == "{"🇫🇷".repeat(27)} on exhaust pipes.wav"
+expect file_name("e{"\u{301}".repeat(300)}") == "on exhaust pipes.wav"
 
 table Character | text: Str {
   letter        | "a"
@@ -19,6 +19,5 @@ test "a recording's name has as many of the title's whole characters as fit" (
     kept.add(character.text)
   }
 
-  expect recording_name(title.map(character => character.text).join(""))
-    == "{kept} on exhaust pipes.wav"
+  expect file_name(title.map(character => character.text).join("")) == "{kept} on exhaust pipes.wav"
 }
