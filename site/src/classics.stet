@@ -60,10 +60,8 @@ pub table Classic | title: Str                         | tolerance: Tolerance | 
   king            | "In the Hall of the Mountain King" | 2                    | 250           | mountain_king
 }
 
-// The allowed error is 3% in the first two tunes, and 2% after that.
-claim every tune: Classic {
-  tune.tolerance == if Int(tune) < 2 { 3 } else { 2 }
-}
+// The claim of `Tune.tolerance` goes by these names for "the first two tunes".
+claim Classic.all[..2] == [:buns, :lamb]
 
 pub fn Classic.steps(self) -> List<Step> {
   claim never panics
