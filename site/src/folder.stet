@@ -38,12 +38,13 @@ pub fn Folder.add(edit self, random_id: Str, composition: Composition) -> TuneId
 
   var id: TuneId = random_id
   while @tunes.has(id) or @revisions.has(id) { id.add("+") }
-  @save(id, composition)
+  @put_unasked(id, composition)
   id
 }
 
-// Edits a tune. If it has been deleted, it's added again.
-pub fn Folder.save(edit self, id: TuneId, composition: Composition) {
+// Puts a tune under an id, in place of any that's there, or else after the others. It asks nothing,
+// so a player's edit has to come by way of `save_edit`.
+fn Folder.put_unasked(edit self, id: TuneId, composition: Composition) {
   claim @differs_only_in(old self, id) and @revision(id) > (old self).revision(id)
   claim @tunes.keys()
     == if old @tunes.has(id) { old @tunes.keys() } else { old @tunes.keys() + [id] }
@@ -64,6 +65,13 @@ pub fn Folder.save(edit self, id: TuneId, composition: Composition) {
   @revisions[id] = @revision(id) + 1
 }
 
+// The folder as `put_unasked` would leave it, which the claims of `save_edit` compare with.
+spec fn Folder.after_putting(self, id: TuneId, composition: Composition) -> Folder {
+  var after = self
+  after.put_unasked(id, composition)
+  after
+}
+
 // All that a player has agreed that their Save may replace.
 pub data Consent {
   // The tune as it was when they opened its editor, or as they've since agreed to replace it.
@@ -74,7 +82,8 @@ pub data Consent {
 // What a player has to be asked before their edit is saved. `replace` has another tab's edit.
 pub type Question = replace(Composition) | start_again
 
-// Saves what was written in a tune's editor, or else fails with the first thing to ask.
+// Saves what was written in a tune's editor, or else fails with the first thing to ask. If the tune
+// has been deleted, it's added again.
 pub fn Folder.save_edit(edit self, id: TuneId, written: Composition, consent: Consent) {
   spec was = old @tunes.get(id)
   spec is_anothers_edit =
@@ -86,7 +95,7 @@ pub fn Folder.save_edit(edit self, id: TuneId, written: Composition, consent: Co
   claim if fails {
     identical(self, old self)
   } else {
-    identical(self, saved_in(old self, id, written))
+    identical(self, (old self).after_putting(id, written))
   }
 
   // No title, speed or melody is ever lost, other than the one that was agreed to.
@@ -95,45 +104,39 @@ pub fn Folder.save_edit(edit self, id: TuneId, written: Composition, consent: Co
       or (other == id and own.composition == consent.tune)
   }
 
+  // Without a yes, an edit costs no star and no pipe, and each heap with pipes keeps its pieces.
+  claim if was is some(own) and not consent.may_lose_work {
+    now = @tunes[id]
+    now.job.best == own.job.best and every heap: HeapNumber {
+      if own.job.has_pipes_from(heap) {
+        now.job.pipes_from(heap) == own.job.pipes_from(heap)
+          and Puzzle(:own(now.composition), heap).heap == Puzzle(:own(own.composition), heap).heap
+      }
+    }
+  }
+
   if @tunes.get(id)?.composition is some(saved) and saved != consent.tune and saved != written {
     fail Question.replace(saved)
   }
 
   if @would_lose_work(id, written) and not consent.may_lose_work { fail Question.start_again }
-  @save(id, written)
+  @put_unasked(id, written)
+
+  prove every heap: HeapNumber {
+    if was is some(own) and own.has_notes_of(written) {
+      Puzzle(:own(written), heap).heap == Puzzle(:own(own.composition), heap).heap
+    }
+  } by {
+    if was is some(own) and own.has_notes_of(written) {
+      own_heaps_depend_only_on_the_notes(:own(written), :own(own.composition), heap)
+    }
+  }
 }
 
 // Whether saving this would cost any pipe or star.
 fn Folder.would_lose_work(self, id: TuneId, composition: Composition) -> Bool {
   was = @tunes.get(id) else return false
   was.job.has_work() and not was.has_notes_of(composition)
-}
-
-// An edit that isn't asked about costs nothing, in any heap.
-pub proof fn an_unasked_edit_loses_nothing(
-  folder: Folder,
-  id: TuneId,
-  edited: Composition,
-  heap: HeapNumber,
-) {
-  require folder.tunes.has(id) and not folder.would_lose_work(id, edited)
-
-  spec was = folder.tunes[id]
-  spec now = saved_in(folder, id, edited).tunes[id]
-  claim now.job.best == was.job.best
-  claim if was.job.has_pipes_from(heap) {
-    now.job.pipes_from(heap) == was.job.pipes_from(heap)
-      and Puzzle(:own(edited), heap).heap == Puzzle(:own(was.composition), heap).heap
-  }
-
-  if was.has_notes_of(edited) {
-    own_heaps_depend_only_on_the_notes(:own(edited), :own(was.composition), heap)
-  }
-}
-
-fn saved_in(take folder: Folder, id: TuneId, composition: Composition) -> Folder {
-  folder.save(id, composition)
-  folder
 }
 
 pub fn Folder.delete(edit self, id: TuneId) {

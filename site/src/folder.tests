@@ -3,7 +3,7 @@ import ./support/sketches { Sketch }
 
 fn with_haircut() -> Folder {
   var folder = Folder {}
-  folder.save("a", composed(haircut))
+  folder.put_unasked("a", composed(haircut))
   folder
 }
 
@@ -18,13 +18,13 @@ test "an edit keeps the pipes and stars just if it keeps the set of notes" {
 
   two_bits = composed("G3 F#3 E3 D3", title: "Two Bits", speed: :fast)
   expect not folder.would_lose_work("a", two_bits)
-  folder.save("a", two_bits)
+  folder.put_unasked("a", two_bits)
   expect folder.tunes["a"].job == job
     and folder.tunes["a"].kept().organ() == solved(Puzzle(:own(two_bits), 2))
 
   other = composed(each("G3 A3 B3", "G3 F#3 E3", "G3 F#3 E3 D3 A4"))
   expect folder.would_lose_work("a", other)
-  folder.save("a", other)
+  folder.put_unasked("a", other)
   expect folder.tunes["a"] == OwnTune { composition: other }
 }
 
@@ -52,25 +52,25 @@ test "a new tune never takes the id of another, even one that's been deleted" {
 
 test "the oldest tune stays first, whatever is edited or deleted" {
   var folder = Folder {}
-  for id in ["d", "c", "b", "a"] { folder.save(id, composed(haircut)) }
-  folder.save("c", composed("G3 A3 B3"))
+  for id in ["d", "c", "b", "a"] { folder.put_unasked(id, composed(haircut)) }
+  folder.put_unasked("c", composed("G3 A3 B3"))
   folder.delete("d")
   expect json.decode<Folder>(json.encode(folder)).tunes.keys() == ["c", "b", "a"]
 }
 
 test "a friend's tune is the oldest with its title, speed and melody, or else it's added" {
   var folder = Folder {}
-  folder.save("title", composed(haircut, title: "haircut"))
-  folder.save("speed", composed(haircut, speed: :slow))
-  folder.save("melody", composed("{haircut} ."))
+  folder.put_unasked("title", composed(haircut, title: "haircut"))
+  folder.put_unasked("speed", composed(haircut, speed: :slow))
+  folder.put_unasked("melody", composed("{haircut} ."))
   expect folder.accept("first", composed(haircut)) == "first"
-  folder.save("second", composed(haircut))
+  folder.put_unasked("second", composed(haircut))
   expect folder.accept("third", composed(haircut)) == "first" and folder.tunes.size == 5
 }
 
 test "work on a tune that's been deleted, or has other notes now, is left out" {
   var folder = with_haircut()
-  if each(true, false) { folder.delete("a") } else { folder.save("a", composed("G3 A3 B3")) }
+  if each(true, false) { folder.delete("a") } else { folder.put_unasked("a", composed("G3 A3 B3")) }
   before = copy folder
   folder.park("a", solved(Puzzle(:own(composed(haircut)), 2)))
   expect folder == before

@@ -60,7 +60,7 @@ fn open(screen: Screen) -> BrowserTab {
     :replace_question => {
       open_editor(tab)
       var theirs = Folder {}
-      theirs.save(planted_id, composed("B3 A3 G3"))
+      _ = theirs.add(planted_id, composed("B3 A3 G3"))
       store_folder(tab, theirs)
       tab.click("Save")
     }

@@ -1,7 +1,7 @@
 // Saving in the editor, while another tab works on the same tune.
 import test_tabs { BrowserTab, css, open_tab }
 import ../composition { Composition }
-import ../folder { OwnTune }
+import ../folder { Consent, OwnTune }
 import ../organ { Organ }
 import ../puzzle { Puzzle }
 import ../speaker { Speaker }
@@ -147,7 +147,10 @@ fn do_elsewhere(tab: BrowserTab, other_save: OtherSave, is_heard: Bool = true) {
   tune = saved_tune(tab) else return
   puzzle = tune.kept().organ().puzzle
   match other_save {
-    :save(change) => folder.save(planted_id, edited(tune.composition, change))
+    :save(change) => {
+      consent = Consent { tune: tune.composition, may_lose_work: true }
+      folder.save_edit(planted_id, edited(tune.composition, change), consent)
+    }
     :weld => folder.park(planted_id, solved(puzzle))
     :new_heap => folder.park(planted_id, Organ(Puzzle(puzzle.tune, tune.job.fresh_heap())))
     :delete => folder.delete(planted_id)

@@ -44,7 +44,7 @@ test "a save, an edit or a deletion outlasts another tab's save at the same inst
   tab = open_tab("/")
   write_tune(tab, "Haircut", haircut)
   var other_tabs = stored_folder(tab)
-  other_tabs.save("theirs", composed("G3 A3 B3 C4", title: "Scale"))
+  _ = other_tabs.add("theirs", composed("G3 A3 B3 C4", title: "Scale"))
   titles: List<Text> = match each(0..3) {
     0 => {
       write_tune(tab, "New", haircut)
@@ -73,7 +73,7 @@ test "a tune that's taken from a link outlasts another tab's save at the same in
   tab = open_tab("/?truck=own-medium-050709-5374657073.1.bare.bare.bare")
   tab.click("Try the same heap")
   var other_tabs = Folder {}
-  other_tabs.save("theirs", composed("G3 A3 B3 C4", title: "Scale"))
+  _ = other_tabs.add("theirs", composed("G3 A3 B3 C4", title: "Scale"))
   store_folder(tab, other_tabs)
   expect open_title(tab) == "11. Steps"
   tab.reload()
