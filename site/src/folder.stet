@@ -5,7 +5,7 @@ import ./entry { TuneId }
 import ./job { Job, KeptTune }
 import ./melody { notes_in }
 import ./organ { Organ }
-import ./puzzle { HeapNumber, Puzzle, own_heaps_depend_only_on_the_notes }
+import ./puzzle { HeapNumber, Puzzle }
 
 pub data OwnTune is Json { composition: Composition, job: Job = Job {} }
 
@@ -122,13 +122,10 @@ pub fn Folder.save_edit(edit self, id: TuneId, written: Composition, consent: Co
   if @would_lose_work(id, written) and not consent.may_lose_work { fail Question.start_again }
   @put_unasked(id, written)
 
+  // The same set of notes deals the same heaps.
   prove every heap: HeapNumber {
     if was is some(own) and own.has_notes_of(written) {
       Puzzle(:own(written), heap).heap == Puzzle(:own(own.composition), heap).heap
-    }
-  } by {
-    if was is some(own) and own.has_notes_of(written) {
-      own_heaps_depend_only_on_the_notes(:own(written), :own(own.composition), heap)
     }
   }
 }
